@@ -1,0 +1,21 @@
+# Notes
+
+## Open questions
+- **What happens when a subscriber moves to another combination?** Budgets belong to combinations,
+  so someone who moved would be exposed by the spending of both. The safer choice is kept: a move
+  is refused. The officer can still remove the subscriber and add them again, and then accepts that
+  exposure.
+- **May the categories change later, as when a new plan is launched?** That would change what
+  earlier questions meant. They can be replaced only while there are no budgets and no subscribers.
+- **Do budgets renew?** They don't. The officer may raise one, which weakens its protection.
+
+## Rules that must always hold
+1. No combination ever spends more than its budget, and spending is never forgotten.
+2. A question charges each combination that it covers the price of its accuracy, and charges no
+   other. A refused question charges nothing.
+3. Repeating a question returns the identical answer for free.
+4. Whether a question is refused, and what the refusal says, never depends on the subscribers.
+5. A refusal reports the best accuracy that would be answered.
+6. A sharper answer costs more, and every answer has as much noise as its price calls for.
+7. Only the privacy officer changes categories, budgets and subscribers. Analysts learn about
+   subscribers only through noisy counts.
