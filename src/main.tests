@@ -1,4 +1,5 @@
 // These tests run the real server on a simulated network, disk and clock.
+import json
 import server/scenarios { TestClient, anonymous, as_user, kill, start }
 
 const officer_settings: List<Text> = ["OFFICER_NAME=olga", "OFFICER_PASSWORD=olga password"]
@@ -10,6 +11,38 @@ fn with_server(scene: fn()) { scenarios.run(main, settings: officer_settings, sc
 fn log_in(name: Str) -> TestClient {
   as_user(name)
     .with_login(anonymous().post("/login", "name={name}&password={name}+password", :form))
+}
+
+fn add_analyst(officer: TestClient, name: Str) -> TestClient {
+  login = json.object().put("name", name).put("password", "{name} password").finish()
+  expect officer.post("/analysts", login).status() == 201
+  log_in(name)
+}
+
+// ## Accounts
+
+test "the officer adds and removes analysts, who can't do the officer's work" with scenarios {
+  name = each("ann", "ann@example.com")
+  with_server(() => {
+    officer = log_in("olga")
+    ann = add_analyst(officer, name)
+    expect ann.put("/categories", region_and_plan).status() == 403
+    expect ann.post("/analysts", `{"name":"bo","password":"bo password"}`).status() == 403
+    expect officer.delete("/analysts/olga").status() == 403
+
+    expect officer.delete("/analysts/{name}").status() == 204
+    expect ann.get("/categories").status() == 401
+  })
+}
+
+test "an analyst can replace the password that the officer chose" with scenarios {
+  with_server(() => {
+    ann = add_analyst(log_in("olga"), "ann")
+    change = `{"old_password":"ann password","new_password":"only ann knows"}`
+    expect ann.post("/password", change).status() == 200
+    expect anonymous().post("/login", "name=ann&password=ann+password", :form).status() == 401
+    expect anonymous().post("/login", "name=ann&password=only+ann+knows", :form).status() == 200
+  })
 }
 
 // ## Categories
