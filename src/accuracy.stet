@@ -3,8 +3,11 @@
 // An amount of privacy loss, the ε of differential privacy. It's exact, so sums never drift.
 pub type Epsilon = Decimal(9)
 
-// A budget, or a part of one. The limit keeps it within the 15 digits that any JSON reader keeps.
-pub type Amount = Epsilon where 0 <= it <= 100_000
+// This stays within the 15 digits that any JSON reader keeps.
+pub const max_amount: Epsilon = 100_000
+
+// A budget, or a part of one.
+pub type Amount = Epsilon where 0 <= it <= max_amount
 
 pub type Price = Epsilon where 0 < it <= 2
 

@@ -32,7 +32,7 @@ fn count_combinations(categories: [Category]) -> Int? {
   count
 }
 
-fn combination_count(categories: Categories) -> Int {
+pub fn combination_count(categories: Categories) -> Int {
   count_combinations(categories) else panic("the type limits the combinations")
 }
 

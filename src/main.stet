@@ -10,12 +10,14 @@ import server/http
 import server/members
 import server/saved_state
 import ./account_routes
+import ./budget_routes
 import ./category_routes
 import ./state { database, officer_role }
 
 fn add_routes(edit router: http.Router<Text>) {
   account_routes.add_routes(edit router)
   category_routes.add_routes(edit router)
+  budget_routes.add_routes(edit router)
   router.health("/healthz", () => true)
 }
 

@@ -74,3 +74,35 @@ test "empty, blank or repeated categories and values are rejected" with scenario
     }
   })
 }
+
+test "categories can be replaced only until they're in use" with scenarios {
+  with_server(() => {
+    officer = log_in("olga")
+    just_age = `{"categories":[{"name":"age","values":["young","old"]}]}`
+    expect officer.put("/categories", just_age).status() == 200
+    expect officer.put("/categories", region_and_plan).status() == 200
+    expect officer.put("/budgets", `{"group":{},"budget":1}`).status() == 200
+    expect officer.put("/categories", just_age).text_at("error") == "categories_in_use"
+    expect officer.put("/categories", region_and_plan).status() == 200
+  })
+}
+
+// ## Budgets
+
+test "budgets are set for a group, and listed in pages" with scenarios {
+  with_server(() => {
+    officer = log_in("olga")
+    _ = officer.put("/categories", region_and_plan)
+    expect officer.put("/budgets", `{"group":{},"budget":-1}`).status() == 400
+    expect officer.put("/budgets", `{"group":{},"budget":0.0000000009}`).status() == 400
+    set = officer.put("/budgets", `{"group":{"plan":["plus"]},"budget":1.5}`)
+    expect set.int_at("combinations") == 2
+
+    first = officer.get("/budgets?limit=3")
+    expect first.int_at("budgets.size") == 3
+    expect first.json_at("budgets.0.budget") == "0.000000000"
+    expect officer.get("/budgets?from={first.int_at("next")}").body
+      == `{"budgets":[{"values":{"region":"south","plan":"plus"},"budget":1.500000000,"spent":0.000000000,"remaining":1.500000000}],"next":null}`
+    expect officer.get("/budgets?from=99").int_at("budgets.size") == 0
+  })
+}

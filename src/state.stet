@@ -2,12 +2,14 @@
 import error
 import server/saved_state { Tx }
 import server/store
-import ./categories { Categories }
+import ./accuracy { Amount }
+import ./budgets { Budgets }
+import ./categories { Categories, Group }
 
 // Analysts have role 0.
 pub const officer_role = 1
 
-pub type State { categories: Categories? = none }
+pub type State { categories: Categories? = none, pub readonly budgets: Budgets = Budgets() }
 pub State is store.Tables
 
 pub const database = saved_state.Database<State>.new()
@@ -16,19 +18,43 @@ pub fn State.defined_categories(self) -> Categories {
   @categories else fail error.conflict("No categories are defined yet.", code: "no_categories")
 }
 
-pub fn State.define_categories(edit self, take categories: Categories) { @categories = categories }
+pub fn State.define_categories(edit self, take categories: Categories) {
+  if @uses_categories() and @categories != categories {
+    fail error.conflict("The categories are already in use.", code: "categories_in_use")
+  }
+
+  @categories = categories
+}
+
+// Rows refer to combinations by number, so other categories would change what they mean.
+fn State.uses_categories(self) -> Bool { @budgets.balances.size() > 0 }
+
+pub fn State.set_budget(edit self, group: Group, budget: Amount) { @budgets.set(group, budget) }
 
 pub State is saved_state.Stored {
   keeps_members = true
 
   fn rules(before: State, after: State, edit tx: Tx) {
     // A new field won't compile until it's listed here. Give it a rule.
-    State { categories } = after
+    State { categories, budgets } = after
     is_officer = tx.role >= officer_role
 
+    may_define = is_officer and not before.uses_categories()
     tx.guard_rule(
-      "only the officer defines categories",
-      is_officer or categories == before.categories,
+      "only the officer defines categories, before they're used",
+      may_define or categories == before.categories,
     )
+
+    same_budgets = budgets.balances.all_changes(
+      before.budgets.balances,
+      (_, was, now) => (was?.budget else 0) == (now?.budget else 0),
+    )
+    tx.guard_rule("only the officer sets budgets", is_officer or same_budgets)
+
+    spending_stays = budgets.balances.all_changes(
+      before.budgets.balances,
+      (_, was, now) => (was?.spent else 0) <= (now?.spent else 0),
+    )
+    tx.guard_rule("spending is never forgotten", spending_stays)
   }
 }
