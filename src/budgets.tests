@@ -1,9 +1,4 @@
-import ./categories { Categories, Category }
-
-fn plans(wanted: [Text]) -> Group {
-  all: Categories = [Category { name: "plan", values: ["a", "b", "c"] }]
-  categories.select(all, Map.of_pairs([("plan", Set.of(wanted))]))
-}
+import ./fixtures { plans }
 
 test "a group can pay only what its poorest combination can" {
   var budgets = Budgets()

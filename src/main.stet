@@ -13,11 +13,13 @@ import ./account_routes
 import ./budget_routes
 import ./category_routes
 import ./state { database, officer_role }
+import ./subscriber_routes
 
 fn add_routes(edit router: http.Router<Text>) {
   account_routes.add_routes(edit router)
   category_routes.add_routes(edit router)
   budget_routes.add_routes(edit router)
+  subscriber_routes.add_routes(edit router)
   router.health("/healthz", () => true)
 }
 

@@ -1,6 +1,6 @@
 // These tests run the real server on a simulated network, disk and clock.
 import json
-import server/scenarios { TestClient, anonymous, as_user, kill, start }
+import server/scenarios { Reply, TestClient, anonymous, as_user, kill, start }
 
 const officer_settings: List<Text> = ["OFFICER_NAME=olga", "OFFICER_PASSWORD=olga password"]
 
@@ -104,5 +104,33 @@ test "budgets are set for a group, and listed in pages" with scenarios {
     expect officer.get("/budgets?from={first.int_at("next")}").body
       == `{"budgets":[{"values":{"region":"south","plan":"plus"},"budget":1.500000000,"spent":0.000000000,"remaining":1.500000000}],"next":null}`
     expect officer.get("/budgets?from=99").int_at("budgets.size") == 0
+  })
+}
+
+// ## Subscribers
+
+// Each record is an id and a region, on the basic plan.
+fn add_subscribers(officer: TestClient, records: [(Text, Text)]) -> Reply {
+  items = records.map(((id, region)) => {
+    values = json.object().put("region", region).put("plan", "basic")
+    json.object().put("id", id).object("values", values).finish()
+  })
+
+  officer.post("/subscribers", `{"subscribers":[` + items.join(",") + "]}")
+}
+
+test "a batch of subscribers is saved whole or not at all, and nobody moves" with scenarios {
+  with_server(() => {
+    officer = log_in("olga")
+    _ = officer.put("/categories", region_and_plan)
+    expect add_subscribers(officer, [("+441", "north")]).status() == 204
+    expect add_subscribers(officer, [("+442", "north"), ("+443", "west")]).text_at("field")
+      == "values.region"
+    expect add_subscribers(officer, [("+442", "north"), ("+441", "south")]).text_at("error")
+      == "subscriber_moved"
+    expect officer.put("/categories", region_and_plan.replace("north", "east")).status() == 409
+
+    expect officer.delete("/subscribers/+442").status() == 404
+    expect officer.delete("/subscribers/+441").status() == 204
   })
 }

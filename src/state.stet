@@ -4,12 +4,18 @@ import server/saved_state { Tx }
 import server/store
 import ./accuracy { Amount }
 import ./budgets { Budgets }
-import ./categories { Categories, Group }
+import ./categories { Categories, Combination, Group }
+import ./subscribers { SubscriberId, Subscribers }
 
 // Analysts have role 0.
 pub const officer_role = 1
 
-pub type State { categories: Categories? = none, pub readonly budgets: Budgets = Budgets() }
+pub type State {
+  categories: Categories? = none,
+  pub readonly budgets: Budgets = Budgets(),
+  subscribers: Subscribers = Subscribers(),
+}
+
 pub State is store.Tables
 
 pub const database = saved_state.Database<State>.new()
@@ -27,16 +33,24 @@ pub fn State.define_categories(edit self, take categories: Categories) {
 }
 
 // Rows refer to combinations by number, so other categories would change what they mean.
-fn State.uses_categories(self) -> Bool { @budgets.balances.size() > 0 }
+fn State.uses_categories(self) -> Bool {
+  @budgets.balances.size() > 0 or not @subscribers.is_empty()
+}
 
 pub fn State.set_budget(edit self, group: Group, budget: Amount) { @budgets.set(group, budget) }
+
+pub fn State.add_subscriber(edit self, id: SubscriberId, combination: Combination) {
+  @subscribers.add(id, combination)
+}
+
+pub fn State.remove_subscriber(edit self, id: Str) { @subscribers.remove(id) }
 
 pub State is saved_state.Stored {
   keeps_members = true
 
   fn rules(before: State, after: State, edit tx: Tx) {
     // A new field won't compile until it's listed here. Give it a rule.
-    State { categories, budgets } = after
+    State { categories, budgets, subscribers } = after
     is_officer = tx.role >= officer_role
 
     may_define = is_officer and not before.uses_categories()
@@ -50,6 +64,9 @@ pub State is saved_state.Stored {
       (_, was, now) => (was?.budget else 0) == (now?.budget else 0),
     )
     tx.guard_rule("only the officer sets budgets", is_officer or same_budgets)
+
+    same_subscribers = subscribers.is_unchanged(before.subscribers)
+    tx.guard_rule("only the officer changes subscribers", is_officer or same_subscribers)
 
     spending_stays = budgets.balances.all_changes(
       before.budgets.balances,

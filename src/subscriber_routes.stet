@@ -1,0 +1,35 @@
+// Adding and removing subscribers. No route reads them back.
+import json { Json }
+import server/http { Request, Response, Staff }
+import server/verbs { Verbs }
+import ./categories { Labels }
+import ./state { database }
+import ./subscribers { SubscriberId }
+
+pub fn add_routes(edit router: http.Router<Text>) {
+  // This has room for a full batch with the longest names.
+  router.with(http.Options { max_body: 4 << 20 }, group => group.write("POST /subscribers", add))
+  router.write("DELETE /subscribers/:id", remove)
+}
+
+data Record { id: SubscriberId, values: Labels }
+type Records = List<Record> where it.size <= 1_000
+data Batch is Json { subscribers: Records }
+
+fn add(officer: Staff<Text>, request: Request, batch: Batch) -> Response {
+  database.write(request, officer, (state, _) => {
+    defined = state.defined_categories()
+    for record in batch.subscribers {
+      state.add_subscriber(record.id, categories.combination_of(defined, record.values))
+    }
+
+    http.empty(204)
+  })
+}
+
+fn remove(officer: Staff<Text>, request: Request, id: Str) -> Response {
+  database.write(request, officer, (state, _) => {
+    state.remove_subscriber(id)
+    http.empty(204)
+  })
+}
