@@ -2,9 +2,10 @@
 import error
 import server/saved_state { Tx }
 import server/store
-import ./accuracy { Amount }
+import ./accuracy { Amount, Margin }
 import ./budgets { Budgets }
 import ./categories { Categories, Combination, Group }
+import ./questions { Answers, digest, is_affordable }
 import ./subscribers { SubscriberId, Subscribers }
 
 // Analysts have role 0.
@@ -14,6 +15,7 @@ pub type State {
   categories: Categories? = none,
   pub readonly budgets: Budgets = Budgets(),
   subscribers: Subscribers = Subscribers(),
+  answers: Answers = store.Table(),
 }
 
 pub State is store.Tables
@@ -45,12 +47,65 @@ pub fn State.add_subscriber(edit self, id: SubscriberId, combination: Combinatio
 
 pub fn State.remove_subscriber(edit self, id: Str) { @subscribers.remove(id) }
 
+// ## Questions
+
+pub type Outcome = answered(count: Int) | repeated(count: Int) | refused(best_margin: Margin?)
+
+pub fn State.ask(edit self, group: Group, margin: Margin) -> Outcome {
+  // A new answer charges its group and nobody else. Repeats and refusals change nothing.
+  claim if result is :answered(_) {
+    @budgets.is_charged(old @budgets, group, accuracy.price(margin))
+  } else {
+    identical(self, old self)
+  }
+
+  // An answer is kept, and is what its question gets from then on.
+  claim if result is :answered(count) { @answers.row((digest(group), margin)) == count }
+  claim if (old @answers).row((digest(group), margin)) is some(count) {
+    result == :repeated(count)
+  } else {
+    result is not :repeated(_)
+  }
+
+  // These settle whether it's refused and what the refusal says, without naming the subscribers.
+  claim (result is :refused(_)) == not is_affordable(old @budgets, old @answers, group, margin)
+  claim if result is :refused(some(best)) { is_affordable(@budgets, @answers, group, best) }
+  claim if result is :refused(offer) {
+    every other: Margin {
+      if is_affordable(@budgets, @answers, group, other) { offer is some(best) and best <= other }
+    }
+  }
+
+  // A new answer is a count of the group that paid, with the noise of the price that it paid.
+  claim before Subscribers.noisy_count(_, counted, epsilon) {
+    counted == group and epsilon == accuracy.price(margin)
+  }
+
+  claim if result is :answered(count) {
+    last Subscribers.noisy_count returned drawn and drawn == count
+  }
+
+  match questions.decide(@budgets, @answers, group, margin) {
+    :repeat(count) => :repeated(count)
+    :refuse(best_margin) => :refused(best_margin)
+    :charge => {
+      price = accuracy.price(margin)
+      @budgets.charge(group, price)
+      count = @subscribers.noisy_count(group, price)
+      @answers.insert((digest(group), margin), count)
+      :answered(count)
+    }
+  }
+}
+
+// ## Rules
+
 pub State is saved_state.Stored {
   keeps_members = true
 
   fn rules(before: State, after: State, edit tx: Tx) {
     // A new field won't compile until it's listed here. Give it a rule.
-    State { categories, budgets, subscribers } = after
+    State { categories, budgets, subscribers, answers } = after
     is_officer = tx.role >= officer_role
 
     may_define = is_officer and not before.uses_categories()
@@ -73,5 +128,8 @@ pub State is saved_state.Stored {
       (_, was, now) => (was?.spent else 0) <= (now?.spent else 0),
     )
     tx.guard_rule("spending is never forgotten", spending_stays)
+
+    answers_stay = answers.all_old_rows(before.answers, _ => false)
+    tx.guard_rule("an answer is never changed or forgotten", answers_stay)
   }
 }
