@@ -12,6 +12,7 @@ import server/saved_state
 import ./account_routes
 import ./budget_routes
 import ./category_routes
+import ./question_routes
 import ./state { database, officer_role }
 import ./subscriber_routes
 
@@ -20,6 +21,7 @@ fn add_routes(edit router: http.Router<Text>) {
   category_routes.add_routes(edit router)
   budget_routes.add_routes(edit router)
   subscriber_routes.add_routes(edit router)
+  question_routes.add_routes(edit router)
   router.health("/healthz", () => true)
 }
 

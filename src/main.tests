@@ -1,6 +1,10 @@
 // These tests run the real server on a simulated network, disk and clock.
 import json
-import server/scenarios { Reply, TestClient, anonymous, as_user, kill, start }
+import tasks
+import server/scenarios {
+  Reply, TestClient, anonymous, as_user, kill, power_loss, set_disk_fault, start,
+}
+import ./accuracy { Epsilon }
 
 const officer_settings: List<Text> = ["OFFICER_NAME=olga", "OFFICER_PASSWORD=olga password"]
 
@@ -132,5 +136,114 @@ test "a batch of subscribers is saved whole or not at all, and nobody moves" wit
 
     expect officer.delete("/subscribers/+442").status() == 404
     expect officer.delete("/subscribers/+441").status() == 204
+  })
+}
+
+// ## Questions
+
+const everyone = `{}`
+const north = `{"region":["north"]}`
+const south = `{"region":["south"]}`
+const basic = `{"plan":["basic"]}`
+
+// Gives each combination of region and plan a budget of 1, and returns the officer.
+fn set_up() -> TestClient {
+  officer = log_in("olga")
+  expect officer.put("/categories", region_and_plan).status() == 200
+  expect officer.put("/budgets", `{"group":{},"budget":1}`).status() == 200
+  officer
+}
+
+// A margin of 7 costs 0.4.
+fn ask(analyst: TestClient, group: Str, margin: Int = 7) -> Reply {
+  analyst.post("/questions", "\{\"group\":{group},\"margin\":{margin}}")
+}
+
+// What's been spent by north basic, north plus, south basic and south plus.
+fn spending(client: TestClient) -> List<Epsilon> {
+  page = client.get("/budgets")
+  List.filled_by(4, at => json.decode<Epsilon>(page.json_at("budgets.{at}.spent")))
+}
+
+test "an answer is near the true count, and charges only the group" with scenarios {
+  with_server(() => {
+    officer = set_up()
+    _ = add_subscribers(
+      officer,
+      List.filled_by(500, i => ("s{i}", if i < 300 { "north" } else { "south" })),
+    )
+    ann = add_analyst(officer, "ann")
+    answer = ask(ann, north)
+    expect 250 < answer.int_at("count") < 350
+    expect answer.json_at("charged") == "0.400000000"
+    expect spending(ann) == [0.4, 0.4, 0, 0]
+    expect 450 < ask(ann, basic).int_at("count") < 550
+    expect spending(ann) == [0.8, 0.4, 0.4, 0]
+  })
+}
+
+test "a refusal is free, and names the best margin that's then answered" with scenarios {
+  with_server(() => {
+    officer = set_up()
+    expect ask(officer, north, 1).body
+      == `{"error":"over_budget","message":"That group can't afford this margin.","price":2.000000000,"best_margin":3}`
+    expect ask(officer, north, 2).status() == 409
+    for margin in [-1, 0, 50_001] { expect ask(officer, north, margin).status() == 400 }
+    expect ask(officer, `{"regoin":["north"]}`).text_at("field") == "group.regoin"
+    expect spending(officer) == [0, 0, 0, 0]
+    expect ask(officer, north, 3).status() == 200
+
+    _ = officer.put("/budgets", `{"group":{"region":["south"]},"budget":0}`)
+    expect ask(officer, everyone).json_at("best_margin") == "null"
+  })
+}
+
+test "a repeat is identical and free, whoever asks, in any words, whatever has happened since"
+    with scenarios {
+  with_server(() => {
+    officer = set_up()
+    count = ask(add_analyst(officer, "ann"), north, 5_000).int_at("count")
+    spent = spending(officer)
+
+    _ = add_subscribers(officer, [("s1", "north")])
+    expect officer.put("/budgets", "\{\"group\":\{},\"budget\":{spent[0]}}").status() == 200
+    power_loss()
+    start([])
+    set_disk_fault(:full)
+    expect ask(officer, south, 5_000).status() == 507
+
+    repeat = ask(officer, `{"plan":["plus","basic"],"region":["north"]}`, 5_000)
+    expect repeat.int_at("count") == count
+    expect repeat.json_at("charged") == "0.000000000"
+    expect spending(officer) == spent
+  })
+}
+
+test "analysts who ask at once can't overspend" with scenarios {
+  with_server(() => {
+    officer = set_up()
+    analysts = ["ann", "bo", "cy"].map(name => add_analyst(officer, name))
+    groups = [north, basic, everyone]
+    statuses =
+      simulate(only: [], () => tasks.map_index(3, i => ask(analysts[i], groups[i]).status()))
+    expect statuses.sorted() == [200, 200, 409]
+    expect spending(officer)[0] == 0.8
+  })
+}
+
+test "whatever fails, a question that's asked twice at once has one answer and one charge"
+    with scenarios {
+  with_server(() => {
+    officer = set_up()
+    groups = [north, north, south]
+    margin = 1_562  // It's so wide that two draws would hardly ever agree.
+    replies = simulate(() => tasks.map_index(3, i => ask(officer, groups[i], margin)))
+
+    for i, reply in replies {
+      count = ask(officer, groups[i], margin).int_at("count")
+      if reply.end is :status(200) { expect reply.int_at("count") == count }
+    }
+
+    expect spending(officer) == [0.00192; 4]
   })
 }
