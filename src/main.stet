@@ -13,8 +13,12 @@ import ./account_routes
 import ./budget_routes
 import ./category_routes
 import ./question_routes
-import ./state { database, officer_role }
+import ./state { State, database, officer_role }
 import ./subscriber_routes
+import ./subscribers { Subscribers }
+
+// Subscribers are counted only for a question, which pays for it.
+claim never uses Subscribers.noisy_count except [State.ask]
 
 fn add_routes(edit router: http.Router<Text>) {
   account_routes.add_routes(edit router)

@@ -109,27 +109,33 @@ pub State is saved_state.Stored {
     is_officer = tx.role >= officer_role
 
     may_define = is_officer and not before.uses_categories()
-    tx.guard_rule(
+    kept_categories = tx.keeps_rule(
       "only the officer defines categories, before they're used",
       may_define or categories == before.categories,
     )
+    proved require kept_categories
 
     same_budgets = budgets.balances.all_changes(
       before.budgets.balances,
       (_, was, now) => (was?.budget else 0) == (now?.budget else 0),
     )
-    tx.guard_rule("only the officer sets budgets", is_officer or same_budgets)
+    kept_budgets = tx.keeps_rule("only the officer sets budgets", is_officer or same_budgets)
+    proved require kept_budgets
 
     same_subscribers = subscribers.is_unchanged(before.subscribers)
-    tx.guard_rule("only the officer changes subscribers", is_officer or same_subscribers)
+    kept_subscribers =
+      tx.keeps_rule("only the officer changes subscribers", is_officer or same_subscribers)
+    proved require kept_subscribers
 
     spending_stays = budgets.balances.all_changes(
       before.budgets.balances,
       (_, was, now) => (was?.spent else 0) <= (now?.spent else 0),
     )
-    tx.guard_rule("spending is never forgotten", spending_stays)
+    kept_spending = tx.keeps_rule("spending is never forgotten", spending_stays)
+    proved require kept_spending
 
     answers_stay = answers.all_old_rows(before.answers, _ => false)
-    tx.guard_rule("an answer is never changed or forgotten", answers_stay)
+    kept_answers = tx.keeps_rule("an answer is never changed or forgotten", answers_stay)
+    proved require kept_answers
   }
 }
