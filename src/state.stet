@@ -1,4 +1,6 @@
 // The stored data, and the rules that every change to it follows.
+part harms
+
 import error
 import server/saved_state { Tx }
 import server/store

@@ -1,0 +1,61 @@
+// Proofs that the harms which people fear can't happen. Each compares two questions, without
+// relying on how prices or refusals are worked out. Nothing calls them.
+part of state
+
+// An analyst learns nothing about subscribers from a refusal, or from the budgets afterward.
+pub fn refusals_reveal_nothing(
+  take state: State,
+  take others: Subscribers,
+  group: Group,
+  margin: Margin,
+  combination: Combination,
+) -> Bool fails nothing {
+  claim result
+
+  var twin = copy state
+
+  // allow(lost-edit): it's a dry run.
+  twin.subscribers = others
+  outcome = state.ask(group, margin)
+  twin_outcome = twin.ask(group, margin)
+  (outcome == twin_outcome or (outcome is :answered(_) and twin_outcome is :answered(_)))
+    and state.budgets.balance(combination) == twin.budgets.balance(combination)
+}
+
+// Asking again can't average the noise away or use up a budget, whatever the officer has changed.
+pub fn repeats_reveal_nothing(
+  take state: State,
+  take others: Subscribers,
+  new_budgets: Budgets,
+  group: Group,
+  margin: Margin,
+  combination: Combination,
+) -> Bool fails nothing {
+  claim result
+
+  // allow(lost-edit): it's a dry run.
+  :answered(count) = state.ask(group, margin) else return true
+  state.subscribers = others
+  state.budgets = copy new_budgets
+  state.ask(group, margin) == :repeated(count)
+    and state.budgets.balance(combination) == new_budgets.balance(combination)
+}
+
+// Someone else's question about a separate group can't get mine refused.
+pub fn separate_groups_never_interfere(
+  take state: State,
+  mine: Group,
+  my_margin: Margin,
+  theirs: Group,
+  their_margin: Margin,
+) -> Bool fails nothing {
+  claim result
+
+  if mine.combinations.any(combination => theirs.combinations.has(combination)) { return true }
+  var twin = copy state
+
+  // allow(lost-edit): it's a dry run.
+  if twin.ask(mine, my_margin) is :refused(_) { return true }
+  _ = state.ask(theirs, their_margin)
+  state.ask(mine, my_margin) is not :refused(_)
+}
