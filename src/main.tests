@@ -1,9 +1,12 @@
 // These tests run the real server on a simulated network, disk and clock.
 import json
 import tasks
+import server/access_test { Customer }
+import server/request_search
 import server/scenarios {
   Reply, TestClient, anonymous, as_user, kill, power_loss, set_disk_fault, start,
 }
+import server/two_worlds
 import ./accuracy { Epsilon }
 
 const officer_settings: List<Text> = ["OFFICER_NAME=olga", "OFFICER_PASSWORD=olga password"]
@@ -245,5 +248,55 @@ test "whatever fails, a question that's asked twice at once has one answer and o
     }
 
     expect spending(officer) == [0.00192; 4]
+  })
+}
+
+// ## Every route
+// These tests find the routes by themselves, including any that are added later.
+
+fn set_up_people(name: Str) -> Customer {
+  officer = set_up()
+  (analyst, spare) = (add_analyst(officer, name), add_analyst(officer, "{name}-spare"))
+  _ = add_subscribers(officer, [("{name}-subscriber", "north")])
+  group = `{"region":["north","south"],"plan":["basic","plus"]}`
+  _ = officer.put("/budgets", "\{\"group\":{group},\"budget\":1}")
+  _ = ask(analyst, group)
+  change =
+    json.object().put("old_password", "{name}-new password").put("new_password", "a better one")
+  _ = add_analyst(officer, "{name}-new").post("/password", change.finish())
+  Customer {
+    people: [officer, analyst],
+    refused: [(analyst, "POST PUT DELETE /* except /questions /login /logout /password")],
+    leavers: [(spare, officer.new_request("DELETE", "/analysts/{name}-spare", ""))],
+  }
+}
+
+test "strangers get nothing, and analysts can only ask" with scenarios {
+  set_time_limit(5m)
+
+  // There's one telecom, whose people all share the same data.
+  access_test.run(with_server, set_up_people, [:shared("/*")])
+}
+
+test "no sequence of requests breaks a rule" (seed: request_search.Seed) with scenarios {
+  request_search.run(with_server, seed, set_up_people)
+}
+
+test "an analyst who can't pay can't tell whether someone is a subscriber" with scenarios {
+  two_worlds.run(with_server, worlds => {
+    officer = set_up()
+    ann = add_analyst(officer, "ann")
+    _ = officer.put("/budgets", `{"group":{"region":["north"]},"budget":0}`)
+    _ = worlds.secretly(
+      owner: officer,
+      outsiders: [ann, anonymous()],
+      () => add_subscribers(officer, [("s1", "north")]),
+    )
+
+    for group in [north, basic, everyone] { expect ask(ann, group).status() == 409 }
+    expect ann.delete("/subscribers/s1").status() == 403
+
+    // The officer can tell, and this batch saves nothing in either world.
+    _ = add_subscribers(officer, [("s1", "south"), ("s2", "nowhere")])
   })
 }

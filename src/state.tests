@@ -26,6 +26,73 @@ test "a refusal offers the best margin, whether it's new or was already answered
   expect state.ask(plans(["a"]), 1) == :refused(2)
 }
 
+// ## A plain model
+
+// Few groups and margins, so that steps often overlap. A mask has a bit for each plan.
+type Mask = Int where 1 <= it <= 7
+type FewMargins = Int where 1 <= it <= 8
+type Tenths = Int where 0 <= it <= 30
+type Step = ask(Mask, FewMargins) | set_budget(Mask, Tenths) | add_subscriber(Mask)
+
+// Amounts are in billionths, and answers are kept by mask and margin.
+type Model { budgets: [Int; 3], spent: [Int; 3], answers: Map<(Int, Int), Int> = Map() }
+
+const plan_names: List<Text> = ["a", "b", "c"]
+
+fn members_of(mask: Mask) -> List<Int> { [0, 1, 2].filter(plan => ((mask >> plan) & 1) == 1) }
+fn group_of(mask: Mask) -> Group { plans(members_of(mask).map(plan => plan_names[plan])) }
+fn model_price(margin: Int) -> Int { (6_000_000_000 + 2 * margin) / (2 * margin + 1) }
+
+fn Model.allows(self, mask: Mask, margin: Int) -> Bool {
+  @answers.has((mask, margin))
+    or members_of(mask).all(plan => @spent[plan] + model_price(margin) <= @budgets[plan])
+}
+
+fn Model.best_margin(self, mask: Mask) -> Margin? {
+  for margin in 1..=50_000 {
+    if @allows(mask, margin) { return margin }
+  }
+
+  none
+}
+
+fn Model.check(edit self, mask: Mask, margin: Int, outcome: Outcome) {
+  if @answers.get((mask, margin)) is some(count) {
+    expect outcome == :repeated(count)
+  } else if @allows(mask, margin) {
+    :answered(count) = outcome else panic("an affordable question got no new answer")
+    @answers[(mask, margin)] = count
+    for plan in members_of(mask) { @spent[plan] += model_price(margin) }
+  } else {
+    expect outcome == :refused(@best_margin(mask))
+  }
+}
+
+test "any history matches a model that knows nothing of subscribers" (steps: List<Step>) {
+  var state = with_budget(2), model = Model { budgets: [2_000_000_000; 3], spent: [0; 3] }
+  for at, step in steps {
+    match step {
+      :ask(mask, margin) => model.check(mask, margin, state.ask(group_of(mask), margin))
+      :add_subscriber(mask) => state.add_subscriber("s{at}", members_of(mask)[0])
+      :set_budget(mask, tenths) => {
+        budget = accuracy.Epsilon.units(tenths * 100_000_000)
+        if members_of(mask).any(plan => model.spent[plan] > budget.units) {
+          expect state.set_budget(group_of(mask), budget) fails error.Error { status: 409, .. }
+        } else {
+          state.set_budget(group_of(mask), budget)
+          for plan in members_of(mask) { model.budgets[plan] = budget.units }
+        }
+      }
+    }
+
+    for plan in 0..3 {
+      balance = state.budgets.balance(plan)
+      expect balance.budget.units == model.budgets[plan]
+      expect balance.spent.units == model.spent[plan]
+    }
+  }
+}
+
 // ## Rules
 // The routes never break a rule, so only these tests would notice if one were weakened.
 
