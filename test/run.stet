@@ -1,22 +1,106 @@
-// Checks the built server, with real sockets and files. It runs in an empty folder, with the
-// program's path in PROGRAM, a free port in PORT, and its address in URL.
+// Runs the largest requests through the built server, with real sockets, files and randomness. It
+// starts in an empty folder, with the program's path in PROGRAM, a free port in PORT, and its
+// address in URL.
 import exec
+import json { Json }
 import settings
 import web
+
+type Epsilon = Decimal(9)
+
+data Login is Json { name: Text, password: Text }
+data Session is Json { token: Text }
+data Category { name: Text, values: List<Text> }
+data Definition is Json { categories: List<Category> }
+data Record { id: Text, values: Map<Text, Text> }
+data Batch is Json { subscribers: List<Record> }
+data NewBudget is Json { group: Map<Text, List<Text>>, budget: Epsilon }
+data Question is Json { group: Map<Text, List<Text>>, margin: Int }
+data Answer is Json { count: Int, charged: Epsilon }
+data BudgetLine { spent: Epsilon }
+data BudgetPage is Json { budgets: List<BudgetLine> }
+
+const name: Literal = "olga"
+const password: Literal = "a long password"
+const batch_count = 20
 
 // Starts the server, and waits until it says that it's ready.
 fn start() -> exec.Child {
   program = settings.program("PROGRAM") else panic("PROGRAM isn't set")
-  options = exec.Start { output: :pipe, error: :inherit, overrides: exec.any_environment() }
+  options = exec.Start {
+    output: :pipe,
+    error: :inherit,
+    overrides: exec.any_environment(),
+    settings: [
+      exec.EnvVar { name: "OFFICER_NAME", value: "{name}" },
+      exec.EnvVar { name: "OFFICER_PASSWORD", value: "{password}" },
+    ],
+  }
+
   :started(server) = exec.start(program, options) else panic("the server didn't start")
   if Exec.stream(server, :output)?.next() is none { panic("the server didn't start") }
   server
 }
 
+fn longest_name(number: Int) -> Text { number.zero_pad(64) }
+
+// 16 categories, with 10,000 combinations.
+fn largest_categories() -> List<Category> {
+  List.filled_by(16, at => {
+    size = match at {
+      0 => 1_000
+      1 => 10
+      else => 1
+    }
+
+    Category { name: longest_name(at), values: List.filled_by(size, i => longest_name(i)) }
+  })
+}
+
+fn full_batch(categories: [Category], first_id: Int) -> Batch {
+  subscribers = List.filled_by(1_000, i => {
+    values =
+      Map.of(categories, category => (category.name, category.values[i % category.values.size]))
+    Record { id: longest_name(first_id + i), values }
+  })
+
+  Batch { subscribers }
+}
+
 fn main() {
   url = settings.url("URL") else panic("URL isn't set")
-  api = web.Client { site: web.site(url) }
+  var api = web.Client { site: web.site(url) }, server = start()
+  token = api.post_json<Session>("/login", json.encode(Login { name, password })).token
+  api.auth = web.bearer_from_secret(copy token, url)
+
+  categories = largest_categories()
+  group = Map.of(categories, category => (category.name, category.values))
+  definition = json.encode(Definition { categories })
+  _ = api.request("/categories", web.Request { method: "PUT", body: :json(definition) })
+  budget = json.encode(NewBudget { group, budget: 100_000 })
+  _ = api.request("/budgets", web.Request { method: "PUT", body: :json(budget) })
+  for batch in 0..batch_count {
+    _ = api.post("/subscribers", :json(json.encode(full_batch(categories, batch * 1_000))))
+  }
+
+  questions = [1, 49_998, 49_999, 50_000].map(margin => Question { group, margin })
+  answers = questions.map(question => api.post_json<Answer>("/questions", json.encode(question)))
+
+  // Honest noise fails each of these less than once in a trillion runs.
+  true_count = batch_count * 1_000
+  if (answers[0].count - true_count).abs() > 20 { panic("the sharp answer is far off") }
+  if answers.all(answer => answer.count == true_count) { panic("the answers have no noise") }
+
+  // The answers and the charges are really on the disk.
+  _ = exec.stop(server, :kill, 0s)
   server = start()
-  _ = api.get("/healthz")
+  for at, question in questions {
+    repeat = api.post_json<Answer>("/questions", json.encode(question))
+    if repeat.count != answers[at].count or repeat.charged != 0 { panic("an answer is lost") }
+  }
+
+  charged = answers.sum(answer => answer.charged)
+  page = api.get_json<BudgetPage>("/budgets?from=9000&limit=1000")
+  if page.budgets.count(line => line.spent == charged) != 1_000 { panic("a charge is lost") }
   if exec.stop(server, :term, 10s) is not :exited(0) { panic("the server didn't stop cleanly") }
 }
