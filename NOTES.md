@@ -19,3 +19,12 @@
 6. A sharper answer costs more, and every answer has as much noise as its price calls for.
 7. Only the privacy officer changes categories, budgets and subscribers. Analysts learn about
    subscribers only through noisy counts.
+
+## Other rules that a user would notice
+- The same group at another margin is a new question, and is charged in full, even if it's wider.
+- Budgets and answers are shared by everyone. Removing an analyst refunds nothing.
+- The officer's questions are charged like anyone's, and the officer can't be removed.
+- A batch of subscribers is saved whole or not at all. Sending the same record again does nothing.
+- A group that names an unknown category or value, repeats a value or lists none gets 400.
+- Names of categories and values are compared exactly, including their case.
+- When the disk or memory is full, a new question gets 507 and isn't charged.

@@ -2,3 +2,79 @@
 
 An HTTP service that answers counting questions about subscribers with added noise, and charges a
 privacy budget only to the groups that each question touches.
+
+## Running it
+
+    stet build
+    OFFICER_NAME=olga OFFICER_PASSWORD='a long password' tmp/main
+
+Those two settings create the privacy officer's account. It listens on `HOST` and `PORT`
+(127.0.0.1:8080), and keeps its data in the folder `DATA` (data/).
+
+The officer sets things up, and then an analyst asks:
+
+    call() { curl -s -w '\n' -X "$2" "127.0.0.1:8080$3" -H "Authorization: Bearer $1" --json "$4"; }
+    login() { curl -s 127.0.0.1:8080/login --json "$1" | sed 's/.*"token":"\([^"]*\)".*/\1/'; }
+
+    olga=$(login '{"name":"olga","password":"a long password"}')
+    call $olga PUT /categories '{"categories":[{"name":"region","values":["north","south"]},
+                                               {"name":"plan","values":["basic","plus"]}]}'
+    call $olga PUT /budgets '{"group":{},"budget":1}'
+    call $olga POST /subscribers '{"subscribers":[{"id":"s1","values":{"region":"north","plan":"plus"}}]}'
+    call $olga POST /analysts '{"name":"ann","password":"another password"}'
+
+    ann=$(login '{"name":"ann","password":"another password"}')
+    call $ann POST /questions '{"group":{"region":["north"]},"margin":7}'
+    # {"count":3,"margin":7,"charged":0.400000000}, where the count is 1 plus noise
+    call $ann POST /questions '{"group":{"plan":["plus"]},"margin":2}'
+    # {"error":"over_budget","message":"…","price":1.200000000,"best_margin":5}
+
+## Questions and budgets
+
+- A **combination** is one value of each category. Its budget is an ε of differential privacy, and
+  is 0 until the officer sets it. A budget much over 1 protects people very little.
+- A **group** lists the wanted values of some categories. `{}` is everyone.
+- A **margin** is the accuracy: at least 95% of answers are within that many subscribers of the true
+  count. It costs 6 / (2 × margin + 1), which each combination in the group pays. The noise is
+  discrete Laplace, so a count can be negative.
+- A **repeat** covers the same combinations at the same margin, whoever asks and however it's
+  worded. It gets the first count, even if the subscribers have changed, and `charged` is 0.
+- A **refusal** is a 409. Its `best_margin` is the smallest that would be answered, which may be a
+  free repeat, or null if none would.
+
+| Route | Who | Details |
+|-|-|-|
+| `POST /login`, `POST /logout` | all | |
+| `POST /password` | all | Takes `old_password` and `new_password` |
+| `POST /questions` | all | Margins are 1 to 50,000 |
+| `GET /categories` | all | |
+| `GET /budgets?from=0&limit=100` | all | Each combination's budget and spending. `next` is the next `from` |
+| `PUT /categories` | officer | Up to 16 categories of 1,000 values, and 10,000 combinations. Fixed once they're in use |
+| `PUT /budgets` | officer | Sets it for each combination in the group: from what's spent to 100,000, with 9 decimals |
+| `POST /subscribers`, `DELETE /subscribers/:id` | officer | Up to 1,000 in a batch. Records can't be read back |
+| `POST /analysts`, `DELETE /analysts/:name` | officer | |
+| `GET /healthz` | anyone | |
+
+## How sure it is
+
+**Proved,** trusting the store library:
+- No combination's spending exceeds its budget, or ever goes down.
+- A new answer charges its price to exactly the combinations of its group. Repeats and refusals
+  change nothing. A question about a separate group can't get yours refused.
+- A stored answer never changes, and asking its question again returns it.
+- A well-formed question is refused just when it's new and one of its combinations can't pay. With
+  any other subscribers, the refusal and the charges would be the same.
+- A refusal's best margin would be answered, and no sharper one would. Sharper margins cost more.
+- Noisy counts are made only for questions, with the group that paid and the price that it paid.
+- No route lets an analyst change categories, budgets or subscribers. The store also checks that on
+  every change, along with the rules that spending and answers stay.
+
+**Only tested:**
+- Counting, the noise's distribution, and the 95% promise.
+- Matching the names of values to combinations, and recognizing a reworded question. Different
+  groups are told apart by SHA-256.
+- Sign-in, the HTTP replies, and that they don't give subscribers away.
+- Simultaneous questions, crashes and full disks.
+
+**Not covered:** the time that a new answer takes isn't hidden, and restoring an old backup forgets
+the spending and answers since it was made.
