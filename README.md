@@ -74,7 +74,7 @@ The officer sets things up, and then an analyst asks:
 - Matching the names of values to combinations, and recognizing a reworded question. Different
   groups are told apart by SHA-256.
 - Sign-in, the HTTP replies, and that they don't give subscribers away.
-- Simultaneous questions, crashes and full disks.
+- That an answer is sent only once its charge is saved, despite races, crashes and full disks.
 
 **Not covered:** the time that a new answer takes isn't hidden, and restoring an old backup forgets
 the spending and answers since it was made.

@@ -42,6 +42,9 @@ pub fn Subscribers.remove(edit self, id: Str) {
 }
 
 pub fn Subscribers.noisy_count(self, group: Group, price: Price) -> Int {
+  claim before noise.draw(epsilon) { epsilon == price }
+  claim noise.draw.calls.size == 1
+
   group.combinations.sum(combination => @records.count_by(it => it.combination, combination))
     + noise.draw(price)
 }

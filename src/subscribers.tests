@@ -19,3 +19,12 @@ test "a count is centered on the group's size, with each subscriber counted once
   expect mean_count(subscribers, plans(["a", "b"])) == 3.0
   expect mean_count(subscribers, plans(["c"])) == 0.0
 }
+
+test "about one count in twenty is outside the margin that was paid for" {
+  var subscribers = Subscribers()
+  subscribers.add("s1", 0)
+  margin = accuracy.Margin(each(5, 500))
+  counts =
+    List.filled_by(10_000, _ => subscribers.noisy_count(plans(["a"]), accuracy.price(margin)))
+  expect 380 < counts.count(count => (count - 1).abs() > margin) < 600
+}
