@@ -1,5 +1,7 @@
 // The subscriber records. The table is private, and no function here gives out a record or an exact
 // count, so keep this module small.
+part proofs/counting
+
 import error
 import server/store
 import ./accuracy { Price }
@@ -29,6 +31,11 @@ pub fn Subscribers.new() -> Subscribers { Subscribers {} }
 // Adding the same record again does nothing, so nobody is counted twice. A move is refused, since
 // it would expose the subscriber to the spending of two combinations.
 pub fn Subscribers.add(edit self, id: SubscriberId, combination: Combination) {
+  claim fails == ((old @records).row(id) is some(current) and current != combination)
+  claim if succeeds {
+    @records.row(id) == combination and @records.differs_only_at(old @records, id)
+  }
+
   if @records.get(id) is some(current) and current != combination {
     fail error.conflict("A subscriber can't move to another combination.", code: "subscriber_moved")
   }
@@ -37,14 +44,24 @@ pub fn Subscribers.add(edit self, id: SubscriberId, combination: Combination) {
 }
 
 pub fn Subscribers.remove(edit self, id: Str) {
+  claim fails == ((old @records).row(id) is none)
+  claim if succeeds {
+    @records.row(id) is none and @records.differs_only_at(old @records, id)
+  }
+
   if not @records.has(id) { fail error.not_found() }
   @records.remove(id)
 }
 
 pub fn Subscribers.noisy_count(self, group: Group, price: Price) -> Int {
+  // It's the group's size plus one draw of noise at that price.
   claim before noise.draw(epsilon) { epsilon == price }
   claim noise.draw.calls.size == 1
+  claim if @is_countable() {
+    last noise.draw returned drawn and result == @size_of(group) + drawn
+  }
 
+  proof index_counts_add_up(self, group.combinations)
   group.combinations.sum(combination => @records.count_by(it => it.combination, combination))
     + noise.draw(price)
 }
@@ -54,3 +71,15 @@ pub fn Subscribers.is_empty(self) -> Bool { @records.size() == 0 }
 pub fn Subscribers.is_unchanged(self, before: Subscribers) -> Bool {
   @records.all_changes(before.records, (_, _, _) => false)
 }
+
+// ## Terms for claims
+
+// How many of the records are in the group. It doesn't use the index, which the code does.
+pub spec fn Subscribers.size_of(self, group: Group) -> Int {
+  @records.entries().count(record => group.combinations.has(record.1))
+}
+
+// An index stops counting here, far beyond what fits in memory.
+const max_index_count = 1 << 50
+
+pub spec fn Subscribers.is_countable(self) -> Bool { @records.entries().size <= max_index_count }
