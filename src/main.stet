@@ -17,8 +17,11 @@ import ./state { State, database, officer_role }
 import ./subscriber_routes
 import ./subscribers { Subscribers }
 
-// Subscribers are counted only for a question, which pays for it.
+// Subscribers are counted only for a question, in the change that saves its charge. That change's
+// own claims are in question_routes.stet.
 claim never uses Subscribers.noisy_count except [State.ask]
+claim never uses State.ask except [question_routes.ask]
+claim before Subscribers.noisy_count inside saved_state.Database.write { true }
 
 fn add_routes(edit router: http.Router<Text>) {
   account_routes.add_routes(edit router)

@@ -1,19 +1,40 @@
 // Asking for a count.
 import json { Json }
 import server/http { Request, Response, SignedIn }
+import server/saved_state { Database }
 import server/verbs { Verbs }
 import ./accuracy { Epsilon, Margin }
 import ./categories { Filter }
 import ./state { Outcome, database }
+import ./subscribers { Subscribers }
 
 pub fn add_routes(edit router: http.Router<Text>) { router.write("POST /questions", ask) }
 
 // `group` has no default, so that leaving it out can't charge everyone by accident.
 data Question is Json { group: Filter, margin: Margin }
 
-// The charge and the answer are one change, which is saved before the answer is sent.
+// The charge and the answer are one change, which is saved before the answer is sent. This is the
+// only function that may ask (see main.stet). The claims inside the change are what tie a count to
+// the saved data, and wouldn't cover a second `database.write`, so don't add one.
 fn ask(caller: SignedIn<Text>, request: Request, question: Question) -> Response {
-  database.write(request, caller, (state, _) => {
+  // The only reply is the one that the store returns once it has saved the change.
+  claim if succeeds {
+    last Database.write returned saved and identical(result, saved)
+  }
+
+  database.write(request, caller, (state, tx) => {
+    // A count is drawn only if the state that's saved has both its charge and the count itself. The
+    // store would discard the change after a failure, an error's status or a rollback.
+    claim Subscribers.noisy_count.calls.size <= 1
+    claim every Subscribers.noisy_count(_, counted, price) returned count {
+      state.budgets.is_charged((old state).budgets, counted, price)
+        and state.answer_to(counted, question.margin) == count
+        and succeeds
+        and result.status == 200
+    }
+
+    claim if tx.saves_nothing() { (old tx).saves_nothing() }
+
     group = categories.select(state.defined_categories(), question.group)
     respond(state.ask(group, question.margin), question.margin)
   })

@@ -53,6 +53,10 @@ pub fn State.remove_subscriber(edit self, id: Str) { @subscribers.remove(id) }
 
 pub type Outcome = answered(count: Int) | repeated(count: Int) | refused(best_margin: Margin?)
 
+pub spec fn State.answer_to(self, group: Group, margin: Margin) -> Int? {
+  @answers.row((digest(group), margin))
+}
+
 pub fn State.ask(edit self, group: Group, margin: Margin) -> Outcome {
   // A new answer charges its group and nobody else. Repeats and refusals change nothing.
   claim if result is :answered(_) {
@@ -62,8 +66,8 @@ pub fn State.ask(edit self, group: Group, margin: Margin) -> Outcome {
   }
 
   // An answer is kept, and is what its question gets from then on.
-  claim if result is :answered(count) { @answers.row((digest(group), margin)) == count }
-  claim if (old @answers).row((digest(group), margin)) is some(count) {
+  claim if result is :answered(count) { @answer_to(group, margin) == count }
+  claim if (old self).answer_to(group, margin) is some(count) {
     result == :repeated(count)
   } else {
     result is not :repeated(_)
