@@ -5,7 +5,7 @@ import server/saved_state { Database }
 import server/verbs { Verbs }
 import ./accuracy { Epsilon, Margin }
 import ./categories { Filter }
-import ./state { Outcome, database }
+import ./state { Outcome, State, database }
 import ./subscribers { Subscribers }
 
 pub fn add_routes(edit router: http.Router<Text>) { router.write("POST /questions", ask) }
@@ -35,6 +35,16 @@ fn ask(caller: SignedIn<Text>, request: Request, question: Question) -> Response
 
     claim if tx.saves_nothing() { (old tx).saves_nothing() }
 
+    // Every well-formed question is asked as it was sent, and only its outcome shapes the reply.
+    claim succeeds == ((old state).group_of(question.group) is not none)
+    claim before State.ask(current, _, _) { identical(current, old state) }
+    claim if succeeds {
+      last State.ask(_, asked, margin) returned outcome
+        and asked == (old state).group_of(question.group)
+        and margin == question.margin
+        and identical(result, respond(outcome, margin))
+    }
+
     group = categories.select(state.defined_categories(), question.group)
     respond(state.ask(group, question.margin), question.margin)
   })
@@ -46,6 +56,14 @@ data Refusal { error: Text, message: Text, price: Epsilon, best_margin: Margin? 
 Refusal is Json { writes_null = true }
 
 fn respond(outcome: Outcome, margin: Margin) -> Response {
+  // What a client reads is the outcome, with the amount that was charged for it.
+  claim result.status == if outcome is :refused(_) { 409 } else { 200 }
+  claim result.bytes() is some(body) and match outcome {
+    :answered(count) => json.spells(body, Answer { count, margin, charged: accuracy.price(margin) })
+    :repeated(count) => json.spells(body, Answer { count, margin, charged: 0 })
+    :refused(best) => json.try_decode<Refusal>(body) is some(sent) and sent.best_margin == best
+  }
+
   price = accuracy.price(margin)
   match outcome {
     :answered(count) => http.json_of(200, Answer { count, margin, charged: price })

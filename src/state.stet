@@ -6,7 +6,7 @@ import server/saved_state { Tx }
 import server/store
 import ./accuracy { Amount, Margin }
 import ./budgets { Budgets }
-import ./categories { Categories, Combination, Group }
+import ./categories { Categories, Combination, Filter, Group }
 import ./questions { Answers, digest, is_affordable }
 import ./subscribers { SubscriberId, Subscribers }
 
@@ -53,6 +53,11 @@ pub fn State.remove_subscriber(edit self, id: Str) { @subscribers.remove(id) }
 
 pub type Outcome = answered(count: Int) | repeated(count: Int) | refused(best_margin: Margin?)
 
+// For claims: the group that a filter covers, or none if it isn't a filter of these categories.
+pub fn State.group_of(self, filter: Filter) -> Group? {
+  categories.select(try @categories, filter) catch _ { return none }
+}
+
 pub spec fn State.answer_to(self, group: Group, margin: Margin) -> Int? {
   @answers.row((digest(group), margin))
 }
@@ -83,8 +88,8 @@ pub fn State.ask(edit self, group: Group, margin: Margin) -> Outcome {
   }
 
   // A new answer is a count of the group that paid, with the noise of the price that it paid.
-  claim before Subscribers.noisy_count(_, counted, epsilon) {
-    counted == group and epsilon == accuracy.price(margin)
+  claim before Subscribers.noisy_count(records, counted, epsilon) {
+    identical(records, old @subscribers) and counted == group and epsilon == accuracy.price(margin)
   }
 
   claim if result is :answered(count) {
