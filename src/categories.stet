@@ -93,6 +93,8 @@ pub type Filter = Map<Text, Set<Text>>
 
 // The combinations that a filter covers. Filters that cover the same ones give equal groups.
 pub type Group { pub readonly combinations: List<Combination> }
+  claim @combinations.size <= max_combinations
+  claim every combination in @combinations { 0 <= combination < max_combinations }
   claim every j in 0..@combinations.size {
     every i in 0..j { @combinations[i] < @combinations[j] }
   }

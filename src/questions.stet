@@ -5,7 +5,7 @@ import sha256
 import server/store
 import ./accuracy { Margin }
 import ./budgets { Budgets }
-import ./categories { Group }
+import ./categories { Combination, Group }
 
 // Stands for a group in a key, which its list of combinations would be too long for.
 pub type Digest = Text
@@ -13,10 +13,17 @@ pub type Digest = Text
 // The count that was given for each question, which is a group and a margin.
 pub type Answers = store.Table<(Digest, Margin), Int>
 
-// Digests are saved, so changing this would make every earlier question look new.
 pub fn digest(group: Group) -> Digest {
+  claim never panics
+  claim terminates
+
+  digest_combinations(group.combinations)
+}
+
+// Digests are saved, so changing this would make every earlier question look new.
+pub fn digest_combinations(combinations: [Combination]) -> Digest {
   var bytes = List<u8>()
-  for combination in group.combinations { bytes.put_be32(u32(combination)) }
+  for combination in combinations { bytes.put_be32(u32(combination)) }
   codec.hex(sha256.sha256(bytes))
 }
 

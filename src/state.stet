@@ -1,5 +1,5 @@
 // The stored data, and the rules that every change to it follows.
-part harms
+part accounting, harms
 
 import error
 import server/saved_state { Tx }
@@ -148,5 +148,10 @@ pub State is saved_state.Stored {
     answers_stay = answers.all_old_rows(before.answers, _ => false)
     kept_answers = tx.keeps_rule("an answer is never changed or forgotten", answers_stay)
     proved require kept_answers
+
+    tx.guard_rule("spending matches the answers", after.payments_match_answers(before))
+    if not tx.skips_proof {
+      proved require after.pays_just_for_answers(before)
+    }
   }
 }

@@ -126,3 +126,36 @@ test "not even the officer can erase spending, answers or categories in use" {
   expect not is_allowed(before, officer_role, state => state.answers.put(key, 1_000_000))
   expect not is_allowed(before, officer_role, state => { state.categories = none })
 }
+
+// A margin of 7 costs 0.4. A mask of 0 leaves out the answer or the charge.
+test "an answer and a charge are allowed only together, for the same group at the right price" {
+  (role, answered, charged) = (each(analyst_role, officer_role), each(0..8), each(0..8))
+  price: accuracy.Price = each(0.399999999, 0.4, 0.400000001)
+  var before = with_budget(1)
+  _ = before.ask(plans(["a", "b"]), 100)
+  allowed = is_allowed(before, role, state => {
+    if answered > 0 { state.answers.insert((digest(group_of(answered)), 7), 12) }
+    if charged > 0 { state.budgets.charge(group_of(charged), price) }
+  })
+
+  expect allowed == (answered == charged and (charged == 0 or price == 0.4))
+}
+
+test "each combination has to pay the whole price, in whatever order" {
+  price: accuracy.Price = each(0.3, 0.4, 0.5)
+  allowed = is_allowed(with_budget(1), analyst_role, state => {
+    state.budgets.charge(plans(["b"]), price)
+    state.budgets.charge(plans(["a"]), 0.8 - price)
+    state.answers.insert((digest(plans(["a", "b"])), 7), 12)
+  })
+
+  expect allowed == (price == 0.4)
+}
+
+test "a paid answer can't bring a free one with it" {
+  free = (digest(plans([each("a", "b")])), Margin(each(6, 8)))
+  expect not is_allowed(with_budget(1), officer_role, state => {
+    _ = state.ask(plans(["a"]), 7)
+    state.answers.insert(free, 12)
+  })
+}
