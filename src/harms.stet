@@ -22,6 +22,39 @@ pub fn refusals_reveal_nothing(
     and state.budgets.balance(combination) == twin.budgets.balance(combination)
 }
 
+// That stays true after any number of questions, though the stored counts come to differ as well as
+// the subscribers. Two states that look alike give the same refusal, and still look alike after it.
+pub fn histories_reveal_nothing(
+  take state: State,
+  take twin: State,
+  group: Group,
+  margin: Margin,
+) -> ProofOnly<Bool> fails nothing {
+  claim result
+
+  spec were_alike = state.looks_like(twin)
+
+  // allow(lost-edit): it's a dry run.
+  (outcome, twin_outcome) = (state.ask(group, margin), twin.ask(group, margin))
+  is_same_but_for_count = match (outcome, twin_outcome) {
+    (:answered(_), :answered(_)) | (:repeated(_), :repeated(_)) => true
+    else => outcome == twin_outcome
+  }
+
+  proof_only(not were_alike or (is_same_but_for_count and state.looks_like(twin)))
+}
+
+// Whether both have the same budgets and spending, and have answered the same questions.
+spec fn State.looks_like(self, twin: State) -> Bool {
+  same_balances = every combination: Combination {
+    @budgets.balance(combination) == twin.budgets.balance(combination)
+  }
+
+  same_balances and every question: (questions.Digest, Margin) {
+    (@answers.row(question) is none) == (twin.answers.row(question) is none)
+  }
+}
+
 // Asking again can't average the noise away or use up a budget, whatever the officer has changed.
 pub fn repeats_reveal_nothing(
   take state: State,

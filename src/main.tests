@@ -300,3 +300,38 @@ test "an analyst who can't pay can't tell whether someone is a subscriber" with 
     _ = add_subscribers(officer, [("s1", "south"), ("s2", "nowhere")])
   })
 }
+
+test "after paid answers, refusals and budgets are the same whoever the subscribers are"
+    with scenarios {
+  set_time_limit(5m)
+
+  // A made-up question could be answered, so the scene has its own.
+  two_worlds.run(with_server, except: ["POST /questions"], scene: worlds => {
+    officer = set_up()
+    ann = add_analyst(officer, "ann")
+    _ = worlds.secretly(
+      owner: officer,
+      outsiders: [ann, anonymous()],
+      () => add_subscribers(officer, [("s1", "north")]),
+    )
+
+    // Counts that cover the north are meant to differ, so Ann only gets one of the south.
+    expect ask(officer, north).status() == 200
+    expect ask(officer, basic).status() == 200
+    expect ask(ann, south, 12).json_at("charged") == "0.240000000"
+    expect spending(ann) == [0.8, 0.4, 0.64, 0.24]
+
+    // The best margin is one that someone has paid for, or else what's left would buy.
+    for (group, best) in [(north, 7), (basic, 7), (south, 8), (everyone, 15)] {
+      for margin in [1, best - 1] { expect ask(ann, group, margin).int_at("best_margin") == best }
+    }
+
+    // This leaves north basic with nothing.
+    expect ask(officer, north, 37).status() == 200
+    expect officer.put("/budgets", "\{\"group\":{north},\"budget\":0.88}").status() == 200
+    expect ask(ann, everyone, 50_000).json_at("best_margin") == "null"
+    expect ask(ann, north, 50_000).int_at("best_margin") == 7
+    expect spending(ann) == [0.88, 0.48, 0.64, 0.24]
+    worlds.also_get(["/budgets?limit=1", "/budgets?from=1&limit=2"])
+  })
+}
