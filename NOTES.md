@@ -1,6 +1,11 @@
 # Notes
 
 ## Open questions
+- **Does rule 4 have to hold on a server that's out of room?** It doesn't today. Subscribers use
+  memory and disk, so they help to decide when new questions start to get 507. Answering without
+  saving would break rules 1 and 3, and using the store's reserve would only put it off. Closing it
+  takes fixed limits on subscribers and answers, with room set aside for both, and the spec gives
+  none. README.md says what leaks.
 - **What happens when a subscriber moves to another combination?** Budgets belong to combinations,
   so someone who moved would be exposed by the spending of both. The safer choice is kept: a move
   is refused. The officer can still remove the subscriber and add them again, and then accepts that
@@ -12,7 +17,8 @@
 ## Rules that must always hold
 1. No combination ever spends more than its budget, and spending is never forgotten.
 2. A question charges each combination that it covers the price of its accuracy, and charges no
-   other. A refused question charges nothing.
+   other. A refused question charges nothing. No count is sent unless its charge is saved, and
+   nothing is charged without a stored answer.
 3. Repeating a question returns the identical answer for free.
 4. Whether a question is refused, and what the refusal says, never depends on the subscribers.
 5. A refusal reports the best accuracy that would be answered.

@@ -76,5 +76,15 @@ The officer sets things up, and then an analyst asks:
 - Sign-in, the HTTP replies, and that they don't give subscribers away.
 - That an answer is sent only once its charge is saved, despite races, crashes and full disks.
 
-**Not covered:** the time that a new answer takes isn't hidden, and restoring an old backup forgets
-the spending and answers since it was made.
+**Not covered:**
+- **A server that's out of room breaks the rule that refusals never depend on the subscribers** (rule
+  4 in NOTES.md). That's proved only of the refusals for a budget or a malformed question. When the
+  disk is full, or three quarters of the memory limit (`STET_MEMORY`) is in use, an affordable new
+  question gets 507, and with memory that short any request may get 503. Subscribers take room, so
+  an analyst who knows the machine's size could estimate their total from when that starts, without
+  paying. Analysts' answers take room too, so they can bring it about. Keep well clear of both
+  limits: by hand, about 1.3 million subscribers filled a limit of 64 MB.
+- A 5xx reply's `x-request-id` has a running number of requests. It can show that the officer sent
+  something, though not what.
+- The time that a new answer takes isn't hidden, and nor is a failure for taking too long.
+- Restoring an old backup forgets the spending and answers since it was made.

@@ -335,3 +335,39 @@ test "after paid answers, refusals and budgets are the same whoever the subscrib
     worlds.also_get(["/budgets?limit=1", "/budgets?from=1&limit=2"])
   })
 }
+
+// Subscribers help to fill a real disk, which this doesn't hide. See the open question in NOTES.md.
+test "a full disk stops only new answers, and its replies say nothing more about subscribers"
+    with scenarios {
+  two_worlds.run(with_server, except: ["POST /questions"], scene: worlds => {
+    officer = set_up()
+    ann = add_analyst(officer, "ann")
+
+    // A 507's x-request-id counts requests, so the officer sends one batch in each world.
+    _ = worlds.secretly_either(
+      owner: officer,
+      outsiders: [ann],
+      first: () => add_subscribers(officer, [("s1", "north")]),
+      second: () => add_subscribers(officer, []),
+    )
+
+    count = ask(ann, south).int_at("count")
+    refusal = ask(ann, everyone, 1)
+    expect refusal.int_at("best_margin") == 5
+
+    set_disk_fault(:full)
+    for group in [north, north, everyone] {
+      unsaved = ask(ann, group)
+      expect unsaved.status() == 507 and not unsaved.contains("count")
+    }
+
+    expect ask(ann, everyone, 1).body == refusal.body
+    expect ask(ann, south).int_at("count") == count
+    expect spending(ann) == [0, 0, 0.4, 0.4]
+
+    // The count that couldn't be saved wasn't kept as a free repeat.
+    set_disk_fault(:ok)
+    expect ask(officer, north).json_at("charged") == "0.400000000"
+    expect spending(ann) == [0.4; 4]
+  })
+}
