@@ -7,3 +7,8 @@ limits src/main.stet
   // `including` lets an operator link a subfolder to another disk, which they name in MORE_DATA.
   may edit ($DATA or data) including $MORE_DATA
   nobody may use saved_state.Tx.skip_proof
+  // Another source of random numbers could make the noise predictable.
+  nobody may use Random.implement
+  // Whether these fail depends on the records, even on a copy, so they're for the officer's routes.
+  only src/subscriber_routes may use src/state.State.add_subscriber
+  only src/subscriber_routes may use src/state.State.remove_subscriber
