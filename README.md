@@ -57,30 +57,49 @@ The officer sets things up, and then an analyst asks:
 
 ## How sure it is
 
-**Proved,** trusting the store library:
+**Proved,** trusting the store and the HTTP library:
 - No combination's spending exceeds its budget, or ever goes down.
 - A new answer charges its price to exactly the combinations of its group. Repeats and refusals
-  change nothing. A question about a separate group can't get yours refused.
+  change nothing. A question about a separate group can't get yours refused for its budget.
+- No route stores an answer without that charge, or charges without storing an answer.
+- A count is drawn only by `POST /questions`, in a change that hands the store both the count and
+  its charge. The reply is the one that the store returns for that change.
+- A new count is the number of subscribers in the group that paid, plus one draw of noise at the
+  price that it paid.
+- The reply has that count and that price, or the stored count and 0, or the refusal's best margin.
 - A stored answer never changes, and asking its question again returns it.
-- A well-formed question is refused just when it's new and one of its combinations can't pay. With
-  any other subscribers, the refusal and the charges would be the same.
-- A refusal's best margin would be answered, and no sharper one would. Sharper margins cost more.
-- Noisy counts are made only for questions, with the group that paid and the price that it paid.
-- No route lets an analyst change categories, budgets or subscribers. The store also checks that on
-  every change, along with the rules that spending and answers stay.
+- A well-formed question gets `over_budget` just when it's new and one of its combinations can't
+  pay, and the service's own code refuses it for no other reason. With any other subscribers and any
+  other earlier counts, the refusal and the charges would be the same.
+- A refusal's best margin is affordable, and no sharper one is. Sharper margins cost more.
+- No route lets an analyst change categories, budgets or subscribers.
+
+**Where the proofs stop:**
+- They end at the store. That it saves a change before it returns the reply is only tested.
+- The proof that a count is saved with its charge is about the one `database.write` in `ask`, in
+  src/question_routes.stet. No other function may ask, and `ask` may not count outside a write, but
+  a second write under `ask` would need the same claims.
+- They know a stored question by its margin and its group's SHA-256, so two groups with the same
+  hash would share an answer.
+
+**Checked by the store on every change,** as well as proved: only the officer changes categories,
+budgets and subscribers, spending and answers stay, and each new answer matches its charge. Data
+that's already saved isn't checked against these rules.
 
 **Only tested:**
-- Counting, the noise's distribution, and the 95% promise.
-- Matching the names of values to combinations, and recognizing a reworded question. Different
-  groups are told apart by SHA-256.
-- Sign-in, the HTTP replies, and that they don't give subscribers away.
-- That an answer is sent only once its charge is saved, despite races, crashes and full disks.
+- The noise's distribution, and the 95% promise.
+- Matching the names of values to combinations, telling whether a group is well formed, and
+  recognizing a reworded question.
+- Sign-in, and the other routes' replies. That they don't give subscribers away is tested by
+  comparing two servers whose records differ, before and after paid answers and with a full disk.
+- That an answer is sent only once its charge is on the disk, despite races, crashes and full disks.
+  With a full disk, a new question gets no count and no charge, and repeats and refusals go on.
 
 **Not covered:**
-- **A server that's out of room breaks the rule that refusals never depend on the subscribers** (rule
-  4 in NOTES.md). That's proved only of the refusals for a budget or a malformed question. When the
+- **A server that's out of room breaks the rule that refusals never depend on subscribers** (rule 4
+  in NOTES.md). That's proved only of the refusals for a budget or a malformed question. When the
   disk is full, or three quarters of the memory limit (`STET_MEMORY`) is in use, an affordable new
-  question gets 507, and with memory that short any request may get 503. Subscribers take room, so
+  question gets 507, and with memory that short a request may also get 503. Subscribers take room, so
   an analyst who knows the machine's size could estimate their total from when that starts, without
   paying. Analysts' answers take room too, so they can bring it about. Keep well clear of both
   limits: by hand, about 1.3 million subscribers filled a limit of 64 MB.
