@@ -70,6 +70,10 @@ pub fn State.ask(edit self, group: Group, margin: Margin) -> Outcome {
     identical(self, old self)
   }
 
+  // The charge and the answer are stored together, as the rule in accounting.stet requires.
+  claim if result is :answered(_) { @adds_paid_answer(old self, group, margin) }
+  claim @pays_just_for_answers(old self)
+
   // An answer is kept, and is what its question gets from then on.
   claim if result is :answered(count) { @answer_to(group, margin) == count }
   claim if (old self).answer_to(group, margin) is some(count) {
