@@ -18,7 +18,6 @@ proof fn index_counts_add_up(subscribers: Subscribers, combinations: [Combinatio
   if combinations.last() is some(last) {
     index_counts_add_up(subscribers, combinations[..combinations.size - 1])
     index_counts_records(subscribers, last)
-    last_combination_adds_its_records(subscribers.records.entries(), combinations)
   }
 }
 
@@ -31,27 +30,10 @@ proof fn index_counts_records(subscribers: Subscribers, combination: Combination
   records = subscribers.records.entries()
   matching = records.filter(record => record.1 == combination)
   prove records.all_distinct(record => record.0)
-  prove matching.all_distinct(record => record.0)
   prove every id: Text {
     indexed.has(id) == (subscribers.records.row(id) == combination)
   }
 
   pigeonhole(matching, record => record.0, indexed)
-  prove every id in indexed {
-    any record in records { record.0 == id and record.1 == combination }
-  }
-
   pigeonhole(indexed, id => id, matching.map(record => record.0))
-}
-
-proof fn last_combination_adds_its_records(
-  records: [(Text, Combination)],
-  combinations: [Combination],
-) {
-  require combinations.size > 0
-  require not combinations[..combinations.size - 1].has(combinations[combinations.size - 1])
-
-  claim records.count(record => combinations.has(record.1))
-    == records.count(record => combinations[..combinations.size - 1].has(record.1))
-      + records.count(record => record.1 == combinations[combinations.size - 1])
 }
