@@ -371,3 +371,20 @@ test "a full disk stops only new answers, and its replies say nothing more about
     expect spending(ann) == [0.4; 4]
   })
 }
+
+// ## What replies give away
+
+// Anyone can get a 5xx, without signing in, by naming a version of HTTP that doesn't exist.
+const bad_version = "GET /healthz HTTP/2.5\r\nhost: localhost\r\n\r\n"
+
+test "a stranger can't count the subscribers who join" with scenarios {
+  with_server(() => {
+    officer = set_up()
+    before = scenarios.write("before", bad_version, 2s)[0]
+    for id in ["s1", "s2", "s3"] { _ = add_subscribers(officer, [(id, "north")]) }
+    after = scenarios.write("after", bad_version, 2s)[0]
+
+    expect after.status() == 505
+    expect after.header("x-request-id") == before.header("x-request-id")
+  })
+}
