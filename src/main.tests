@@ -342,14 +342,9 @@ test "a full disk stops only new answers, and its replies say nothing more about
   two_worlds.run(with_server, except: ["POST /questions"], scene: worlds => {
     officer = set_up()
     ann = add_analyst(officer, "ann")
-
-    // A 507's x-request-id counts requests, so the officer sends one batch in each world.
-    _ = worlds.secretly_either(
-      owner: officer,
-      outsiders: [ann],
-      first: () => add_subscribers(officer, [("s1", "north")]),
-      second: () => add_subscribers(officer, []),
-    )
+    _ = worlds.secretly(owner: officer, outsiders: [ann], () => add_subscribers(officer, [
+      ("s1", "north"),
+    ]))
 
     count = ask(ann, south).int_at("count")
     refusal = ask(ann, everyone, 1)
@@ -386,5 +381,31 @@ test "a stranger can't count the subscribers who join" with scenarios {
 
     expect after.status() == 505
     expect after.header("x-request-id") == before.header("x-request-id")
+  })
+}
+
+test "no failure's reply shows that subscribers have joined or left" with scenarios {
+  set_time_limit(5m)
+
+  fault: scenarios.DiskFault = each(:full, :error)
+  two_worlds.run(with_server, except: ["POST /questions"], scene: worlds => {
+    officer = set_up()
+    ann = add_analyst(officer, "ann")
+    _ = worlds.secretly(owner: officer, outsiders: [ann, anonymous()], () => {
+      for id in ["s1", "s2"] { _ = add_subscribers(officer, [(id, "north")]) }
+      officer.delete("/subscribers/s1")
+    })
+
+    for client in [ann, anonymous()] {
+      expect client.with_header("transfer-encoding", "gzip, chunked").get("/budgets").status()
+        == 501
+    }
+
+    set_disk_fault(fault)
+    expect ask(ann, north).status() == if fault is :full { 507 } else { 503 }
+    set_disk_fault(:ok)
+
+    // The officer can tell, and this batch saves nothing in either world.
+    _ = add_subscribers(officer, [("s2", "south"), ("s3", "nowhere")])
   })
 }
