@@ -33,4 +33,5 @@
 - A batch of subscribers is saved whole or not at all. Sending the same record again does nothing.
 - A group that names an unknown category or value, repeats a value or lists none gets 400.
 - Names of categories and values are compared exactly, including their case.
+- A 5xx reply's `x-request-id` is always `withheld`, so find its line in the log by the time.
 - When the disk or memory is full, a new question gets 507 and isn't charged.

@@ -91,7 +91,8 @@ that's already saved isn't checked against these rules.
 - Matching the names of values to combinations, telling whether a group is well formed, and
   recognizing a reworded question.
 - Sign-in, and the other routes' replies. That they don't give subscribers away is tested by
-  comparing two servers whose records differ, before and after paid answers and with a full disk.
+  comparing two servers whose records differ, before and after paid answers, and with a full or
+  failing disk.
 - That an answer is sent only once its charge is on the disk, despite races, crashes and full disks.
   With a full disk, a new question gets no count and no charge, and repeats and refusals go on.
 
@@ -103,7 +104,5 @@ that's already saved isn't checked against these rules.
   an analyst who knows the machine's size could estimate their total from when that starts, without
   paying. Analysts' answers take room too, so they can bring it about. Keep well clear of both
   limits: by hand, about 1.3 million subscribers filled a limit of 64 MB.
-- A 5xx reply's `x-request-id` has a running number of requests. It can show that the officer sent
-  something, though not what.
 - The time that a new answer takes isn't hidden, and nor is a failure for taking too long.
 - Restoring an old backup forgets the spending and answers since it was made.

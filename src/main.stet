@@ -2,6 +2,7 @@
 // privacy budget to the combinations that each question covers. NOTES.md lists its rules.
 
 import cores
+import error
 import settings
 import system
 import server/auth
@@ -36,6 +37,13 @@ fn sign_in(request: http.SignInRequest) -> auth.SignIn<Text> {
   members.identify_caller(request, database.members())
 }
 
+// The library would put a running number of requests in a 5xx's x-request-id. Anyone can cause a
+// 5xx, and so could count the subscribers who join or leave.
+fn respond_to_failure(request: http.Request, failure: error.Error) -> http.Response {
+  response = http.coded_errors(request, failure)
+  if response.status < 500 { response } else { response.header("x-request-id", "withheld") }
+}
+
 fn main() {
   system.private_file_modes()  // so that this machine's other users can't read what it saves
   host = settings.host("HOST") else "127.0.0.1"
@@ -52,7 +60,7 @@ fn main() {
         port,
         http_config,
         sign_in,
-        http.coded_errors,
+        respond_to_failure,
         add_routes,
         store: database.upkeep(),
       )
