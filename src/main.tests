@@ -222,6 +222,22 @@ test "a repeat is identical and free, whoever asks, in any words, whatever has h
   })
 }
 
+test "a repeat with an idempotency key is free too, and needs no room" with scenarios {
+  with_server(() => {
+    ann = add_analyst(set_up(), "ann")
+    count = ask(ann.with_header("idempotency-key", "first"), north).int_at("count")
+
+    set_disk_fault(:full)
+    expect ask(ann, south).status() == 507
+    for key in ["second", "first"] {
+      repeat = ask(ann.with_header("idempotency-key", key), north)
+      expect repeat.status() == 200
+      expect repeat.int_at("count") == count
+      expect repeat.json_at("charged") == "0.000000000"
+    }
+  })
+}
+
 test "analysts who ask at once can't overspend" with scenarios {
   with_server(() => {
     officer = set_up()
