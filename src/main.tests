@@ -298,6 +298,33 @@ test "no sequence of requests breaks a rule" (seed: request_search.Seed) with sc
   request_search.run(with_server, seed, set_up_people)
 }
 
+// Sessions are left out, since each member has only a few at a time.
+fn tables_of_stored_rows() -> List<Text> {
+  scenarios.stored_rows().map(row => row.table).filter(name => not name.contains("sessions"))
+}
+
+// Otherwise an analyst could fill the server for free, and see how much room the subscribers take.
+test "an analyst's request leaves nothing stored, except an answer that was paid for"
+    with scenarios {
+  bodies = Map.of_pairs([
+    ("/questions", `{"group":{},"margin":7}`),
+    ("/login", `{"name":"ann","password":"ann password"}`),
+    ("/password", `{"old_password":"ann password","new_password":"ann password"}`),
+  ])
+  with_server(() => {
+    expect ask(add_analyst(set_up(), "ann"), everyone).status() == 200
+    before = tables_of_stored_rows()
+    expect before.has("answers")
+
+    for at, (method, path) in scenarios.served_routes() {
+      ann = log_in("ann").with_header("idempotency-key", "key{at}")
+      expect ann.call(method, path, bodies.get(path) else "").status() is 200 | 204 | 403
+    }
+
+    expect tables_of_stored_rows() == before
+  })
+}
+
 test "an analyst who can't pay can't tell whether someone is a subscriber" with scenarios {
   two_worlds.run(with_server, worlds => {
     officer = set_up()
