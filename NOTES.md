@@ -19,7 +19,7 @@
 2. A question charges each combination that it covers the price of its accuracy, and charges no
    other. A refused question charges nothing. No count is sent unless its charge is saved, and
    nothing is charged without a stored answer.
-3. Repeating a question returns the identical answer for free.
+3. Repeating a question returns the identical answer for free, and stores nothing.
 4. Whether a question is refused, and what the refusal says, never depends on the subscribers.
 5. A refusal reports the best accuracy that would be answered.
 6. A sharper answer costs more, and every answer has as much noise as its price calls for.
@@ -33,5 +33,6 @@
 - A batch of subscribers is saved whole or not at all. Sending the same record again does nothing.
 - A group that names an unknown category or value, repeats a value or lists none gets 400.
 - Names of categories and values are compared exactly, including their case.
+- `POST /questions` ignores an `idempotency-key`, so a retry is a repeat like any other.
 - A 5xx reply's `x-request-id` is always `withheld`, so find its line in the log by the time.
 - When the disk or memory is full, a new question gets 507 and isn't charged.

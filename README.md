@@ -95,6 +95,7 @@ that's already saved isn't checked against these rules.
   failing disk.
 - That an answer is sent only once its charge is on the disk, despite races, crashes and full disks.
   With a full disk, a new question gets no count and no charge, and repeats and refusals go on.
+- That an analyst can add nothing to the store but sessions and answers that were paid for.
 
 **Not covered:**
 - **A server that's out of room breaks the rule that refusals never depend on subscribers** (rule 4

@@ -1,6 +1,7 @@
 // Asking for a count.
 import json { Json }
 import server/http { Request, Response, SignedIn }
+import server/rules
 import server/saved_state { Database }
 import server/verbs { Verbs }
 import ./accuracy { Epsilon, Margin }
@@ -22,7 +23,10 @@ fn ask(caller: SignedIn<Text>, request: Request, question: Question) -> Response
     last Database.write returned saved and identical(result, saved)
   }
 
-  database.write(request, caller, (state, tx) => {
+  // A question is already safe to retry. Saving its key would make a repeat need room, and let an
+  // analyst use room up for free.
+  asker = rules.caller(caller).ignore_idempotency_key()
+  database.write(request, asker, (state, tx) => {
     // A count is drawn only if the state that's saved has both its charge and the count itself. The
     // store would discard the change after a failure, an error's status or a rollback.
     claim Subscribers.noisy_count.calls.size <= 1
