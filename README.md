@@ -77,8 +77,8 @@ The officer sets things up, and then an analyst asks:
 **Where the proofs stop:**
 - They end at the store. That it saves a change before it returns the reply is only tested.
 - The proof that a count is saved with its charge is about the one `database.write` in `ask`, in
-  src/question_routes.stet. No other function may ask, and `ask` may not count outside a write, but
-  a second write under `ask` would need the same claims.
+  src/question_routes.stet. No other function may ask, and `ask` may neither count outside a write
+  nor make two. But if a new branch of `ask` made a different write, that would need the same claims.
 - They know a stored question by its margin and its group's SHA-256, so two groups with the same
   hash would share an answer.
 

@@ -16,12 +16,16 @@ data Question is Json { group: Filter, margin: Margin }
 
 // The charge and the answer are one change, which is saved before the answer is sent. This is the
 // only function that may ask (see main.stet). The claims inside the change are what tie a count to
-// the saved data, and wouldn't cover a second `database.write`, so don't add one.
+// the saved data, and wouldn't cover a `database.write` on another branch, so don't add one.
 fn ask(caller: SignedIn<Text>, request: Request, question: Question) -> Response {
   // The only reply is the one that the store returns once it has saved the change.
   claim if succeeds {
     last Database.write returned saved and identical(result, saved)
   }
+
+  // Every question gets just one change, and nothing outside it can refuse the question.
+  claim Database.write.calls.size == 1
+  claim if fails { Database.write failed _ }
 
   // A question is already safe to retry. Saving its key would make a repeat need room, and let an
   // analyst use room up for free.
