@@ -182,6 +182,8 @@ test "an answer is near the true count, and charges only the group" with scenari
     expect spending(ann) == [0.4, 0.4, 0, 0]
     expect 450 < ask(ann, basic).int_at("count") < 550
     expect spending(ann) == [0.8, 0.4, 0.4, 0]
+    expect ann.get("/budgets").json_at("budgets.0")
+      == `{"values":{"region":"north","plan":"basic"},"budget":1.000000000,"spent":0.800000000,"remaining":0.200000000}`
   })
 }
 
