@@ -52,6 +52,14 @@ test "an analyst can replace the password that the officer chose" with scenarios
   })
 }
 
+test "logging out ends the session" with scenarios {
+  with_server(() => {
+    ann = add_analyst(log_in("olga"), "ann")
+    expect ann.post("/logout", "").status() == 204
+    expect ann.get("/categories").status() == 401
+  })
+}
+
 // ## Categories
 
 test "the officer defines categories, and they survive a crash" with scenarios {
