@@ -11,7 +11,11 @@
   is refused. The officer can still remove the subscriber and add them again, and then accepts that
   exposure.
 - **May the categories change later, as when a new plan is launched?** That would change what
-  earlier questions meant. They can be replaced only while there are no budgets and no subscribers.
+  earlier questions meant. They can be replaced only while there are no subscribers and no budget
+  has ever been set, even to 0. They could instead stay open until the first answer.
+- **How is a privacy officer replaced?** Today they can't be. Starting with a new `OFFICER_NAME` adds
+  a second officer, but the first keeps every right, and neither can remove the other. The
+  alternative is for the setting to name the only officer, so that a typo in it would remove one.
 - **Do budgets renew?** They don't. The officer may raise one, which weakens its protection.
 
 ## Rules that must always hold

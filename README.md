@@ -8,8 +8,9 @@ privacy budget only to the groups that each question touches.
     stet build
     OFFICER_NAME=olga OFFICER_PASSWORD='a long password' tmp/main
 
-Those two settings create the privacy officer's account. It listens on `HOST` and `PORT`
-(127.0.0.1:8080), and keeps its data in the folder `DATA` (data/).
+Those two settings create the privacy officer's account. Changing them later doesn't reset its
+password or remove it. The service listens on `HOST` and `PORT` (127.0.0.1:8080), and keeps its data
+in the folder `DATA` (data/).
 
 The officer sets things up, and then an analyst asks:
 
@@ -55,6 +56,8 @@ The officer sets things up, and then an analyst asks:
 | `POST /analysts`, `DELETE /analysts/:name` | officer | |
 | `GET /healthz` | anyone | |
 
+A request's body may have 256 KiB, or 4 MiB for a batch of subscribers.
+
 ## How sure it is
 
 **Proved,** trusting the store and the HTTP library:
@@ -80,7 +83,7 @@ The officer sets things up, and then an analyst asks:
   src/question_routes.stet. No other function may ask, and `ask` may neither count outside a write
   nor make two. But if a new branch of `ask` made a different write, that would need the same claims.
 - They know a stored question by its margin and its group's SHA-256, so two groups with the same
-  hash would share an answer.
+  hash would share an answer. That the hash covers the whole group is only tested.
 
 **Checked by the store on every change,** as well as proved: only the officer changes categories,
 budgets and subscribers, spending and answers stay, and each new answer matches its charge. Data
@@ -103,7 +106,8 @@ that's already saved isn't checked against these rules.
   disk is full, or three quarters of the memory limit (`STET_MEMORY`) is in use, an affordable new
   question gets 507, and with memory that short a request may also get 503. Subscribers take room, so
   an analyst who knows the machine's size could estimate their total from when that starts, without
-  paying. Analysts' answers take room too, so they can bring it about. Keep well clear of both
-  limits: by hand, about 1.3 million subscribers filled a limit of 64 MB.
+  paying. Answers take room for good, and a budget of 1 buys about 14,000 for each combination, so
+  one analyst can bring it about for every group. Keep well clear of both limits: by hand, about
+  1.3 million subscribers filled a limit of 64 MB.
 - The time that a new answer takes isn't hidden, and nor is a failure for taking too long.
 - Restoring an old backup forgets the spending and answers since it was made.

@@ -10,7 +10,7 @@ pub fn add_routes(edit router: http.Router<Text>) {
   // Only the officer may call these, since their replies tell whether someone is a subscriber.
   claim before http.Router.adds(_, route, _) { route.entry is :staff }
 
-  // This has room for a full batch with the longest names.
+  // This has room for a full batch with the longest names, if the client doesn't escape them.
   router.with(http.Options { max_body: 4 << 20 }, group => group.write("POST /subscribers", add))
   router.write("DELETE /subscribers/:id", remove)
 }
