@@ -15,10 +15,11 @@ const region_and_plan = `{"categories":[{"name":"region","values":["north","sout
 
 fn with_server(scene: fn()) { scenarios.run(main, settings: officer_settings, scene) }
 
-fn log_in(name: Str) -> TestClient {
-  as_user(name)
-    .with_login(anonymous().post("/login", "name={name}&password={name}+password", :form))
+fn try_login(name: Str) -> Reply {
+  anonymous().post("/login", "name={name}&password={name}+password", :form)
 }
+
+fn log_in(name: Str) -> TestClient { as_user(name).with_login(try_login(name)) }
 
 fn add_analyst(officer: TestClient, name: Str) -> TestClient {
   login = json.object().put("name", name).put("password", "{name} password").finish()
@@ -274,6 +275,30 @@ test "whatever fails, a question that's asked twice at once has one answer and o
     }
 
     expect spending(officer) == [0.00192; 4]
+  })
+}
+
+// ## Replacing the officer
+
+fn start_with_officer(name: Str) {
+  start(["OFFICER_NAME={name}", "OFFICER_PASSWORD={name} password"])
+}
+
+test "a start with a new officer locks the old one out, and keeps everything else" with scenarios {
+  with_server(() => {
+    olga = set_up()
+    ann = add_analyst(olga, "ann")
+    count = ask(ann, north).int_at("count")
+    budgets = ann.get("/budgets").body
+
+    start_with_officer("omar")
+    expect olga.put("/budgets", `{"group":{},"budget":100}`).status() == 401
+    expect ask(olga, south).status() == 401
+    expect try_login("olga").status() == 401
+
+    expect ann.get("/budgets").body == budgets
+    expect ask(ann, north).int_at("count") == count
+    expect log_in("omar").put("/budgets", `{"group":{},"budget":3}`).status() == 200
   })
 }
 
