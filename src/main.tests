@@ -302,6 +302,112 @@ test "a start with a new officer locks the old one out, and keeps everything els
   })
 }
 
+// An email address is among them, since the library doesn't find such a member by name.
+table Person | login: Text {
+  olga       | "olga"
+  omar       | "omar"
+  pat        | "pat@example.com"
+  ann        | "ann"
+}
+
+type AccountStep =
+  | appoint(Person)
+  | appoint_with_short_password(Person)
+  | hire(Person)
+  | fire(Person)
+
+type AccountSteps = List<AccountStep> where it.size <= 6
+
+// A session ends for good with its account, even if someone later takes the same name.
+type Session { name: Text, client: TestClient, has_ended: Bool = false }
+
+type Accounts {
+  officer: Text,
+  officer_names: Set<Text>,
+  analysts: Set<Text> = Set(),
+  sessions: List<Session>,
+}
+
+fn Accounts.has(self, name: Str) -> Bool { name == @officer or @analysts.has(name) }
+
+fn Accounts.begin_session(edit self, name: Str) {
+  @sessions.push(Session { name, client: log_in(name) })
+}
+
+fn Accounts.end_sessions(edit self, name: Str) {
+  for edit session in @sessions {
+    if session.name == name { session.has_ended = true }
+  }
+}
+
+fn Accounts.take_step(edit self, step: AccountStep) {
+  match step {
+    :appoint(person) => {
+      start_with_officer(person.login)
+      if @has(person.login) or @officer_names.has(person.login) { return }
+      @end_sessions(@officer)
+      @officer = person.login
+      @officer_names.add(person.login)
+      @begin_session(person.login)
+    }
+    :appoint_with_short_password(person) =>
+      start(["OFFICER_NAME={person.login}", "OFFICER_PASSWORD=x"])
+    :hire(person) => {
+      if @has(person.login) { return }
+      _ = add_analyst(log_in(@officer), person.login)
+      @analysts.add(person.login)
+      @begin_session(person.login)
+    }
+    :fire(person) => {
+      if not @analysts.has(person.login) { return }
+      expect log_in(@officer).delete("/analysts/{person.login}").status() == 204
+      _ = @analysts.swap_remove(person.login)
+      @end_sessions(person.login)
+    }
+  }
+}
+
+test "after any starts, the last officer to be created is the only one" (steps: AccountSteps)
+    with scenarios {
+  set_time_limit(5m)
+
+  with_server(() => {
+    var accounts = Accounts {
+      officer: "olga",
+      officer_names: Set.of(["olga"]),
+      sessions: [Session { name: "olga", client: set_up() }],
+    }
+
+    for step in steps {
+      accounts.take_step(step)
+      for session in accounts.sessions {
+        if_live = if session.name == accounts.officer { 200 } else { 403 }
+        expect session.client.put("/budgets", `{"group":{},"budget":1}`).status()
+          == if session.has_ended { 401 } else { if_live }
+      }
+    }
+
+    for person in Person.all {
+      expect try_login(person.login).status() == if accounts.has(person.login) { 200 } else { 401 }
+    }
+  })
+}
+
+test "whatever fails during a start, there's one officer afterward" with scenarios {
+  with_server(() => {
+    olga = set_up()
+    simulate(() => start_with_officer("omar"))
+
+    // This start can't create anyone, so it shows what the last one saved.
+    power_loss()
+    start(["OFFICER_NAME="])
+    is_replaced = try_login("omar").status() == 200
+    officer = if is_replaced { log_in("omar") } else { copy olga }
+    expect officer.put("/budgets", `{"group":{},"budget":2}`).status() == 200
+    expect olga.get("/budgets").status() == if is_replaced { 401 } else { 200 }
+  })
+}
+
 // ## Every route
 // These tests find the routes by themselves, including any that are added later.
 
