@@ -13,9 +13,6 @@
 - **May the categories change later, as when a new plan is launched?** That would change what
   earlier questions meant. They can be replaced only while there are no subscribers and no budget
   has ever been set, even to 0. They could instead stay open until the first answer.
-- **How is a privacy officer replaced?** Today they can't be. Starting with a new `OFFICER_NAME` adds
-  a second officer, but the first keeps every right, and neither can remove the other. The
-  alternative is for the setting to name the only officer, so that a typo in it would remove one.
 - **Do budgets renew?** They don't. The officer may raise one, which weakens its protection.
 
 ## Rules that must always hold
@@ -29,11 +26,13 @@
 6. A sharper answer costs more, and every answer has as much noise as its price calls for.
 7. Only the privacy officer changes categories, budgets and subscribers. Analysts learn about
    subscribers only through noisy counts.
+8. A replaced officer can do nothing, and a start never leaves a service that had an officer
+   without one.
 
 ## Other rules that a user would notice
 - The same group at another margin is a new question, and is charged in full, even if it's wider.
 - Budgets and answers are shared by everyone. Removing an analyst refunds nothing.
-- The officer's questions are charged like anyone's, and the officer can't be removed.
+- The officer's questions are charged like anyone's, and no request can remove the officer.
 - A batch of subscribers is saved whole or not at all. Sending the same record again does nothing.
 - A group that names an unknown category or value, repeats a value or lists none gets 400.
 - Names of categories and values are compared exactly, including their case.

@@ -8,9 +8,8 @@ privacy budget only to the groups that each question touches.
     stet build
     OFFICER_NAME=olga OFFICER_PASSWORD='a long password' tmp/main
 
-Those two settings create the privacy officer's account. Changing them later doesn't reset its
-password or remove it. The service listens on `HOST` and `PORT` (127.0.0.1:8080), and keeps its data
-in the folder `DATA` (data/).
+Those two settings create the privacy officer's account. The service listens on `HOST` and `PORT`
+(127.0.0.1:8080), and keeps its data in the folder `DATA` (data/).
 
 The officer sets things up, and then an analyst asks:
 
@@ -29,6 +28,17 @@ The officer sets things up, and then an analyst asks:
     # {"count":3,"margin":7,"charged":0.400000000}, where the count is 1 plus noise
     call $ann POST /questions '{"group":{"plan":["plus"]},"margin":2}'
     # {"error":"over_budget","message":"…","price":1.200000000,"best_margin":5}
+
+### Replacing the officer
+
+Restart with a new `OFFICER_NAME` and its `OFFICER_PASSWORD`. Before it serves anything, that start
+creates the new officer, removes every earlier officer's account and ends their sessions. Analysts,
+budgets, spending and answers stay. So remove any analyst whose password the old officer may know.
+
+A start that creates nobody changes no account, and the old officer stays. That's so if the name is
+unset, was ever an officer's or is an analyst's, or if the password is too short. So log in as the
+new officer to be sure. A forgotten password takes a new name too. If an earlier release left you
+with several officers, they all stay until a start creates another.
 
 ## Questions and budgets
 
@@ -98,6 +108,7 @@ that's already saved isn't checked against these rules.
   failing disk.
 - That an answer is sent only once its charge is on the disk, despite races, crashes and full disks.
   With a full disk, a new question gets no count and no charge, and repeats and refusals go on.
+- That a new officer locks the old one out, and that no start leaves two or none, even if it crashes.
 - That an analyst can add nothing to the store but sessions and answers that were paid for.
 
 **Not covered:**

@@ -13,6 +13,7 @@ import server/saved_state
 import ./account_routes
 import ./budget_routes
 import ./category_routes
+import ./officer
 import ./question_routes
 import ./state { State, database, officer_role }
 import ./subscriber_routes
@@ -53,7 +54,7 @@ fn main() {
   // Check the settings first, since opening the data may upgrade it, and that can't be undone.
   http_config.validate(host)
   with saved_state.Store = database.open() {
-    members.add_admin_from_env("OFFICER_NAME", "OFFICER_PASSWORD", database, role: officer_role)
+    officer.appoint_from_settings()
     cores.each(config.core_count(port), _ => {
       http.serve(
         host,
