@@ -278,6 +278,27 @@ test "whatever fails, a question that's asked twice at once has one answer and o
   })
 }
 
+// ## Subscribers who leave
+
+test "a subscriber whose combination has spent can come back only there" with scenarios {
+  with_server(() => {
+    officer = set_up()
+    _ = add_subscribers(officer, [("s1", "north"), ("s2", "south")])
+    expect ask(officer, north).status() == 200
+    for id in ["s1", "s2"] { expect officer.delete("/subscribers/{id}").status() == 204 }
+    expect officer.delete("/subscribers/s1").status() == 404
+
+    power_loss()
+    start([])
+    moved = add_subscribers(officer, [("s3", "south"), ("s1", "south")])
+    expect moved.status() == 409 and moved.text_at("error") == "subscriber_moved"
+    expect officer.delete("/subscribers/s3").status() == 404
+
+    // The south had spent nothing, so s2 was forgotten.
+    expect add_subscribers(officer, [("s1", "north"), ("s2", "north")]).status() == 204
+  })
+}
+
 // ## Replacing the officer
 
 fn start_with_officer(name: Str) {
