@@ -92,3 +92,24 @@ pub fn separate_groups_never_interfere(
   _ = state.ask(theirs, their_margin)
   state.ask(mine, my_margin) is not :refused(_)
 }
+
+// Someone who was counted in a paid answer can leave and come back, but only to where they were.
+pub fn leaving_moves_nobody(
+  take state: State,
+  id: SubscriberId,
+  first: Combination,
+  second: Combination,
+  group: Group,
+  margin: Margin,
+) -> Bool fails nothing {
+  claim result
+
+  if not group.combinations.has(first) { return true }
+
+  // allow(lost-edit): it's a dry run.
+  state.add_subscriber(id, first) catch _ { return true }
+  if state.ask(group, margin) is not :answered(_) { return true }
+  state.remove_subscriber(id) catch _ { return false }
+  state.add_subscriber(id, second) catch _ { return second != first }
+  second == first
+}

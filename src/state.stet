@@ -142,6 +142,10 @@ pub State is saved_state.Stored {
       tx.keeps_rule("only the officer changes subscribers", is_officer or same_subscribers)
     proved require kept_subscribers
 
+    ties_stay = subscribers.keeps_ties(before.subscribers, budgets)
+    kept_ties = tx.keeps_rule("an id stays tied to a combination that has spent", ties_stay)
+    proved require kept_ties
+
     spending_stays = budgets.balances.all_changes(
       before.budgets.balances,
       (_, was, now) => (was?.spent else 0) <= (now?.spent else 0),

@@ -93,6 +93,51 @@ test "any history matches a model that knows nothing of subscribers" (steps: Lis
   }
 }
 
+// ## Subscribers who come and go
+
+type Plan = Int where 0 <= it <= 2
+type Move = join(Bool, Plan) | leave(Bool) | ask(Mask, FewMargins)
+
+fn id_of(is_first: Bool) -> SubscriberId {
+  if is_first { "s1" } else { "s2" }
+}
+
+test "no id is counted under two combinations, and one that's safe to forget is forgotten" (
+  moves: List<Move>,
+) {
+  var state = with_budget(100), paid = Set<Int>()
+  var present = Map<Text, Int>(), tied = Map<Text, Int>(), counted = Map<Text, Int>()
+  for move in moves {
+    match move {
+      :join(is_first, plan) => {
+        id = id_of(is_first)
+        if (present.get(id) else plan) == plan and (tied.get(id) else plan) == plan {
+          state.add_subscriber(id, plan)
+          present[id] = plan
+        } else {
+          expect state.add_subscriber(id, plan) fails error.Error { status: 409, .. }
+        }
+      }
+      :leave(is_first) => {
+        id = id_of(is_first)
+        if present.swap_remove(id) is some(plan) {
+          state.remove_subscriber(id)
+          if paid.has(plan) { tied[id] = plan }
+        } else {
+          expect state.remove_subscriber(id) fails error.Error { status: 404, .. }
+        }
+      }
+      :ask(mask, margin) => {
+        if state.ask(group_of(mask), margin) is not :answered(_) { continue }
+        paid.extend(members_of(mask))
+        for id, plan in present {
+          if members_of(mask).has(plan) { expect counted.get_or_insert(id, plan) == plan }
+        }
+      }
+    }
+  }
+}
+
 // ## Rules
 // The routes never break a rule, so only these tests would notice if one were weakened.
 

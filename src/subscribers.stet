@@ -5,6 +5,7 @@ part proofs/counting
 import error
 import server/store
 import ./accuracy { Price }
+import ./budgets { Budgets }
 import ./categories { Combination, Group }
 import ./noise
 
@@ -71,6 +72,19 @@ pub fn Subscribers.is_empty(self) -> Bool { @records.size() == 0 }
 pub fn Subscribers.is_unchanged(self, before: Subscribers) -> Bool {
   @records.all_changes(before.records, (_, _, _) => false)
 }
+
+// Whether each id that belonged to a combination with any spending still belongs to it.
+pub fn Subscribers.keeps_ties(self, before: Subscribers, budgets: Budgets) -> Bool {
+  @records.all_changes(before.records, (id, _, _) => @keeps_tie(before, budgets, id))
+}
+
+fn Subscribers.keeps_tie(self, before: Subscribers, budgets: Budgets, id: Str) -> Bool {
+  home = before.home_of(id) else return true
+  budgets.balance(home).spent == 0 or @home_of(id) == home
+}
+
+// The only combination that this id may be added to, or none if it may go anywhere.
+fn Subscribers.home_of(self, id: Str) -> Combination? { @records.get(id) }
 
 // ## Terms for claims
 
