@@ -6,10 +6,6 @@
   saving would break rules 1 and 3, and using the store's reserve would only put it off. Closing it
   takes fixed limits on subscribers and answers, with room set aside for both, and the spec gives
   none. README.md says what leaks.
-- **What happens when a subscriber moves to another combination?** Budgets belong to combinations,
-  so someone who moved would be exposed by the spending of both. The safer choice is kept: a move
-  is refused. The officer can still remove the subscriber and add them again, and then accepts that
-  exposure.
 - **May the categories change later, as when a new plan is launched?** That would change what
   earlier questions meant. They can be replaced only while there are no subscribers and no budget
   has ever been set, even to 0. They could instead stay open until the first answer.
@@ -28,12 +24,15 @@
    subscribers only through noisy counts.
 8. A replaced officer can do nothing, and a start never leaves a service that had an officer
    without one.
+9. No subscriber id is counted in paid answers under two different combinations, unless it was
+   removed before the service began to keep removed ids.
 
 ## Other rules that a user would notice
 - The same group at another margin is a new question, and is charged in full, even if it's wider.
 - Budgets and answers are shared by everyone. Removing an analyst refunds nothing.
 - The officer's questions are charged like anyone's, and no request can remove the officer.
 - A batch of subscribers is saved whole or not at all. Sending the same record again does nothing.
+- A removed id is kept if its combination has spent anything, even if that was before it was added.
 - A group that names an unknown category or value, repeats a value or lists none gets 400.
 - Names of categories and values are compared exactly, including their case.
 - `POST /questions` ignores an `idempotency-key`, so a retry is a repeat like any other.

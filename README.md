@@ -68,6 +68,19 @@ with several officers, they all stay until a start creates another.
 
 A request's body may have 256 KiB, or 4 MiB for a batch of subscribers.
 
+## Subscribers who move or leave
+
+A subscriber can't move, since that would expose them to the spending of two combinations. A batch
+that puts one elsewhere gets 409 `subscriber_moved`, and none of it is saved.
+
+A removed subscriber is in no new count, and removing them again gets 404.
+- If their combination has spent anything, **their id and that combination are kept for good,** and
+  the id may come back only there.
+- If it has spent nothing, the id is forgotten, so you can correct a loading mistake.
+
+The service can't recognize a person under a new id, or one who was removed before it began to keep
+ids. Adding them to another combination exposes them to the spending of both.
+
 ## How sure it is
 
 **Proved,** trusting the store and the HTTP library:
@@ -86,6 +99,8 @@ A request's body may have 256 KiB, or 4 MiB for a batch of subscribers.
   other earlier counts, the refusal and the charges would be the same.
 - A refusal's best margin is affordable, and no sharper one is. Sharper margins cost more.
 - No route lets an analyst change categories, budgets or subscribers.
+- Once a subscriber's combination has spent anything, no route lets their id into another, even
+  after a removal. They can still be removed, and can come back to the same one.
 
 **Where the proofs stop:**
 - They end at the store. That it saves a change before it returns the reply is only tested.
@@ -96,8 +111,9 @@ A request's body may have 256 KiB, or 4 MiB for a batch of subscribers.
   hash would share an answer. That the hash covers the whole group is only tested.
 
 **Checked by the store on every change,** as well as proved: only the officer changes categories,
-budgets and subscribers, spending and answers stay, and each new answer matches its charge. Data
-that's already saved isn't checked against these rules.
+budgets and subscribers, an id stays tied to a combination that has spent, spending and answers
+stay, and each new answer matches its charge. Data that's already saved isn't checked against these
+rules.
 
 **Only tested:**
 - The noise's distribution, and the 95% promise.

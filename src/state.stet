@@ -47,7 +47,7 @@ pub fn State.add_subscriber(edit self, id: SubscriberId, combination: Combinatio
   @subscribers.add(id, combination)
 }
 
-pub fn State.remove_subscriber(edit self, id: Str) { @subscribers.remove(id) }
+pub fn State.remove_subscriber(edit self, id: Str) { @subscribers.remove(id, @budgets) }
 
 // ## Questions
 

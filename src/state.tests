@@ -172,6 +172,14 @@ test "not even the officer can erase spending, answers or categories in use" {
   expect not is_allowed(before, officer_role, state => { state.categories = none })
 }
 
+test "not even the officer can forget an id whose combination has spent" {
+  var before = with_budget(1)
+  before.add_subscriber("s1", 0)
+  _ = before.ask(plans(["a"]), 7)
+  expect is_allowed(before, officer_role, state => state.remove_subscriber("s1"))
+  expect not is_allowed(before, officer_role, state => state.subscribers.remove("s1", Budgets()))
+}
+
 // A margin of 7 costs 0.4. A mask of 0 leaves out the answer or the charge.
 test "an answer and a charge are allowed only together, for the same group at the right price" {
   (role, answered, charged) = (each(analyst_role, officer_role), each(0..8), each(0..8))

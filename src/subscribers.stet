@@ -23,34 +23,45 @@ Indexes is store.Indexes<Text, Combination> {
 
 pub type Subscribers {
   records: store.Table<Text, Combination, store.InMemory, Indexes> = store.Table(),
+  // The combination of each id that was removed after it had spent. These are never counted.
+  ties: store.Table<Text, Combination> = store.Table(),
 }
 
 pub Subscribers is store.Tables { may edit }
 
 pub fn Subscribers.new() -> Subscribers { Subscribers {} }
 
-// Adding the same record again does nothing, so nobody is counted twice. A move is refused, since
-// it would expose the subscriber to the spending of two combinations.
+// Adding the same record again does nothing, so nobody is counted twice. A move is refused, even
+// after a removal, since it would expose the subscriber to the spending of two combinations.
 pub fn Subscribers.add(edit self, id: SubscriberId, combination: Combination) {
-  claim fails == ((old @records).row(id) is some(current) and current != combination)
+  claim fails
+    == (((old @records).row(id) else (old @ties).row(id)) is some(home) and home != combination)
   claim if succeeds {
     @records.row(id) == combination and @records.differs_only_at(old @records, id)
   }
 
-  if @records.get(id) is some(current) and current != combination {
+  if @home_of(id) is some(home) and home != combination {
     fail error.conflict("A subscriber can't move to another combination.", code: "subscriber_moved")
   }
 
   @records.put(id, combination)
 }
 
-pub fn Subscribers.remove(edit self, id: Str) {
+// If their combination has spent nothing, no answer has counted them there, so the id is forgotten.
+pub fn Subscribers.remove(edit self, id: Str, budgets: Budgets) {
   claim fails == ((old @records).row(id) is none)
   claim if succeeds {
     @records.row(id) is none and @records.differs_only_at(old @records, id)
   }
 
-  if not @records.has(id) { fail error.not_found() }
+  claim if (old @records).row(id) is some(home) and budgets.balance(home).spent > 0 {
+    @ties.row(id) == home and @ties.differs_only_at(old @ties, id)
+  } else {
+    identical(@ties, old @ties)
+  }
+
+  combination = error.found(@records.get(id))
+  if budgets.balance(combination).spent > 0 { @ties.put(id, combination) }
   @records.remove(id)
 }
 
@@ -71,11 +82,13 @@ pub fn Subscribers.is_empty(self) -> Bool { @records.size() == 0 }
 
 pub fn Subscribers.is_unchanged(self, before: Subscribers) -> Bool {
   @records.all_changes(before.records, (_, _, _) => false)
+    and @ties.all_changes(before.ties, (_, _, _) => false)
 }
 
 // Whether each id that belonged to a combination with any spending still belongs to it.
 pub fn Subscribers.keeps_ties(self, before: Subscribers, budgets: Budgets) -> Bool {
   @records.all_changes(before.records, (id, _, _) => @keeps_tie(before, budgets, id))
+    and @ties.all_changes(before.ties, (id, _, _) => @keeps_tie(before, budgets, id))
 }
 
 fn Subscribers.keeps_tie(self, before: Subscribers, budgets: Budgets, id: Str) -> Bool {
@@ -84,7 +97,7 @@ fn Subscribers.keeps_tie(self, before: Subscribers, budgets: Budgets, id: Str) -
 }
 
 // The only combination that this id may be added to, or none if it may go anywhere.
-fn Subscribers.home_of(self, id: Str) -> Combination? { @records.get(id) }
+fn Subscribers.home_of(self, id: Str) -> Combination? { @records.get(id) else @ties.get(id) }
 
 // ## Terms for claims
 
