@@ -92,18 +92,35 @@ test "empty, blank or repeated categories and values are rejected" with scenario
 }
 
 test "categories can be replaced only until they're in use" with scenarios {
+  budget = each(0, 1)
   with_server(() => {
     officer = log_in("olga")
     just_age = `{"categories":[{"name":"age","values":["young","old"]}]}`
     expect officer.put("/categories", just_age).status() == 200
+    expect officer.put("/budgets", "\{\"group\":\{},\"budget\":{budget}}").status() == 200
+    expect ask(officer, everyone, 1).status() == 409
     expect officer.put("/categories", region_and_plan).status() == 200
+    expect budgets_of(officer) == [0, 0, 0, 0]
+
     expect officer.put("/budgets", `{"group":{},"budget":1}`).status() == 200
+    expect officer.put("/categories", region_and_plan).status() == 200
+    expect budgets_of(officer) == [1, 1, 1, 1]
+
+    expect ask(officer, north).status() == 200
     expect officer.put("/categories", just_age).text_at("error") == "categories_in_use"
     expect officer.put("/categories", region_and_plan).status() == 200
   })
 }
 
 // ## Budgets
+
+fn budgets_of(client: TestClient) -> List<Epsilon> {
+  page = client.get("/budgets")
+  List.filled_by(
+    page.int_at("budgets.size"),
+    at => json.decode<Epsilon>(page.json_at("budgets.{at}.budget")),
+  )
+}
 
 test "budgets are set for a group, and listed in pages" with scenarios {
   with_server(() => {
