@@ -29,6 +29,19 @@ pub fn State.defined_categories(self) -> Categories {
 }
 
 pub fn State.define_categories(edit self, take categories: Categories) {
+  // Only a subscriber or an answer keeps them from being replaced.
+  claim fails
+    == (old @categories != categories
+      and (not (old @subscribers).is_empty() or (old @answers).size() > 0))
+
+  // New categories start with no budgets, and the same ones change nothing.
+  claim if fails or old @categories == categories {
+    identical(self, old self)
+  } else {
+    @categories == categories
+      and every combination: Combination { @budgets.balance(combination).budget == 0 }
+  }
+
   if @uses_categories() and @categories != categories {
     fail error.conflict("The categories are already in use.", code: "categories_in_use")
   }
