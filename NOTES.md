@@ -6,9 +6,6 @@
   saving would break rules 1 and 3, and using the store's reserve would only put it off. Closing it
   takes fixed limits on subscribers and answers, with room set aside for both, and the spec gives
   none. README.md says what leaks.
-- **May the categories change later, as when a new plan is launched?** That would change what
-  earlier questions meant. They can be replaced only while there are no subscribers and no budget
-  has ever been set, even to 0. They could instead stay open until the first answer.
 - **Do budgets renew?** They don't. The officer may raise one, which weakens its protection.
 
 ## Rules that must always hold
@@ -34,6 +31,7 @@
 - A batch of subscribers is saved whole or not at all. Sending the same record again does nothing.
 - A removed id is kept if its combination has spent anything, even if that was before it was added.
 - A group that names an unknown category or value, repeats a value or lists none gets 400.
+- The same categories or values in another order are different, so sending them resets the budgets.
 - Names of categories and values are compared exactly, including their case.
 - `POST /questions` ignores an `idempotency-key`, so a retry is a repeat like any other.
 - A 5xx reply's `x-request-id` is always `withheld`, so find its line in the log by the time.

@@ -60,11 +60,15 @@ with several officers, they all stay until a start creates another.
 | `POST /questions` | all | Margins are 1 to 50,000 |
 | `GET /categories` | all | |
 | `GET /budgets?from=0&limit=100` | all | Each combination's budget and spending. `next` is the next `from` |
-| `PUT /categories` | officer | Up to 16 categories of 1,000 values, and 10,000 combinations. Fixed once they're in use |
+| `PUT /categories` | officer | Up to 16 categories of 1,000 values, and 10,000 combinations |
 | `PUT /budgets` | officer | Sets it for each combination in the group: from what's spent to 100,000, with 9 decimals |
 | `POST /subscribers`, `DELETE /subscribers/:id` | officer | Up to 1,000 in a batch. Records can't be read back |
 | `POST /analysts`, `DELETE /analysts/:name` | officer | |
 | `GET /healthz` | anyone | |
+
+The categories may be replaced while there are no subscribers and no question has been answered.
+That sets every budget to 0. Otherwise it gets 409 `categories_in_use`. Sending the same categories
+again changes nothing.
 
 A request's body may have 256 KiB, or 4 MiB for a batch of subscribers.
 
@@ -98,6 +102,8 @@ ids. Adding them to another combination exposes them to the spending of both.
   pay, and the service's own code refuses it for no other reason. With any other subscribers and any
   other earlier counts, the refusal and the charges would be the same.
 - A refusal's best margin is affordable, and no sharper one is. Sharper margins cost more.
+- Other categories are refused just when there's a subscriber or an answer. Replacing them sets every
+  budget to 0, and sending the same ones changes nothing.
 - No route lets an analyst change categories, budgets or subscribers.
 - Once a subscriber's combination has spent anything, no route lets their id into another, even
   after a removal. They can still be removed, and can come back to the same one.

@@ -12,6 +12,7 @@ limits src/main.stet
   // Whether these fail depends on the records, even on a copy, so they're for the officer's routes.
   only src/subscriber_routes may use src/state.State.add_subscriber
   only src/subscriber_routes may use src/state.State.remove_subscriber
+  only src/category_routes may use src/state.State.define_categories
   // This permission can remove an officer, which only a start may do.
   only src/officer may use members.allowed_by_app
   only src/main may use src/officer.stet

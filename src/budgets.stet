@@ -44,6 +44,13 @@ pub fn Budgets.set(edit self, group: Group, budget: Amount) {
   }
 }
 
+// Sets every budget to 0. It's only for before the first answer, since spending can't be forgotten.
+pub fn Budgets.reset(edit self) {
+  require @balances.all().values().all(balance => balance.spent == 0)
+
+  @balances.clear()
+}
+
 // The most that every combination in the group can still pay.
 pub fn Budgets.available(self, group: Group) -> Amount {
   claim every amount: Amount { (amount <= result) == @can_pay(group, amount) }

@@ -42,17 +42,18 @@ pub fn State.define_categories(edit self, take categories: Categories) {
       and every combination: Combination { @budgets.balance(combination).budget == 0 }
   }
 
-  if @uses_categories() and @categories != categories {
+  if @categories == categories { return }
+  if @uses_categories() {
     fail error.conflict("The categories are already in use.", code: "categories_in_use")
   }
 
+  @budgets.reset()
   @categories = categories
 }
 
-// Rows refer to combinations by number, so other categories would change what they mean.
-fn State.uses_categories(self) -> Bool {
-  @budgets.balances.size() > 0 or not @subscribers.is_empty()
-}
+// Rows refer to combinations by number, so other categories would change what they mean. There's no
+// spending, and no removed subscriber is kept, until there's an answer.
+fn State.uses_categories(self) -> Bool { @answers.size() > 0 or not @subscribers.is_empty() }
 
 pub fn State.set_budget(edit self, group: Group, budget: Amount) { @budgets.set(group, budget) }
 
