@@ -142,10 +142,10 @@ test "budgets are set for a group, and listed in pages" with scenarios {
 
 // ## Subscribers
 
-// Each record is an id and a region, on the basic plan.
-fn add_subscribers(officer: TestClient, records: [(Text, Text)]) -> Reply {
+// Each record is an id and a region.
+fn add_subscribers(officer: TestClient, records: [(Text, Text)], plan: Str = "basic") -> Reply {
   items = records.map(((id, region)) => {
-    values = json.object().put("region", region).put("plan", "basic")
+    values = json.object().put("region", region).put("plan", plan)
     json.object().put("id", id).object("values", values).finish()
   })
 
@@ -443,6 +443,87 @@ test "whatever fails during a start, there's one officer afterward" with scenari
     officer = if is_replaced { log_in("omar") } else { copy olga }
     expect officer.put("/budgets", `{"group":{},"budget":2}`).status() == 200
     expect olga.get("/budgets").status() == if is_replaced { 401 } else { 200 }
+  })
+}
+
+// ## A service's life
+
+fn set_every_budget(officer: TestClient, budget: Int) -> Int {
+  officer.put("/budgets", "\{\"group\":\{},\"budget\":{budget}}").status()
+}
+
+test "categories are corrected, subscribers come and go, and the officer is replaced"
+    with scenarios {
+  with_server(() => {
+    olga = log_in("olga")
+    ann = add_analyst(olga, "ann")
+
+    // A budget doesn't fix the categories.
+    misspelled = `{"categories":[{"name":"region","values":["north","suoth"]}]}`
+    expect olga.put("/categories", misspelled).status() == 200
+    expect set_every_budget(olga, 1) == 200
+    expect olga.put("/categories", region_and_plan).status() == 200
+    expect budgets_of(olga) == [0; 4]
+    expect set_every_budget(olga, 2) == 200
+    expect olga.put("/categories", region_and_plan).status() == 200
+    expect budgets_of(olga) == [2; 4]
+
+    // Nothing has been spent, so a loading mistake can be corrected.
+    expect add_subscribers(olga, [("s1", "north"), ("s2", "north")], plan: "plus").status() == 204
+    expect olga.delete("/subscribers/s2").status() == 204
+    expect add_subscribers(olga, [("s2", "south")], plan: "plus").status() == 204
+
+    // Once the north has spent, s1 can come back only there.
+    answer = ask(ann, north, 1)
+    expect answer.json_at("charged") == "2.000000000"
+    for status in [204, 404] { expect olga.delete("/subscribers/s1").status() == status }
+    start([])
+    moved = olga.post(
+      "/subscribers",
+      `{"subscribers":[{"id":"s3","values":{"region":"south","plan":"basic"}},{"id":"s1","values":{"region":"south","plan":"plus"}}]}`,
+    )
+    expect moved.status() == 409 and moved.text_at("error") == "subscriber_moved"
+    expect olga.delete("/subscribers/s3").status() == 404
+    expect add_subscribers(olga, [("s1", "north")], plan: "plus").status() == 204
+
+    // The north's spending doesn't tie anyone in the south.
+    expect olga.delete("/subscribers/s2").status() == 204
+    expect add_subscribers(olga, [("s2", "south")], plan: "basic").status() == 204
+
+    // An answer fixes the categories, even with no subscribers.
+    for id in ["s1", "s2"] { expect olga.delete("/subscribers/{id}").status() == 204 }
+    in_use = olga.put("/categories", misspelled)
+    expect in_use.status() == 409 and in_use.text_at("error") == "categories_in_use"
+
+    wide = List.filled_by(3, _ => ask(ann, south, 4_321))
+    expect wide.map(reply => reply.json_at("charged"))
+      == ["0.000694204", "0.000000000", "0.000000000"]
+    expect wide.all(reply => reply.int_at("count") == wide[0].int_at("count"))
+    expect spending(ann) == [2, 2, 0.000694204, 0.000694204]
+
+    start_with_officer("omar")
+    expect set_every_budget(olga, 100) == 401
+    expect ask(olga, south).status() == 401
+    expect try_login("olga").status() == 401
+    omar = log_in("omar")
+    expect set_every_budget(omar, 3) == 200
+    repeat = ask(ann, north, 1)
+    expect repeat.int_at("count") == answer.int_at("count")
+    expect repeat.json_at("charged") == "0.000000000"
+
+    // None of these creates anyone. A scene can only empty a setting, so test/run.stet unsets them.
+    for (name, password) in [
+      ("olga", "olga password"),
+      ("ann", "a new password"),
+      ("", ""),
+      ("pat", "x"),
+    ] {
+      start(["OFFICER_NAME={name}", "OFFICER_PASSWORD={password}"])
+      expect set_every_budget(omar, 3) == 200
+      expect set_every_budget(ann, 3) == 403
+      expect try_login("olga").status() == 401
+      expect anonymous().post("/login", "name=pat&password=x", :form).status() == 401
+    }
   })
 }
 

@@ -17,7 +17,7 @@ data Batch is Json { subscribers: List<Record> }
 data NewBudget is Json { group: Map<Text, List<Text>>, budget: Epsilon }
 data Question is Json { group: Map<Text, List<Text>>, margin: Int }
 data Answer is Json { count: Int, charged: Epsilon }
-data BudgetLine { spent: Epsilon }
+data BudgetLine { budget: Epsilon, spent: Epsilon }
 data BudgetPage is Json { budgets: List<BudgetLine> }
 
 const name: Literal = "olga"
@@ -25,21 +25,25 @@ const password: Literal = "a long password"
 const batch_count = 20
 
 // Starts the server, and waits until it says that it's ready.
-fn start() -> exec.Child {
+fn start(take variables: List<exec.EnvVar>) -> exec.Child {
   program = settings.program("PROGRAM") else panic("PROGRAM isn't set")
   options = exec.Start {
     output: :pipe,
     error: :inherit,
     overrides: exec.any_environment(),
-    settings: [
-      exec.EnvVar { name: "OFFICER_NAME", value: "{name}" },
-      exec.EnvVar { name: "OFFICER_PASSWORD", value: "{password}" },
-    ],
+    settings: variables,
   }
 
   :started(server) = exec.start(program, options) else panic("the server didn't start")
   if Exec.stream(server, :output)?.next() is none { panic("the server didn't start") }
   server
+}
+
+fn officer_settings() -> List<exec.EnvVar> {
+  [
+    exec.EnvVar { name: "OFFICER_NAME", value: "{name}" },
+    exec.EnvVar { name: "OFFICER_PASSWORD", value: "{password}" },
+  ]
 }
 
 fn longest_name(number: Int) -> Text { number.zero_pad(64) }
@@ -69,16 +73,23 @@ fn full_batch(categories: [Category], first_id: Int) -> Batch {
 
 fn main() {
   url = settings.url("URL") else panic("URL isn't set")
-  var api = web.Client { site: web.site(url) }, server = start()
+  var api = web.Client { site: web.site(url) }, server = start(officer_settings())
   token = api.post_json<Session>("/login", json.encode(Login { name, password })).token
   api.auth = web.bearer_from_secret(copy token, url)
 
   categories = largest_categories()
   group = Map.of(categories, category => (category.name, category.values))
-  definition = json.encode(Definition { categories })
-  _ = api.request("/categories", web.Request { method: "PUT", body: :json(definition) })
-  budget = json.encode(NewBudget { group, budget: 100_000 })
-  _ = api.request("/budgets", web.Request { method: "PUT", body: :json(budget) })
+
+  // The second definition replaces the first, and so resets every combination's budget.
+  for defined in [categories.reversed(), copy categories] {
+    definition = json.encode(Definition { categories: defined })
+    _ = api.request("/categories", web.Request { method: "PUT", body: :json(definition) })
+    unset = api.get_json<BudgetPage>("/budgets?from=9000&limit=1000")
+    if unset.budgets.count(line => line.budget == 0) != 1_000 { panic("a budget wasn't reset") }
+    budget = json.encode(NewBudget { group, budget: 100_000 })
+    _ = api.request("/budgets", web.Request { method: "PUT", body: :json(budget) })
+  }
+
   for batch in 0..batch_count {
     _ = api.post("/subscribers", :json(json.encode(full_batch(categories, batch * 1_000))))
   }
@@ -91,9 +102,9 @@ fn main() {
   if (answers[0].count - true_count).abs() > 20 { panic("the sharp answer is far off") }
   if answers.all(answer => answer.count == true_count) { panic("the answers have no noise") }
 
-  // The answers and the charges are really on the disk.
+  // The answers and the charges are really on the disk, and the officer outlasts their settings.
   _ = exec.stop(server, :kill, 0s)
-  server = start()
+  server = start([])
   for at, question in questions {
     repeat = api.post_json<Answer>("/questions", json.encode(question))
     if repeat.count != answers[at].count or repeat.charged != 0 { panic("an answer is lost") }
