@@ -93,7 +93,9 @@ ids. Adding them to another combination exposes them to the spending of both.
   change nothing. A question about a separate group can't get yours refused for its budget.
 - No route stores an answer without that charge, or charges without storing an answer.
 - A count is drawn only by `POST /questions`, in a change that hands the store both the count and
-  its charge. The reply is the one that the store returns for that change.
+  its charge.
+- On every path through that route, the count in a reply is the one that the saved data has for its
+  question. That there is one is checked on every call.
 - A new count is the number of subscribers in the group that paid, plus one draw of noise at the
   price that it paid.
 - The reply has that count and that price, or the stored count and 0, or the refusal's best margin.
@@ -109,10 +111,15 @@ ids. Adding them to another combination exposes them to the spending of both.
   after a removal. They can still be removed, and can come back to the same one.
 
 **Where the proofs stop:**
-- They end at the store. That it saves a change before it returns the reply is only tested.
-- The proof that a count is saved with its charge is about the one `database.write` in `ask`, in
-  src/question_routes.stet. No other function may ask, and `ask` may neither count outside a write
-  nor make two. But if a new branch of `ask` made a different write, that would need the same claims.
+- They end at the store. That what it calls saved is on the disk is only tested.
+- Only `settle`, in src/question_routes.stet, may ask. A branch anywhere else that asks on a copy of
+  the state doesn't compile, whatever picks it, and one inside `settle`'s change isn't proved. Two
+  edits would still get past the prover:
+  - A new branch of `settle` with a change of its own, which that change's claims don't cover. It
+    could refuse wrongly, ask about another group or misstate `charged`. It couldn't send an unpaid
+    count, since asking returns none: if it asked on a copy, a new question would get 500.
+  - Such a branch together with a new way to read a count from an unsaved State, which would have
+    to be added to src/state.stet or its parts. It could then put that count in an error.
 - They know a stored question by its margin and its group's SHA-256, so two groups with the same
   hash would share an answer. That the hash covers the whole group is only tested.
 

@@ -18,7 +18,7 @@ pub fn refusals_reveal_nothing(
   twin.subscribers = others
   outcome = state.ask(group, margin)
   twin_outcome = twin.ask(group, margin)
-  (outcome == twin_outcome or (outcome is :answered(_) and twin_outcome is :answered(_)))
+  outcome == twin_outcome
     and state.budgets.balance(combination) == twin.budgets.balance(combination)
 }
 
@@ -36,12 +36,7 @@ pub fn histories_reveal_nothing(
 
   // allow(lost-edit): it's a dry run.
   (outcome, twin_outcome) = (state.ask(group, margin), twin.ask(group, margin))
-  is_same_but_for_count = match (outcome, twin_outcome) {
-    (:answered(_), :answered(_)) | (:repeated(_), :repeated(_)) => true
-    else => outcome == twin_outcome
-  }
-
-  proof_only(not were_alike or (is_same_but_for_count and state.looks_like(twin)))
+  proof_only(not were_alike or (outcome == twin_outcome and state.looks_like(twin)))
 }
 
 // Whether both have the same budgets and spending, and have answered the same questions.
@@ -67,10 +62,12 @@ pub fn repeats_reveal_nothing(
   claim result
 
   // allow(lost-edit): it's a dry run.
-  :answered(count) = state.ask(group, margin) else return true
+  if state.ask(group, margin) is not :answered { return true }
+  count = state.answers.get((digest(group), margin)) else return false
   state.subscribers = others
   state.budgets = copy new_budgets
-  state.ask(group, margin) == :repeated(count)
+  state.ask(group, margin) == :repeated
+    and state.answers.get((digest(group), margin)) == count
     and state.budgets.balance(combination) == new_budgets.balance(combination)
 }
 
@@ -108,7 +105,7 @@ pub fn leaving_moves_nobody(
 
   // allow(lost-edit): it's a dry run.
   state.add_subscriber(id, first) catch _ { return true }
-  if state.ask(group, margin) is not :answered(_) { return true }
+  if state.ask(group, margin) is not :answered { return true }
   state.remove_subscriber(id) catch _ { return false }
   state.add_subscriber(id, second) catch _ { return second != first }
   second == first

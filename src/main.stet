@@ -20,10 +20,9 @@ import ./subscriber_routes
 import ./subscribers { Subscribers }
 
 // Subscribers are counted only for a question, in the change that saves its charge. That change's
-// own claims are in question_routes.stet.
+// own claims are in question_routes.stet. A count can be read only once it's saved (saved_count).
 claim never uses Subscribers.noisy_count except [State.ask]
-claim never uses State.ask except [question_routes.ask]
-claim before Subscribers.noisy_count inside saved_state.Database.write { true }
+claim never uses State.ask except [question_routes.settle]
 
 fn add_routes(edit router: http.Router<Text>) {
   account_routes.add_routes(edit router)

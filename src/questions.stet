@@ -27,10 +27,10 @@ pub fn digest_combinations(combinations: [Combination]) -> Digest {
   codec.hex(sha256.sha256(bytes))
 }
 
-pub type Decision = repeat(count: Int) | charge | refuse(best_margin: Margin?)
+pub type Decision = repeat | charge | refuse(best_margin: Margin?)
 
 pub fn decide(budgets: Budgets, answers: Answers, group: Group, margin: Margin) -> Decision {
-  if answers.get((digest(group), margin)) is some(count) { return :repeat(count) }
+  if answers.has((digest(group), margin)) { return :repeat }
   available = budgets.available(group)
   if accuracy.price(margin) <= available { return :charge }
 

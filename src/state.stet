@@ -2,7 +2,7 @@
 part accounting, harms
 
 import error
-import server/saved_state { Tx }
+import server/saved_state { Database, Tx }
 import server/store
 import ./accuracy { Amount, Margin }
 import ./budgets { Budgets }
@@ -22,7 +22,7 @@ pub type State {
 
 pub State is store.Tables
 
-pub const database = saved_state.Database<State>.new()
+pub const database = Database<State>.new()
 
 pub fn State.defined_categories(self) -> Categories {
   @categories else fail error.conflict("No categories are defined yet.", code: "no_categories")
@@ -65,7 +65,16 @@ pub fn State.remove_subscriber(edit self, id: Str) { @subscribers.remove(id, @bu
 
 // ## Questions
 
-pub type Outcome = answered(count: Int) | repeated(count: Int) | refused(best_margin: Margin?)
+// It has no count, since the State that was asked may be a copy, or its change may be discarded.
+pub type Outcome = answered | repeated | refused(best_margin: Margin?)
+
+// The only way for a count to leave this module, so don't add one that takes a State. It reads
+// what's on the disk, where the rules below have tied every answer to its charge.
+pub fn saved_count(group: Group, margin: Margin) -> Int {
+  claim last Database<State>.state returned saved and saved.answer_to(group, margin) == result
+
+  database.state().answers.get((digest(group), margin)) else panic("the answer was never saved")
+}
 
 // For claims: the group that a filter covers, or none if it isn't a filter of these categories.
 pub fn State.group_of(self, filter: Filter) -> Group? {
@@ -78,23 +87,18 @@ pub spec fn State.answer_to(self, group: Group, margin: Margin) -> Int? {
 
 pub fn State.ask(edit self, group: Group, margin: Margin) -> Outcome {
   // A new answer charges its group and nobody else. Repeats and refusals change nothing.
-  claim if result is :answered(_) {
+  claim if result is :answered {
     @budgets.is_charged(old @budgets, group, accuracy.price(margin))
   } else {
     identical(self, old self)
   }
 
   // The charge and the answer are stored together, as the rule in accounting.stet requires.
-  claim if result is :answered(_) { @adds_paid_answer(old self, group, margin) }
+  claim if result is :answered { @adds_paid_answer(old self, group, margin) }
   claim @pays_just_for_answers(old self)
 
   // An answer is kept, and is what its question gets from then on.
-  claim if result is :answered(count) { @answer_to(group, margin) == count }
-  claim if (old self).answer_to(group, margin) is some(count) {
-    result == :repeated(count)
-  } else {
-    result is not :repeated(_)
-  }
+  claim (result is :repeated) == ((old self).answer_to(group, margin) is not none)
 
   // These settle whether it's refused and what the refusal says, without naming the subscribers.
   claim (result is :refused(_)) == not is_affordable(old @budgets, old @answers, group, margin)
@@ -110,19 +114,19 @@ pub fn State.ask(edit self, group: Group, margin: Margin) -> Outcome {
     identical(records, old @subscribers) and counted == group and epsilon == accuracy.price(margin)
   }
 
-  claim if result is :answered(count) {
-    last Subscribers.noisy_count returned drawn and drawn == count
+  claim if result is :answered {
+    last Subscribers.noisy_count returned drawn and @answer_to(group, margin) == drawn
   }
 
   match questions.decide(@budgets, @answers, group, margin) {
-    :repeat(count) => :repeated(count)
+    :repeat => :repeated
     :refuse(best_margin) => :refused(best_margin)
     :charge => {
       price = accuracy.price(margin)
       @budgets.charge(group, price)
       count = @subscribers.noisy_count(group, price)
       @answers.insert((digest(group), margin), count)
-      :answered(count)
+      :answered
     }
   }
 }

@@ -1,5 +1,9 @@
 import ./fixtures { plans, three_plans }
 
+fn State.count_for(self, group: Group, margin: Margin) -> Int? {
+  @answers.get((digest(group), margin))
+}
+
 fn with_budget(budget: Amount) -> State {
   var state = State {}
   state.define_categories(three_plans())
@@ -9,18 +13,20 @@ fn with_budget(budget: Amount) -> State {
 
 test "separate groups don't charge each other, and overlapping ones do" {
   var state = with_budget(0.4)
-  expect state.ask(plans(["a"]), 7) is :answered(_)
+  expect state.ask(plans(["a"]), 7) is :answered
   expect state.ask(plans(["a", "b"]), 50_000) == :refused(none)
-  expect state.ask(plans(["b", "c"]), 7) is :answered(_)
+  expect state.ask(plans(["b", "c"]), 7) is :answered
 }
 
 test "a refusal offers the best margin, whether it's new or was already answered" {
   var state = with_budget(0.5)
   expect state.ask(plans(["a"]), 1) == :refused(6)
-  :answered(count) = state.ask(plans(["a"]), 7) else panic("0.4 is affordable")
+  expect state.ask(plans(["a"]), 7) == :answered
+  count = state.count_for(plans(["a"]), 7) else panic("the answer wasn't stored")
   expect state.ask(plans(["a", "b"]), 1) == :refused(30)
   expect state.ask(plans(["a"]), 1) == :refused(7)
-  expect state.ask(plans(["a"]), 7) == :repeated(count)
+  expect state.ask(plans(["a"]), 7) == :repeated
+  expect state.count_for(plans(["a"]), 7) == count
 
   state.set_budget(plans(["a"]), 2)
   expect state.ask(plans(["a"]), 1) == :refused(2)
@@ -56,12 +62,12 @@ fn Model.best_margin(self, mask: Mask) -> Margin? {
   none
 }
 
-fn Model.check(edit self, mask: Mask, margin: Int, outcome: Outcome) {
+fn Model.check(edit self, mask: Mask, margin: Int, outcome: Outcome, stored: Int?) {
   if @answers.get((mask, margin)) is some(count) {
-    expect outcome == :repeated(count)
+    expect outcome == :repeated and stored == count
   } else if @allows(mask, margin) {
-    :answered(count) = outcome else panic("an affordable question got no new answer")
-    @answers[(mask, margin)] = count
+    expect outcome == :answered
+    @answers[(mask, margin)] = stored else panic("the answer wasn't stored")
     for plan in members_of(mask) { @spent[plan] += model_price(margin) }
   } else {
     expect outcome == :refused(@best_margin(mask))
@@ -72,7 +78,10 @@ test "any history matches a model that knows nothing of subscribers" (steps: Lis
   var state = with_budget(2), model = Model { budgets: [2_000_000_000; 3], spent: [0; 3] }
   for at, step in steps {
     match step {
-      :ask(mask, margin) => model.check(mask, margin, state.ask(group_of(mask), margin))
+      :ask(mask, margin) => {
+        outcome = state.ask(group_of(mask), margin)
+        model.check(mask, margin, outcome, state.count_for(group_of(mask), margin))
+      }
       :add_subscriber(mask) => state.add_subscriber("s{at}", members_of(mask)[0])
       :set_budget(mask, tenths) => {
         budget = accuracy.Epsilon.units(tenths * 100_000_000)
@@ -128,7 +137,7 @@ test "no id is counted under two combinations, and one that's safe to forget is 
         }
       }
       :ask(mask, margin) => {
-        if state.ask(group_of(mask), margin) is not :answered(_) { continue }
+        if state.ask(group_of(mask), margin) is not :answered { continue }
         paid.extend(members_of(mask))
         for id, plan in present {
           if members_of(mask).has(plan) { expect counted.get_or_insert(id, plan) == plan }
