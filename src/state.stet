@@ -47,6 +47,7 @@ pub fn State.define_categories(edit self, take categories: Categories) {
     fail error.conflict("The categories are already in use.", code: "categories_in_use")
   }
 
+  // allow(slow-guard): it reads no more rows than the reset removes.
   @budgets.reset()
   @categories = categories
 }

@@ -86,7 +86,7 @@ fn main() {
     _ = api.request("/categories", web.Request { method: "PUT", body: :json(definition) })
     unset = api.get_json<BudgetPage>("/budgets?from=9000&limit=1000")
     if unset.budgets.count(line => line.budget == 0) != 1_000 { panic("a budget wasn't reset") }
-    budget = json.encode(NewBudget { group, budget: 100_000 })
+    budget = json.encode(NewBudget { group: copy group, budget: 100_000 })
     _ = api.request("/budgets", web.Request { method: "PUT", body: :json(budget) })
   }
 
