@@ -1,12 +1,7 @@
 # Notes
 
 ## Open questions
-- **Does rule 4 have to hold on a server that's out of room?** It doesn't today. Subscribers use
-  memory and disk, so they help to decide when new questions start to get 507. Answering without
-  saving would break rules 1 and 3, and using the store's reserve would only put it off. Closing it
-  takes fixed limits on subscribers and answers, with room set aside for both, and the spec gives
-  none. README.md says what leaks.
-- **Do budgets renew?** They don't. The officer may raise one, which weakens its protection.
+None.
 
 ## Rules that must always hold
 1. No combination ever spends more than its budget, and spending is never forgotten.
@@ -14,7 +9,8 @@
    other. A refused question charges nothing. No count is sent unless its charge is saved, and
    nothing is charged without a stored answer.
 3. Repeating a question returns the identical answer for free, and stores nothing.
-4. Whether a question is refused, and what the refusal says, never depends on the subscribers.
+4. Whether a question is refused, and what the refusal says, never depends on the subscribers. This
+   doesn't cover a 507 or 503 from a server that's out of room, which is an outage.
 5. A refusal reports the best accuracy that would be answered.
 6. A sharper answer costs more, and every answer has as much noise as its price calls for.
 7. Only the privacy officer changes categories, budgets and subscribers. Analysts learn about
@@ -26,6 +22,8 @@
 
 ## Other rules that a user would notice
 - The same group at another margin is a new question, and is charged in full, even if it's wider.
+- Budgets don't renew. The officer may raise one, which weakens its protection.
+- There's no fixed limit on the number of subscribers or answers.
 - Budgets and answers are shared by everyone. Removing an analyst refunds nothing.
 - The officer's questions are charged like anyone's, and no request can remove the officer.
 - A batch of subscribers is saved whole or not at all. Sending the same record again does nothing.

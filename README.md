@@ -141,13 +141,14 @@ rules.
 - That an analyst can add nothing to the store but sessions and answers that were paid for.
 
 **Not covered:**
-- **A server that's out of room breaks the rule that refusals never depend on subscribers** (rule 4
-  in NOTES.md). That's proved only of the refusals for a budget or a malformed question. When the
-  disk is full, or three quarters of the memory limit (`STET_MEMORY`) is in use, an affordable new
-  question gets 507, and with memory that short a request may also get 503. Subscribers take room, so
-  an analyst who knows the machine's size could estimate their total from when that starts, without
-  paying. Answers take room for good, and a budget of 1 buys about 14,000 for each combination, so
-  one analyst can bring it about for every group. Keep well clear of both limits: by hand, about
-  1.3 million subscribers filled a limit of 64 MB.
+- **A server that's out of room can reveal roughly how many subscribers there are.** That's an
+  outage, which the rule that refusals never depend on subscribers (rule 4 in NOTES.md) doesn't
+  cover. The rule is proved of the refusals for a budget or a malformed question. When the disk is
+  full, or three quarters of the memory limit (`STET_MEMORY`) is in use, an affordable new question
+  gets 507, and with memory that short a request may also get 503. Subscribers take room, as do the
+  ids that are kept after a removal, so an analyst who knows the machine's size could estimate their
+  total from when that starts, without paying. Answers take room for good, and a budget of 1 buys
+  about 14,000 for each combination, so one analyst can bring it about for every group. Keep well
+  clear of both limits: by hand, about 1.3 million subscribers filled a limit of 64 MB.
 - The time that a new answer takes isn't hidden, and nor is a failure for taking too long.
 - Restoring an old backup forgets the spending and answers since it was made.

@@ -639,7 +639,7 @@ test "after paid answers, refusals and budgets are the same whoever the subscrib
   })
 }
 
-// Subscribers help to fill a real disk, which this doesn't hide. See the open question in NOTES.md.
+// Subscribers help to fill a real disk, which this doesn't hide. See rule 4 in NOTES.md.
 test "a full disk stops only new answers, and its replies say nothing more about subscribers"
     with scenarios {
   two_worlds.run(with_server, except: ["POST /questions"], scene: worlds => {
