@@ -1,7 +1,9 @@
 # Notes
 
 ## Open questions
-None.
+- **Should a start clear up the officers that an earlier release left?** That release added a new
+  officer beside the old one. A start with either name creates nobody, so it changes no account, and
+  both keep their rights. Rule 8 holds for such data once a start creates an officer with a new name.
 
 ## Rules that must always hold
 1. No combination ever spends more than its budget, and spending is never forgotten.

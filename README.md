@@ -137,7 +137,7 @@ rules.
   failing disk.
 - That an answer is sent only once its charge is on the disk, despite races, crashes and full disks.
   With a full disk, a new question gets no count and no charge, and repeats and refusals go on.
-- That a new officer locks the old one out, and that no start leaves two or none, even if it crashes.
+- That creating an officer locks the earlier ones out, and that a crash can't leave both or neither.
 - That an analyst can add nothing to the store but sessions and answers that were paid for.
 
 **Not covered:**

@@ -340,6 +340,32 @@ test "a start with a new officer locks the old one out, and keeps everything els
   })
 }
 
+// Earlier releases added an officer without removing any, as this does with its own two settings.
+fn add_extra_officer() {
+  with saved_state.Store = database.open() {
+    members.add_admin_from_env("EXTRA_NAME", "EXTRA_PASSWORD", database, role: officer_role)
+  }
+}
+
+fn main_with_extra_officer() -> u8 {
+  add_extra_officer() catch _ { return 1 }
+  main()
+}
+
+test "several officers from an earlier release all stay, until a start creates another"
+    with scenarios {
+  scenarios.run(main_with_extra_officer, settings: officer_settings, () => {
+    olga = set_up()
+    start(["EXTRA_NAME=omar", "EXTRA_PASSWORD=omar password", "OFFICER_NAME=omar"])
+    earlier = [olga, log_in("omar")]
+    for client in earlier { expect set_every_budget(client, 2) == 200 }
+
+    start_with_officer("pat")
+    for client in earlier { expect set_every_budget(client, 2) == 401 }
+    expect set_every_budget(log_in("pat"), 2) == 200
+  })
+}
+
 // An email address is among them, since the library doesn't find such a member by name.
 table Person | login: Text {
   olga       | "olga"
