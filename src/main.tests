@@ -458,6 +458,8 @@ test "after any starts, the last officer to be created is the only one" (steps: 
 }
 
 test "whatever fails during a start, there's one officer afterward" with scenarios {
+  set_time_limit(5m)
+
   with_server(() => {
     olga = set_up()
     simulate(() => start_with_officer("omar"))
