@@ -1,11 +1,11 @@
 # Notes
 
 ## Open questions
-- **Should a start clear up the officers that an earlier release left?** That release added a new
-  officer beside the old one. A start with either name creates nobody, so it changes no account, and
-  both keep their rights. Rule 8 holds for such data once a start creates an officer with a new name.
+None.
 
 ## Rules that must always hold
+Rules 1 to 9 hold within each period.
+
 1. No combination ever spends more than its budget, and spending is never forgotten.
 2. A question charges each combination that it covers the price of its accuracy, and charges no
    other. A refused question charges nothing. No count is sent unless its charge is saved, and
@@ -13,26 +13,39 @@
 3. Repeating a question returns the identical answer for free, and stores nothing.
 4. Whether a question is refused, and what the refusal says, never depends on the subscribers. This
    doesn't cover a 507 or 503 from a server that's out of room, which is an outage.
-5. A refusal reports the best accuracy that would be answered.
+5. A refusal reports the best accuracy that would be answered in the period that was asked about.
 6. A sharper answer costs more, and every answer has as much noise as its price calls for.
-7. Only the privacy officer changes categories, budgets and subscribers. Analysts learn about
-   subscribers only through noisy counts.
+7. Only the privacy officer changes categories, budgets, subscribers, the period and the limit.
+   Analysts learn about subscribers only through noisy counts.
 8. A replaced officer can do nothing, and a start never leaves a service that had an officer
    without one.
-9. No subscriber id is counted in paid answers under two different combinations, unless it was
-   removed before the service began to keep removed ids.
+9. No subscriber id is counted in one period's paid answers under two different combinations, unless
+   it was removed before the service began to keep removed ids.
+10. However a subscriber id moves, leaves or returns, the prices of all the answers that counted it
+    add up to at most `exposure`, with the same exception.
+11. The closed periods' `most_spent` plus the largest current budget never exceeds the limit, so nor
+    does `exposure`. A limit is never unset.
+12. A period closes for good. Its answers and spending never change, and its repeats stay identical
+    and free.
 
 ## Other rules that a user would notice
 - The same group at another margin is a new question, and is charged in full, even if it's wider.
-- Budgets don't renew. The officer may raise one, which weakens its protection.
+- The officer may raise a budget or the limit, which weakens its protection.
 - There's no fixed limit on the number of subscribers or answers.
 - Budgets and answers are shared by everyone. Removing an analyst refunds nothing.
 - The officer's questions are charged like anyone's, and no request can remove the officer.
+- A start that creates nobody changes no account, even if there are several officers.
 - A batch of subscribers is saved whole or not at all. Sending the same record again does nothing.
-- A removed id is kept if its combination has spent anything, even if that was before it was added.
+- An id is tied if its combination has spent in this period, even if that was before it was added.
 - A group that names an unknown category or value, repeats a value or lists none gets 400.
+- A period outside 1 to 10,000 gets 400 even without categories. `no_categories` and a group's 400
+  both come before `wrong_period` and `period_closed`.
+- A question's `"period":null`, or an empty `?period=`, means the current period.
+- A `period_closed` refusal has no `price`, since nothing can be bought there.
+- `GET /periods` and `PUT /limit` work without categories.
 - The same categories or values in another order are different, so sending them resets the budgets.
 - Names of categories and values are compared exactly, including their case.
-- `POST /questions` ignores an `idempotency-key`, so a retry is a repeat like any other.
+- `POST /questions` ignores an `idempotency-key`, so a retry is a repeat like any other. If it names
+  no period and another has opened since, it's a new question.
 - A 5xx reply's `x-request-id` is always `withheld`, so find its line in the log by the time.
 - When the disk or memory is full, a new question gets 507 and isn't charged.
