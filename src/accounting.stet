@@ -1,6 +1,6 @@
-// The rule that ties spending to answers. A change either adds neither, or adds one answer and
-// charges its price to exactly its group. A stored answer has only its group's digest, so a charge
-// couldn't be shared out among several. Make a change for each.
+// The rule that ties spending to answers. A change either adds neither, or adds one answer to the
+// current period and charges its price to exactly its group. A stored answer has only its group's
+// digest, so a charge couldn't be shared out among several. Make a change for each.
 //
 // It's written twice, for the store to check and for the prover, which can't list a change's rows.
 // Keep the two apart, so that one slip can't weaken both.
@@ -12,7 +12,8 @@ fn State.payments_match_answers(self, before: State) -> Bool {
   payments = @payments_since(before)
   match @questions_answered_since(before) {
     [] => payments.is_empty()
-    [(group, margin)] => not payments.is_empty()
+    [(period, group, margin)] => period == @periods.current
+      and not payments.is_empty()
       and questions.digest_combinations(payments.map(payment => payment.payer).sorted()) == group
       and payments.all(payment => payment.amount == accuracy.price(margin))
     else => false
@@ -32,8 +33,8 @@ fn State.payments_since(self, before: State) -> List<Payment> {
   payments
 }
 
-fn State.questions_answered_since(self, before: State) -> List<(questions.Digest, Margin)> {
-  var answered = List<(questions.Digest, Margin)>()
+fn State.questions_answered_since(self, before: State) -> List<QuestionKey> {
+  var answered = List<QuestionKey>()
   _ = @answers.all_changes(before.answers, (question, was, _) => {
     if was is none { answered.push(question) }
     true
@@ -57,8 +58,9 @@ spec fn State.has_same_answers_and_spending(self, before: State) -> Bool {
 }
 
 spec fn State.adds_paid_answer(self, before: State, group: Group, margin: Margin) -> Bool {
-  before.answer_to(group, margin) is none
-    and @answer_to(group, margin) is not none
-    and @answers.differs_only_at(before.answers, (digest(group), margin))
+  period = @periods.current
+  before.answer_to(period, group, margin) is none
+    and @answer_to(period, group, margin) is not none
+    and @answers.differs_only_at(before.answers, (period, digest(group), margin))
     and @budgets.is_charged(before.budgets, group, accuracy.price(margin))
 }

@@ -6,6 +6,7 @@ part of state
 pub fn refusals_reveal_nothing(
   take state: State,
   take others: Subscribers,
+  period: Period,
   group: Group,
   margin: Margin,
   combination: Combination,
@@ -16,8 +17,8 @@ pub fn refusals_reveal_nothing(
 
   // allow(lost-edit): it's a dry run.
   twin.subscribers = others
-  outcome = state.ask(group, margin)
-  twin_outcome = twin.ask(group, margin)
+  outcome = state.ask(period, group, margin)
+  twin_outcome = twin.ask(period, group, margin)
   outcome == twin_outcome
     and state.budgets.balance(combination) == twin.budgets.balance(combination)
 }
@@ -27,6 +28,7 @@ pub fn refusals_reveal_nothing(
 pub fn histories_reveal_nothing(
   take state: State,
   take twin: State,
+  period: Period,
   group: Group,
   margin: Margin,
 ) -> ProofOnly<Bool> fails nothing {
@@ -35,7 +37,7 @@ pub fn histories_reveal_nothing(
   spec were_alike = state.looks_like(twin)
 
   // allow(lost-edit): it's a dry run.
-  (outcome, twin_outcome) = (state.ask(group, margin), twin.ask(group, margin))
+  (outcome, twin_outcome) = (state.ask(period, group, margin), twin.ask(period, group, margin))
   proof_only(not were_alike or (outcome == twin_outcome and state.looks_like(twin)))
 }
 
@@ -45,7 +47,7 @@ spec fn State.looks_like(self, twin: State) -> Bool {
     @budgets.balance(combination) == twin.budgets.balance(combination)
   }
 
-  same_balances and every question: (questions.Digest, Margin) {
+  same_balances and every question: QuestionKey {
     (@answers.row(question) is none) == (twin.answers.row(question) is none)
   }
 }
@@ -55,6 +57,7 @@ pub fn repeats_reveal_nothing(
   take state: State,
   take others: Subscribers,
   new_budgets: Budgets,
+  period: Period,
   group: Group,
   margin: Margin,
   combination: Combination,
@@ -62,18 +65,19 @@ pub fn repeats_reveal_nothing(
   claim result
 
   // allow(lost-edit): it's a dry run.
-  if state.ask(group, margin) is not :answered { return true }
-  count = state.answers.get((digest(group), margin)) else return false
+  if state.ask(period, group, margin) is not :answered { return true }
+  count = state.answers.get((period, digest(group), margin)) else return false
   state.subscribers = others
   state.budgets = copy new_budgets
-  state.ask(group, margin) == :repeated
-    and state.answers.get((digest(group), margin)) == count
+  state.ask(period, group, margin) == :repeated
+    and state.answers.get((period, digest(group), margin)) == count
     and state.budgets.balance(combination) == new_budgets.balance(combination)
 }
 
 // Someone else's question about a separate group can't get mine refused.
 pub fn separate_groups_never_interfere(
   take state: State,
+  period: Period,
   mine: Group,
   my_margin: Margin,
   theirs: Group,
@@ -85,9 +89,9 @@ pub fn separate_groups_never_interfere(
   var twin = copy state
 
   // allow(lost-edit): it's a dry run.
-  if twin.ask(mine, my_margin) is :refused(_) { return true }
-  _ = state.ask(theirs, their_margin)
-  state.ask(mine, my_margin) is not :refused(_)
+  if twin.ask(period, mine, my_margin) is :refused(_) { return true }
+  _ = state.ask(period, theirs, their_margin)
+  state.ask(period, mine, my_margin) is not :refused(_)
 }
 
 // Someone who was counted in a paid answer can leave and come back, but only to where they were.
@@ -96,6 +100,7 @@ pub fn leaving_moves_nobody(
   id: SubscriberId,
   first: Combination,
   second: Combination,
+  period: Period,
   group: Group,
   margin: Margin,
 ) -> Bool fails nothing {
@@ -105,7 +110,7 @@ pub fn leaving_moves_nobody(
 
   // allow(lost-edit): it's a dry run.
   state.add_subscriber(id, first) catch _ { return true }
-  if state.ask(group, margin) is not :answered { return true }
+  if state.ask(period, group, margin) is not :answered { return true }
   state.remove_subscriber(id) catch _ { return false }
   state.add_subscriber(id, second) catch _ { return second != first }
   second == first

@@ -295,6 +295,33 @@ test "whatever fails, a question that's asked twice at once has one answer and o
   })
 }
 
+// ## Periods
+
+fn ask_in(analyst: TestClient, period: Int, group: Str, margin: Int = 7) -> Reply {
+  analyst.post("/questions", "\{\"group\":{group},\"margin\":{margin},\"period\":{period}}")
+}
+
+fn conflict_of(reply: Reply) -> Text {
+  expect reply.status() == 409
+  reply.text_at("error")
+}
+
+test "a question may name a period that has opened, and its answer gives it" with scenarios {
+  with_server(() => {
+    officer = set_up()
+    for period in [-1, 0, 10_001] { expect ask_in(officer, period, north).status() == 400 }
+    for period in [2, 10_000] {
+      expect conflict_of(ask_in(officer, period, north)) == "wrong_period"
+    }
+
+    expect spending(officer) == [0; 4]
+
+    answer = ask(officer, north)
+    expect answer.int_at("period") == 1
+    expect ask_in(officer, 1, north).body == answer.body.replace("0.400000000", "0.000000000")
+  })
+}
+
 // ## Subscribers who leave
 
 test "a subscriber whose combination has spent can come back only there" with scenarios {

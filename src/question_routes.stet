@@ -5,13 +5,14 @@ import server/saved_state { Database }
 import server/verbs { Verbs }
 import ./accuracy { Epsilon, Margin }
 import ./categories { Filter, Group }
+import ./periods { Period }
 import ./state { Outcome, State, database, saved_count }
 import ./subscribers { Subscribers }
 
 pub fn add_routes(edit router: http.Router<Text>) { router.write("POST /questions", ask) }
 
 // `group` has no default, so that leaving it out can't charge everyone by accident.
-data Question is Json { group: Filter, margin: Margin }
+data Question is Json { group: Filter, margin: Margin, period: Period? }
 
 fn ask(caller: SignedIn<Text>, question: Question) -> Response {
   // On every path, the question is settled as it was sent, and only that shapes the reply.
@@ -29,7 +30,7 @@ fn ask(caller: SignedIn<Text>, question: Question) -> Response {
   respond(settle(caller, question), question.margin)
 }
 
-data Settled { group: Group, outcome: Outcome }
+data Settled { period: Period, group: Group, outcome: Outcome }
 
 // Saves the charge and the answer as one change. No other function may ask (see main.stet). The
 // claims inside the change wouldn't cover another one on a new branch, so don't add one. If that
@@ -53,30 +54,34 @@ fn settle(caller: SignedIn<Text>, question: Question) -> Settled {
     claim Subscribers.noisy_count.calls.size <= 1
     claim every Subscribers.noisy_count(_, counted, price) returned count {
       state.budgets.is_charged((old state).budgets, counted, price)
-        and state.answer_to(counted, question.margin) == count
+        and state.answer_to(state.periods.current, counted, question.margin) == count
         and succeeds
         and result.outcome is :answered
     }
 
     claim if tx.saves_nothing() { (old tx).saves_nothing() }
 
-    // Every well-formed question is asked as it was sent.
-    claim succeeds == ((old state).group_of(question.group) is not none)
-    claim before State.ask(current, _, _) { identical(current, old state) }
+    // Every well-formed question about a period that has opened is asked as it was sent.
+    claim succeeds
+      == ((old state).group_of(question.group) is not none
+        and not (question.period is some(named) and named > (old state).periods.current))
+    claim before State.ask(current, _, _, _) { identical(current, old state) }
     claim if succeeds {
-      last State.ask(_, asked, margin) returned outcome
+      last State.ask(_, period, asked, margin) returned outcome
+        and period == (question.period else (old state).periods.current)
         and asked == (old state).group_of(question.group)
         and margin == question.margin
-        and result == Settled { group: asked, outcome }
+        and result == Settled { period, group: asked, outcome }
     }
 
     group = categories.select(state.defined_categories(), question.group)
-    outcome = state.ask(group, question.margin)
-    Settled { group, outcome }
+    period = state.periods.select(question.period)
+    outcome = state.ask(period, group, question.margin)
+    Settled { period, group, outcome }
   })
 }
 
-data Answer is Json { count: Int, margin: Margin, charged: Epsilon }
+data Answer is Json { count: Int, margin: Margin, charged: Epsilon, period: Period }
 
 data Refusal { error: Text, message: Text, price: Epsilon, best_margin: Margin? }
 Refusal is Json { writes_null = true }
@@ -87,13 +92,15 @@ fn respond(settled: Settled, margin: Margin) -> Response {
   claim result.status == if settled.outcome is :refused(_) { 409 } else { 200 }
   claim result.bytes() is some(body) and match settled.outcome {
     :refused(best) => json.try_decode<Refusal>(body) is some(sent) and sent.best_margin == best
-    else => last saved_count(group, asked) returned count
+    else => last saved_count(period, group, asked) returned count
+      and period == settled.period
       and group == settled.group
       and asked == margin
       and json.spells(body, Answer {
         count,
         margin,
         charged: if settled.outcome is :answered { accuracy.price(margin) } else { 0 },
+        period,
       })
   }
 
@@ -109,5 +116,6 @@ fn respond(settled: Settled, margin: Margin) -> Response {
   }
 
   charged: Epsilon = if settled.outcome is :answered { price } else { 0 }
-  http.json_of(200, Answer { count: saved_count(settled.group, margin), margin, charged })
+  count = saved_count(settled.period, settled.group, margin)
+  http.json_of(200, Answer { count, margin, charged, period: settled.period })
 }

@@ -7,7 +7,8 @@ import server/store
 import ./accuracy { Amount, Margin }
 import ./budgets { Budgets }
 import ./categories { Categories, Combination, Filter, Group }
-import ./questions { Answers, digest, is_affordable }
+import ./periods { Period, Periods }
+import ./questions { Answers, QuestionKey, digest }
 import ./subscribers { SubscriberId, Subscribers }
 
 // Analysts have role 0.
@@ -15,12 +16,15 @@ pub const officer_role = 1
 
 pub type State {
   categories: Categories? = none,
+  pub readonly periods: Periods = Periods(),
   pub readonly budgets: Budgets = Budgets(),
   subscribers: Subscribers = Subscribers(),
   answers: Answers = store.Table(),
 }
 
-pub State is store.Tables
+pub State is store.Tables {
+  answers as store.key_version(2, by: questions.in_first_period)
+}
 
 pub const database = Database<State>.new()
 
@@ -71,10 +75,12 @@ pub type Outcome = answered | repeated | refused(best_margin: Margin?)
 
 // The only way for a count to leave this module, so don't add one that takes a State. It reads
 // what's on the disk, where the rules below have tied every answer to its charge.
-pub fn saved_count(group: Group, margin: Margin) -> Int {
-  claim last Database<State>.state returned saved and saved.answer_to(group, margin) == result
+pub fn saved_count(period: Period, group: Group, margin: Margin) -> Int {
+  claim last Database<State>.state returned saved
+    and saved.answer_to(period, group, margin) == result
 
-  database.state().answers.get((digest(group), margin)) else panic("the answer was never saved")
+  database.state().answers.get((period, digest(group), margin))
+    else panic("the answer was never saved")
 }
 
 // For claims: the group that a filter covers, or none if it isn't a filter of these categories.
@@ -82,11 +88,15 @@ pub fn State.group_of(self, filter: Filter) -> Group? {
   categories.select(try @categories, filter) catch _ { return none }
 }
 
-pub spec fn State.answer_to(self, group: Group, margin: Margin) -> Int? {
-  @answers.row((digest(group), margin))
+pub spec fn State.answer_to(self, period: Period, group: Group, margin: Margin) -> Int? {
+  @answers.row((period, digest(group), margin))
 }
 
-pub fn State.ask(edit self, group: Group, margin: Margin) -> Outcome {
+spec fn State.is_affordable(self, period: Period, group: Group, margin: Margin) -> Bool {
+  questions.is_affordable(@budgets, @answers, @periods.current, period, group, margin)
+}
+
+pub fn State.ask(edit self, period: Period, group: Group, margin: Margin) -> Outcome {
   // A new answer charges its group and nobody else. Repeats and refusals change nothing.
   claim if result is :answered {
     @budgets.is_charged(old @budgets, group, accuracy.price(margin))
@@ -99,14 +109,14 @@ pub fn State.ask(edit self, group: Group, margin: Margin) -> Outcome {
   claim @pays_just_for_answers(old self)
 
   // An answer is kept, and is what its question gets from then on.
-  claim (result is :repeated) == ((old self).answer_to(group, margin) is not none)
+  claim (result is :repeated) == ((old self).answer_to(period, group, margin) is not none)
 
   // These settle whether it's refused and what the refusal says, without naming the subscribers.
-  claim (result is :refused(_)) == not is_affordable(old @budgets, old @answers, group, margin)
-  claim if result is :refused(some(best)) { is_affordable(@budgets, @answers, group, best) }
+  claim (result is :refused(_)) == not (old self).is_affordable(period, group, margin)
+  claim if result is :refused(some(best)) { @is_affordable(period, group, best) }
   claim if result is :refused(offer) {
     every other: Margin {
-      if is_affordable(@budgets, @answers, group, other) { offer is some(best) and best <= other }
+      if @is_affordable(period, group, other) { offer is some(best) and best <= other }
     }
   }
 
@@ -116,17 +126,17 @@ pub fn State.ask(edit self, group: Group, margin: Margin) -> Outcome {
   }
 
   claim if result is :answered {
-    last Subscribers.noisy_count returned drawn and @answer_to(group, margin) == drawn
+    last Subscribers.noisy_count returned drawn and @answer_to(period, group, margin) == drawn
   }
 
-  match questions.decide(@budgets, @answers, group, margin) {
+  match questions.decide(@budgets, @answers, @periods.current, period, group, margin) {
     :repeat => :repeated
     :refuse(best_margin) => :refused(best_margin)
     :charge => {
       price = accuracy.price(margin)
       @budgets.charge(group, price)
       count = @subscribers.noisy_count(group, price)
-      @answers.insert((digest(group), margin), count)
+      @answers.insert((period, digest(group), margin), count)
       :answered
     }
   }
@@ -139,7 +149,7 @@ pub State is saved_state.Stored {
 
   fn rules(before: State, after: State, edit tx: Tx) {
     // A new field won't compile until it's listed here. Give it a rule.
-    State { categories, budgets, subscribers, answers } = after
+    State { categories, periods, budgets, subscribers, answers } = after
     is_officer = tx.role >= officer_role
 
     may_define = is_officer and not before.uses_categories()
@@ -148,6 +158,10 @@ pub State is saved_state.Stored {
       may_define or categories == before.categories,
     )
     proved require kept_categories
+
+    same_periods = periods.current == before.periods.current
+    kept_periods = tx.keeps_rule("only the officer opens periods", is_officer or same_periods)
+    proved require kept_periods
 
     same_budgets = budgets.balances.all_changes(
       before.budgets.balances,

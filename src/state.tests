@@ -1,7 +1,7 @@
 import ./fixtures { plans, three_plans }
 
 fn State.count_for(self, group: Group, margin: Margin) -> Int? {
-  @answers.get((digest(group), margin))
+  @answers.get((1, digest(group), margin))
 }
 
 fn with_budget(budget: Amount) -> State {
@@ -13,23 +13,23 @@ fn with_budget(budget: Amount) -> State {
 
 test "separate groups don't charge each other, and overlapping ones do" {
   var state = with_budget(0.4)
-  expect state.ask(plans(["a"]), 7) is :answered
-  expect state.ask(plans(["a", "b"]), 50_000) == :refused(none)
-  expect state.ask(plans(["b", "c"]), 7) is :answered
+  expect state.ask(1, plans(["a"]), 7) is :answered
+  expect state.ask(1, plans(["a", "b"]), 50_000) == :refused(none)
+  expect state.ask(1, plans(["b", "c"]), 7) is :answered
 }
 
 test "a refusal offers the best margin, whether it's new or was already answered" {
   var state = with_budget(0.5)
-  expect state.ask(plans(["a"]), 1) == :refused(6)
-  expect state.ask(plans(["a"]), 7) == :answered
+  expect state.ask(1, plans(["a"]), 1) == :refused(6)
+  expect state.ask(1, plans(["a"]), 7) == :answered
   count = state.count_for(plans(["a"]), 7) else panic("the answer wasn't stored")
-  expect state.ask(plans(["a", "b"]), 1) == :refused(30)
-  expect state.ask(plans(["a"]), 1) == :refused(7)
-  expect state.ask(plans(["a"]), 7) == :repeated
+  expect state.ask(1, plans(["a", "b"]), 1) == :refused(30)
+  expect state.ask(1, plans(["a"]), 1) == :refused(7)
+  expect state.ask(1, plans(["a"]), 7) == :repeated
   expect state.count_for(plans(["a"]), 7) == count
 
   state.set_budget(plans(["a"]), 2)
-  expect state.ask(plans(["a"]), 1) == :refused(2)
+  expect state.ask(1, plans(["a"]), 1) == :refused(2)
 }
 
 // ## A plain model
@@ -79,7 +79,7 @@ test "any history matches a model that knows nothing of subscribers" (steps: Lis
   for at, step in steps {
     match step {
       :ask(mask, margin) => {
-        outcome = state.ask(group_of(mask), margin)
+        outcome = state.ask(1, group_of(mask), margin)
         model.check(mask, margin, outcome, state.count_for(group_of(mask), margin))
       }
       :add_subscriber(mask) => state.add_subscriber("s{at}", members_of(mask)[0])
@@ -137,7 +137,7 @@ test "no id is counted under two combinations, and one that's safe to forget is 
         }
       }
       :ask(mask, margin) => {
-        if state.ask(group_of(mask), margin) is not :answered { continue }
+        if state.ask(1, group_of(mask), margin) is not :answered { continue }
         paid.extend(members_of(mask))
         for id, plan in present {
           if members_of(mask).has(plan) { expect counted.get_or_insert(id, plan) == plan }
@@ -168,13 +168,13 @@ test "only the officer changes categories, budgets and subscribers" {
   expect is_allowed(before, role, state => state.set_budget(plans(["a"]), 2)) == is_officer
   expect is_allowed(before, role, state => state.add_subscriber("s2", 0)) == is_officer
   expect is_allowed(before, role, state => state.remove_subscriber("s1")) == is_officer
-  expect is_allowed(before, role, state => { _ = state.ask(plans(["a"]), 7) })
+  expect is_allowed(before, role, state => { _ = state.ask(1, plans(["a"]), 7) })
 }
 
 test "not even the officer can erase spending, answers or categories in use" {
   var before = with_budget(1)
-  _ = before.ask(plans(["a"]), 7)
-  key = (digest(plans(["a"])), Margin(7))
+  _ = before.ask(1, plans(["a"]), 7)
+  key = (1, digest(plans(["a"])), Margin(7))
   expect not is_allowed(before, officer_role, state => { state.budgets = with_budget(1).budgets })
   expect not is_allowed(before, officer_role, state => state.answers.remove(key))
   expect not is_allowed(before, officer_role, state => state.answers.put(key, 1_000_000))
@@ -184,7 +184,7 @@ test "not even the officer can erase spending, answers or categories in use" {
 test "not even the officer can forget an id whose combination has spent" {
   var before = with_budget(1)
   before.add_subscriber("s1", 0)
-  _ = before.ask(plans(["a"]), 7)
+  _ = before.ask(1, plans(["a"]), 7)
   expect is_allowed(before, officer_role, state => state.remove_subscriber("s1"))
   expect not is_allowed(before, officer_role, state => state.subscribers.remove("s1", Budgets()))
 }
@@ -194,9 +194,9 @@ test "an answer and a charge are allowed only together, for the same group at th
   (role, answered, charged) = (each(analyst_role, officer_role), each(0..8), each(0..8))
   price: accuracy.Price = each(0.399999999, 0.4, 0.400000001)
   var before = with_budget(1)
-  _ = before.ask(plans(["a", "b"]), 100)
+  _ = before.ask(1, plans(["a", "b"]), 100)
   allowed = is_allowed(before, role, state => {
-    if answered > 0 { state.answers.insert((digest(group_of(answered)), 7), 12) }
+    if answered > 0 { state.answers.insert((1, digest(group_of(answered)), 7), 12) }
     if charged > 0 { state.budgets.charge(group_of(charged), price) }
   })
 
@@ -208,16 +208,16 @@ test "each combination has to pay the whole price, in whatever order" {
   allowed = is_allowed(with_budget(1), analyst_role, state => {
     state.budgets.charge(plans(["b"]), price)
     state.budgets.charge(plans(["a"]), 0.8 - price)
-    state.answers.insert((digest(plans(["a", "b"])), 7), 12)
+    state.answers.insert((1, digest(plans(["a", "b"])), 7), 12)
   })
 
   expect allowed == (price == 0.4)
 }
 
 test "a paid answer can't bring a free one with it" {
-  free = (digest(plans([each("a", "b")])), Margin(each(6, 8)))
+  free = (1, digest(plans([each("a", "b")])), Margin(each(6, 8)))
   expect not is_allowed(with_budget(1), officer_role, state => {
-    _ = state.ask(plans(["a"]), 7)
+    _ = state.ask(1, plans(["a"]), 7)
     state.answers.insert(free, 12)
   })
 }
