@@ -9,8 +9,13 @@ part of state
 // ## As the store checks it
 
 fn State.payments_match_answers(self, before: State) -> Bool {
+  answered = @questions_answered_since(before)
+
+  // Other rules say where the spending goes when a period closes.
+  if @periods.current != before.periods.current { return answered.is_empty() }
+
   payments = @payments_since(before)
-  match @questions_answered_since(before) {
+  match answered {
     [] => payments.is_empty()
     [(period, group, margin)] => period == @periods.current
       and not payments.is_empty()
@@ -52,8 +57,10 @@ spec fn State.pays_just_for_answers(self, before: State) -> Bool {
 }
 
 spec fn State.has_same_answers_and_spending(self, before: State) -> Bool {
-  identical(@answers, before.answers) and every combination: Combination {
-    @budgets.balance(combination).spent == before.budgets.balance(combination).spent
+  identical(@answers, before.answers) and every period: Period {
+    every combination: Combination {
+      @balance_in(period, combination).spent == before.balance_in(period, combination).spent
+    }
   }
 }
 

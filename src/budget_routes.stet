@@ -4,6 +4,7 @@ import server/http { Request, Response, SignedIn, Staff }
 import server/verbs { Verbs }
 import ./accuracy { Amount }
 import ./categories { Filter, Labels }
+import ./periods { Period }
 import ./state { database }
 
 pub fn add_routes(edit router: http.Router<Text>) {
@@ -12,7 +13,7 @@ pub fn add_routes(edit router: http.Router<Text>) {
 }
 
 type PageSize = Int where 1 <= it <= 1_000
-data Wanted is http.Query { from: Size = 0, limit: PageSize = 100 }
+data Wanted is http.Query { from: Size = 0, limit: PageSize = 100, period: Period? }
 
 data BudgetLine { values: Labels, budget: Amount, spent: Amount, remaining: Amount }
 data BudgetPage { budgets: List<BudgetLine>, next: Int? }
@@ -21,11 +22,12 @@ BudgetPage is Json { writes_null = true }
 fn list(_: SignedIn<Text>, request: Request, wanted: Wanted) -> BudgetPage {
   database.read(request, state => {
     defined = state.defined_categories()
+    period = state.periods.select(wanted.period)
     total = categories.combination_count(defined)
     end = min(wanted.from + wanted.limit, total)
     var lines = List<BudgetLine>()
     for combination in wanted.from..end {
-      balance = state.budgets.balance(combination)
+      balance = state.balance_in(period, combination)
       lines.push(BudgetLine {
         values: categories.labels_of(defined, combination),
         budget: balance.budget,

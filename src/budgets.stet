@@ -10,6 +10,8 @@ pub type Balance { pub readonly budget: Amount = 0, pub readonly spent: Amount =
 
 pub Balance is store.Row
 
+pub fn Balance.new() -> Balance { Balance {} }
+
 pub fn Balance.remaining(self) -> Amount { @budget - @spent }
 
 pub type Budgets { pub readonly balances: store.Table<Combination, Balance> = store.Table() }
@@ -85,4 +87,33 @@ pub spec fn Budgets.is_charged(self, before: Budgets, group: Group, price: Price
       and @balance(combination).spent - before.balance(combination).spent
         == if group.combinations.has(combination) { price } else { 0 }
   }
+}
+
+// ## A closed period's budgets
+
+// They're one row, so that resetting every period's budgets fits in one change to the store.
+pub type ClosedBudgets {
+  balances: Map<Combination, Balance> = Map(),
+  pub readonly most_spent: Amount = 0,
+}
+
+pub ClosedBudgets is store.Row
+
+pub fn ClosedBudgets.balance(self, combination: Combination) -> Balance {
+  @balances.get(combination) else Balance {}
+}
+
+pub fn Budgets.most_spent(self) -> Amount {
+  @balances.all().values().map(balance => balance.spent).max() else 0
+}
+
+pub fn Budgets.snapshot(self) -> ClosedBudgets {
+  ClosedBudgets { balances: @balances.all().to_map(), most_spent: @most_spent() }
+}
+
+// Starts again with no budgets or spending, and returns what there was.
+pub fn Budgets.close(edit self) -> ClosedBudgets {
+  closed = @snapshot()
+  @balances.clear()
+  closed
 }

@@ -14,6 +14,7 @@ import ./account_routes
 import ./budget_routes
 import ./category_routes
 import ./officer
+import ./period_routes
 import ./question_routes
 import ./state { State, database, officer_role }
 import ./subscriber_routes
@@ -27,6 +28,7 @@ claim never uses State.ask except [question_routes.settle]
 fn add_routes(edit router: http.Router<Text>) {
   account_routes.add_routes(edit router)
   category_routes.add_routes(edit router)
+  period_routes.add_routes(edit router)
   budget_routes.add_routes(edit router)
   subscriber_routes.add_routes(edit router)
   question_routes.add_routes(edit router)

@@ -114,8 +114,8 @@ test "categories can be replaced only until they're in use" with scenarios {
 
 // ## Budgets
 
-fn budgets_of(client: TestClient) -> List<Epsilon> {
-  page = client.get("/budgets")
+fn budgets_of(client: TestClient, query: Str = "") -> List<Epsilon> {
+  page = client.get("/budgets{query}")
   List.filled_by(
     page.int_at("budgets.size"),
     at => json.decode<Epsilon>(page.json_at("budgets.{at}.budget")),
@@ -189,8 +189,8 @@ fn ask(analyst: TestClient, group: Str, margin: Int = 7) -> Reply {
 }
 
 // What's been spent by north basic, north plus, south basic and south plus.
-fn spending(client: TestClient) -> List<Epsilon> {
-  page = client.get("/budgets")
+fn spending(client: TestClient, query: Str = "") -> List<Epsilon> {
+  page = client.get("/budgets{query}")
   List.filled_by(4, at => json.decode<Epsilon>(page.json_at("budgets.{at}.spent")))
 }
 
@@ -319,6 +319,90 @@ test "a question may name a period that has opened, and its answer gives it" wit
     answer = ask(officer, north)
     expect answer.int_at("period") == 1
     expect ask_in(officer, 1, north).body == answer.body.replace("0.400000000", "0.000000000")
+  })
+}
+
+fn open_period(officer: TestClient, period: Int) -> Reply {
+  officer.post("/periods", "\{\"period\":{period}}")
+}
+
+test "periods open one after another, once there are categories" with scenarios {
+  with_server(() => {
+    officer = log_in("olga")
+    for period in [1, 2, 3] {
+      expect conflict_of(open_period(officer, period)) == "no_categories"
+    }
+
+    for period in [0, 10_001] { expect open_period(officer, period).status() == 400 }
+
+    _ = set_up()
+    expect open_period(officer, 1).status() == 200
+    expect conflict_of(open_period(officer, 3)) == "wrong_period"
+    expect conflict_of(officer.get("/budgets?period=2")) == "wrong_period"
+    for period in [0, 10_001] {
+      expect officer.get("/budgets?period={period}").status() == 400
+    }
+
+    expect budgets_of(officer) == [1; 4]
+
+    for status in [201, 200] {
+      opened = open_period(officer, 2)
+      expect opened.status() == status and opened.body == `{"period":2}`
+    }
+
+    expect conflict_of(open_period(officer, 1)) == "wrong_period"
+    expect budgets_of(officer) == [0; 4] and budgets_of(officer, "?period=1") == [1; 4]
+  })
+}
+
+test "a closed period answers only repeats, and a new one counts afresh" with scenarios {
+  with_server(() => {
+    officer = set_up()
+    first = ask(officer, north)
+    _ = open_period(officer, 2)
+    _ = add_subscribers(officer, List.filled_by(500, i => ("s{i}", "north")))
+    expect ask(officer, north).json_at("best_margin") == "null"
+
+    expect set_every_budget(officer, 5) == 200
+    expect 450 < ask(officer, north).int_at("count") < 550
+    expect ask(officer, north, 1).status() == 200
+    expect ask_in(officer, 1, north, 1).body
+      == `{"error":"period_closed","message":"That period answers only repeats.","best_margin":7}`
+
+    set_disk_fault(:full)
+    expect ask(officer, south).status() == 507
+    expect ask_in(officer, 1, north).body == first.body.replace("0.400000000", "0.000000000")
+    expect spending(officer, "?period=1") == [0.4, 0.4, 0, 0]
+    expect spending(officer) == [2.4, 2.4, 0, 0]
+  })
+}
+
+test "whatever fails, questions that race with a new period are each charged in one period"
+    with scenarios {
+  set_time_limit(5m)
+
+  with_server(() => {
+    officer = set_up()
+    groups = [north, south]
+    margin = 1_562  // It's so wide that two draws would hardly ever agree.
+    replies = simulate(() => tasks.map_index(4, i => {
+      if i < 2 { ask(officer, groups[i], margin) } else { open_period(officer, 2) }
+    }))
+
+    created = replies.count(reply => reply.end is :status(201))
+    retry = open_period(officer, 2).status()
+    expect (created, retry) is (0, 200) | (0, 201) | (1, 200)
+    expect budgets_of(officer) == [0; 4] and budgets_of(officer, "?period=1") == [1; 4]
+
+    for i, group in groups {
+      repeat = ask_in(officer, 1, group, margin)
+      if replies[i].end is :status(200) {
+        expect repeat.body == replies[i].body.replace("0.001920000", "0.000000000")
+      }
+
+      charged: Epsilon = if repeat.status() == 200 { 0.00192 } else { 0 }
+      expect spending(officer, "?period=1")[2 * i] == charged
+    }
   })
 }
 
@@ -589,6 +673,7 @@ fn set_up_people(name: Str) -> Customer {
   officer = set_up()
   (analyst, spare) = (add_analyst(officer, name), add_analyst(officer, "{name}-spare"))
   _ = add_subscribers(officer, [("{name}-subscriber", "north")])
+  _ = open_period(officer, 2)
   group = `{"region":["north","south"],"plan":["basic","plus"]}`
   _ = officer.put("/budgets", "\{\"group\":{group},\"budget\":1}")
   _ = ask(analyst, group)

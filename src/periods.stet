@@ -1,13 +1,21 @@
-// The reporting periods.
+// The reporting periods, and what was spent in those that have closed.
 import error
 import server/store
+import ./accuracy { Amount }
+import ./budgets { Balance, Budgets, ClosedBudgets }
+import ./categories { Combination }
 
 pub type Period = Int where 1 <= it <= 10_000
 
 // Whatever was saved before there were periods belongs to this one.
 pub const first_period: Period = 1
 
-pub type Periods { pub readonly current: Period = first_period }
+pub type Periods {
+  pub readonly current: Period = first_period,
+  // A period whose budgets were reset has no row. It had spent nothing.
+  closed: store.Table<Period, ClosedBudgets> = store.Table(),
+}
+
 pub Periods is store.Tables { may edit }
 
 pub fn Periods.new() -> Periods { Periods {} }
@@ -23,4 +31,52 @@ pub fn Periods.select(self, named: Period?) -> Period {
   }
 
   period
+}
+
+pub fn Periods.closed_balance(self, period: Period, combination: Combination) -> Balance {
+  @closed.read(period, budgets => budgets.balance(combination)) else Balance()
+}
+
+// Closes the current period, whose budgets these are. Returns false if `period` is already open.
+pub fn Periods.open(edit self, period: Period, edit budgets: Budgets) -> Bool {
+  if period == @current { return false }
+  if period != @current + 1 {
+    fail error.conflict("Only the next period can be opened.", code: "wrong_period")
+  }
+
+  @closed.insert(@current, budgets.close())
+  @current = period
+  true
+}
+
+// Sets every closed period's budgets to 0. It's only for before the first answer.
+pub fn Periods.reset_budgets(edit self) {
+  require @closed.all().keys().all(period => @closed_most_spent(period) == 0)
+
+  @closed.clear()
+}
+
+pub fn Periods.closed_most_spent(self, period: Period) -> Amount {
+  @closed.read(period, budgets => budgets.most_spent) else 0
+}
+
+// ## For the store's rules
+
+pub fn Periods.is_unchanged(self, before: Periods) -> Bool {
+  @current == before.current and @closed.all_changes(before.closed, (_, _, _) => false)
+}
+
+// Whether periods open in order, each is closed with the budgets and spending that it had, and none
+// that has spent is changed afterward.
+pub fn Periods.keeps_history(self, before: Periods, budgets_before: Budgets) -> Bool {
+  if @current == before.current {
+    return @closed.all_changes(before.closed, (_, was, now) => now is none and was?.most_spent == 0)
+  }
+
+  @current == before.current + 1
+    and @closed.all_changes(
+      before.closed,
+      (period, was, _) => period == before.current and was is none,
+    )
+    and @closed.get(before.current) == budgets_before.snapshot()
 }

@@ -30,7 +30,7 @@ fn ask(caller: SignedIn<Text>, question: Question) -> Response {
   respond(settle(caller, question), question.margin)
 }
 
-data Settled { period: Period, group: Group, outcome: Outcome }
+data Settled { period: Period, is_closed: Bool, group: Group, outcome: Outcome }
 
 // Saves the charge and the answer as one change. No other function may ask (see main.stet). The
 // claims inside the change wouldn't cover another one on a new branch, so don't add one. If that
@@ -71,13 +71,18 @@ fn settle(caller: SignedIn<Text>, question: Question) -> Settled {
         and period == (question.period else (old state).periods.current)
         and asked == (old state).group_of(question.group)
         and margin == question.margin
-        and result == Settled { period, group: asked, outcome }
+        and result == Settled {
+          period,
+          is_closed: period < (old state).periods.current,
+          group: asked,
+          outcome,
+        }
     }
 
     group = categories.select(state.defined_categories(), question.group)
     period = state.periods.select(question.period)
     outcome = state.ask(period, group, question.margin)
-    Settled { period, group, outcome }
+    Settled { period, is_closed: period < state.periods.current, group, outcome }
   })
 }
 
@@ -86,11 +91,16 @@ data Answer is Json { count: Int, margin: Margin, charged: Epsilon, period: Peri
 data Refusal { error: Text, message: Text, price: Epsilon, best_margin: Margin? }
 Refusal is Json { writes_null = true }
 
+data ClosedRefusal { error: Text, message: Text, best_margin: Margin? }
+ClosedRefusal is Json { writes_null = true }
+
 fn respond(settled: Settled, margin: Margin) -> Response {
   // What a client reads is the count that's saved for the question, with the amount that was
   // charged for it, or else the refusal.
   claim result.status == if settled.outcome is :refused(_) { 409 } else { 200 }
   claim result.bytes() is some(body) and match settled.outcome {
+    :refused(best) if settled.is_closed =>
+      json.try_decode<ClosedRefusal>(body) is some(sent) and sent.best_margin == best
     :refused(best) => json.try_decode<Refusal>(body) is some(sent) and sent.best_margin == best
     else => last saved_count(period, group, asked) returned count
       and period == settled.period
@@ -102,6 +112,15 @@ fn respond(settled: Settled, margin: Margin) -> Response {
         charged: if settled.outcome is :answered { accuracy.price(margin) } else { 0 },
         period,
       })
+  }
+
+  if settled.is_closed and settled.outcome is :refused(best_margin) {
+    message = "That period answers only repeats."
+    return http.json(409, json.encode(ClosedRefusal {
+      error: "period_closed",
+      message,
+      best_margin,
+    }))
   }
 
   price = accuracy.price(margin)

@@ -5,7 +5,7 @@ import error
 import server/saved_state { Database, Tx }
 import server/store
 import ./accuracy { Amount, Margin }
-import ./budgets { Budgets }
+import ./budgets { Balance, Budgets }
 import ./categories { Categories, Combination, Filter, Group }
 import ./periods { Period, Periods }
 import ./questions { Answers, QuestionKey, digest }
@@ -17,6 +17,7 @@ pub const officer_role = 1
 pub type State {
   categories: Categories? = none,
   pub readonly periods: Periods = Periods(),
+  // These are the current period's.
   pub readonly budgets: Budgets = Budgets(),
   subscribers: Subscribers = Subscribers(),
   answers: Answers = store.Table(),
@@ -53,12 +54,24 @@ pub fn State.define_categories(edit self, take categories: Categories) {
 
   // allow(slow-guard): it reads no more rows than the reset removes.
   @budgets.reset()
+  @periods.reset_budgets()
   @categories = categories
 }
 
 // Rows refer to combinations by number, so other categories would change what they mean. There's no
 // spending, and no removed subscriber is kept, until there's an answer.
 fn State.uses_categories(self) -> Bool { @answers.size() > 0 or not @subscribers.is_empty() }
+
+// Returns false if that period is already the current one.
+pub fn State.open_period(edit self, period: Period) -> Bool {
+  _ = @defined_categories()
+  @periods.open(period, edit @budgets)
+}
+
+pub fn State.balance_in(self, period: Period, combination: Combination) -> Balance {
+  if period == @periods.current { return @budgets.balance(combination) }
+  @periods.closed_balance(period, combination)
+}
 
 pub fn State.set_budget(edit self, group: Group, budget: Amount) { @budgets.set(group, budget) }
 
@@ -159,9 +172,18 @@ pub State is saved_state.Stored {
     )
     proved require kept_categories
 
-    same_periods = periods.current == before.periods.current
+    same_periods = periods.is_unchanged(before.periods)
     kept_periods = tx.keeps_rule("only the officer opens periods", is_officer or same_periods)
     proved require kept_periods
+
+    history_stays = periods.keeps_history(before.periods, before.budgets)
+    kept_history = tx.keeps_rule("a period closes for good, with its spending", history_stays)
+    proved require kept_history
+
+    opens_period = periods.current != before.periods.current
+    starts_empty = not opens_period or budgets.balances.size() == 0
+    kept_start = tx.keeps_rule("a period starts with no budgets", starts_empty)
+    proved require kept_start
 
     same_budgets = budgets.balances.all_changes(
       before.budgets.balances,
@@ -183,7 +205,7 @@ pub State is saved_state.Stored {
       before.budgets.balances,
       (_, was, now) => (was?.spent else 0) <= (now?.spent else 0),
     )
-    kept_spending = tx.keeps_rule("spending is never forgotten", spending_stays)
+    kept_spending = tx.keeps_rule("spending is never forgotten", opens_period or spending_stays)
     proved require kept_spending
 
     answers_stay = answers.all_old_rows(before.answers, _ => false)

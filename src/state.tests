@@ -159,7 +159,7 @@ fn is_allowed(before: State, role: Int, change: fn(edit State)) -> Bool {
   tx.broken_rule is none
 }
 
-test "only the officer changes categories, budgets and subscribers" {
+test "only the officer changes categories, budgets, subscribers and periods" {
   role = each(analyst_role, officer_role)
   is_officer = role == officer_role
   var before = with_budget(1)
@@ -168,6 +168,7 @@ test "only the officer changes categories, budgets and subscribers" {
   expect is_allowed(before, role, state => state.set_budget(plans(["a"]), 2)) == is_officer
   expect is_allowed(before, role, state => state.add_subscriber("s2", 0)) == is_officer
   expect is_allowed(before, role, state => state.remove_subscriber("s1")) == is_officer
+  expect is_allowed(with_budget(0), role, state => { _ = state.open_period(2) }) == is_officer
   expect is_allowed(before, role, state => { _ = state.ask(1, plans(["a"]), 7) })
 }
 
@@ -220,4 +221,40 @@ test "a paid answer can't bring a free one with it" {
     _ = state.ask(1, plans(["a"]), 7)
     state.answers.insert(free, 12)
   })
+}
+
+fn after_one_answer() -> State {
+  var state = with_budget(1)
+  _ = state.ask(1, plans(["a"]), 7)
+  state
+}
+
+test "opening a period can't lose spending, or bring a budget or an answer with it" {
+  slip = each(0..5)
+  allowed = is_allowed(after_one_answer(), officer_role, state => {
+    if slip == 1 { _ = state.budgets.close() }
+    if slip == 2 { state.budgets.charge(plans(["b"]), 0.1) }
+    _ = state.open_period(2)
+    if slip == 3 { state.set_budget(plans(["a"]), 1) }
+    if slip == 4 {
+      state.answers.insert((each(1, 2), digest(plans(["b"])), 7), 12)
+    }
+  })
+
+  expect allowed == (slip == 0)
+}
+
+test "not even the officer can reopen a closed period, or add an answer to it" {
+  var before = after_one_answer()
+  _ = before.open_period(2)
+  before.set_budget(plans(["b"]), 1)
+  expect not is_allowed(before, officer_role, state => { state.periods = Periods() })
+
+  period: Period = each(1, 2, 3)
+  allowed = is_allowed(before, officer_role, state => {
+    state.budgets.charge(plans(["b"]), 0.4)
+    state.answers.insert((period, digest(plans(["b"])), 7), 12)
+  })
+
+  expect allowed == (period == 2)
 }
