@@ -152,16 +152,16 @@ fn add_subscribers(officer: TestClient, records: [(Text, Text)], plan: Str = "ba
   officer.post("/subscribers", `{"subscribers":[` + items.join(",") + "]}")
 }
 
-test "a batch of subscribers is saved whole or not at all, and nobody moves" with scenarios {
+test "a batch of subscribers is saved whole or not at all" with scenarios {
   with_server(() => {
-    officer = log_in("olga")
-    _ = officer.put("/categories", region_and_plan)
+    officer = set_up()
     expect add_subscribers(officer, [("+441", "north")]).status() == 204
+    expect officer.put("/categories", region_and_plan.replace("north", "east")).status() == 409
+    expect ask(officer, north).status() == 200
     expect add_subscribers(officer, [("+442", "north"), ("+443", "west")]).text_at("field")
       == "values.region"
     expect add_subscribers(officer, [("+442", "north"), ("+441", "south")]).text_at("error")
       == "subscriber_moved"
-    expect officer.put("/categories", region_and_plan.replace("north", "east")).status() == 409
 
     expect officer.delete("/subscribers/+442").status() == 404
     expect officer.delete("/subscribers/+441").status() == 204
@@ -406,7 +406,40 @@ test "whatever fails, questions that race with a new period are each charged in 
   })
 }
 
-// ## Subscribers who leave
+// ## Subscribers who move or leave
+
+test "subscribers move until their combination has spent in this period" with scenarios {
+  with_server(() => {
+    officer = set_up()
+    northerners: List<(Text, Text)> = List.filled_by(500, i => ("s{i}", "north"))
+    southerners: List<(Text, Text)> = List.filled_by(500, i => ("s{i}", "south"))
+    _ = add_subscribers(officer, northerners)
+    expect ask(officer, north).status() == 200
+    expect officer.delete("/subscribers/s1").status() == 204
+    expect conflict_of(add_subscribers(officer, southerners)) == "subscriber_moved"
+
+    _ = open_period(officer, 2)
+    expect set_every_budget(officer, 1) == 200
+
+    // What they're joining may have spent.
+    expect ask(officer, south, 8).int_at("count") < 50
+    expect add_subscribers(officer, southerners).status() == 204
+    expect conflict_of(add_subscribers(officer, northerners)) == "subscriber_moved"
+    expect 450 < ask(officer, south).int_at("count") < 550
+    expect ask(officer, north).int_at("count") < 50
+  })
+}
+
+test "a batch may list an id twice, but not in two combinations" with scenarios {
+  with_server(() => {
+    officer = set_up()
+    torn: List<(Text, Text)> = [("s1", "north"), ("s2", "north"), ("s1", "south")]
+    expect conflict_of(add_subscribers(officer, torn)) == "subscriber_moved"
+    expect add_subscribers(officer, [("s1", "north"), ("s1", "north")]).status() == 204
+    expect conflict_of(add_subscribers(officer, torn)) == "subscriber_moved"
+    expect officer.delete("/subscribers/s2").status() == 404
+  })
+}
 
 test "a subscriber whose combination has spent can come back only there" with scenarios {
   with_server(() => {
@@ -729,7 +762,8 @@ test "an analyst who can't pay can't tell whether someone is a subscriber" with 
   two_worlds.run(with_server, worlds => {
     officer = set_up()
     ann = add_analyst(officer, "ann")
-    _ = officer.put("/budgets", `{"group":{"region":["north"]},"budget":0}`)
+    expect ask(officer, north, 12).status() == 200
+    _ = officer.put("/budgets", `{"group":{"region":["north"]},"budget":0.24}`)
     _ = worlds.secretly(
       owner: officer,
       outsiders: [ann, anonymous()],
@@ -739,7 +773,7 @@ test "an analyst who can't pay can't tell whether someone is a subscriber" with 
     for group in [north, basic, everyone] { expect ask(ann, group).status() == 409 }
     expect ann.delete("/subscribers/s1").status() == 403
 
-    // The officer can tell, and this batch saves nothing in either world.
+    // The officer can tell, since the north has spent. This batch saves nothing in either world.
     _ = add_subscribers(officer, [("s1", "south"), ("s2", "nowhere")])
   })
 }
@@ -834,6 +868,7 @@ test "no failure's reply shows that subscribers have joined or left" with scenar
   two_worlds.run(with_server, except: ["POST /questions"], scene: worlds => {
     officer = set_up()
     ann = add_analyst(officer, "ann")
+    expect ask(officer, north, 12).status() == 200
     _ = worlds.secretly(owner: officer, outsiders: [ann, anonymous()], () => {
       for id in ["s1", "s2"] { _ = add_subscribers(officer, [(id, "north")]) }
       officer.delete("/subscribers/s1")
@@ -848,7 +883,7 @@ test "no failure's reply shows that subscribers have joined or left" with scenar
     expect ask(ann, north).status() == if fault is :full { 507 } else { 503 }
     set_disk_fault(:ok)
 
-    // The officer can tell, and this batch saves nothing in either world.
+    // The officer can tell, since the north has spent. This batch saves nothing in either world.
     _ = add_subscribers(officer, [("s2", "south"), ("s3", "nowhere")])
   })
 }

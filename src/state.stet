@@ -76,10 +76,12 @@ pub fn State.balance_in(self, period: Period, combination: Combination) -> Balan
 pub fn State.set_budget(edit self, group: Group, budget: Amount) { @budgets.set(group, budget) }
 
 pub fn State.add_subscriber(edit self, id: SubscriberId, combination: Combination) {
-  @subscribers.add(id, combination)
+  @subscribers.add(id, combination, @periods.current, @budgets)
 }
 
-pub fn State.remove_subscriber(edit self, id: Str) { @subscribers.remove(id, @budgets) }
+pub fn State.remove_subscriber(edit self, id: Str) {
+  @subscribers.remove(id, @periods.current, @budgets)
+}
 
 // ## Questions
 
@@ -197,7 +199,7 @@ pub State is saved_state.Stored {
       tx.keeps_rule("only the officer changes subscribers", is_officer or same_subscribers)
     proved require kept_subscribers
 
-    ties_stay = subscribers.keeps_ties(before.subscribers, budgets)
+    ties_stay = subscribers.keeps_ties(before.subscribers, periods.current, budgets)
     kept_ties = tx.keeps_rule("an id stays tied to a combination that has spent", ties_stay)
     proved require kept_ties
 

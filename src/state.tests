@@ -105,13 +105,13 @@ test "any history matches a model that knows nothing of subscribers" (steps: Lis
 // ## Subscribers who come and go
 
 type Plan = Int where 0 <= it <= 2
-type Move = join(Bool, Plan) | leave(Bool) | ask(Mask, FewMargins)
+type Move = join(Bool, Plan) | leave(Bool) | ask(Mask, FewMargins) | open_period
 
 fn id_of(is_first: Bool) -> SubscriberId {
   if is_first { "s1" } else { "s2" }
 }
 
-test "no id is counted under two combinations, and one that's safe to forget is forgotten" (
+test "no id is counted under two combinations in a period, and any that's safe to move may" (
   moves: List<Move>,
 ) {
   var state = with_budget(100), paid = Set<Int>()
@@ -120,7 +120,8 @@ test "no id is counted under two combinations, and one that's safe to forget is 
     match move {
       :join(is_first, plan) => {
         id = id_of(is_first)
-        if (present.get(id) else plan) == plan and (tied.get(id) else plan) == plan {
+        home = present.get(id) else plan
+        if (home == plan or not paid.has(home)) and (tied.get(id) else plan) == plan {
           state.add_subscriber(id, plan)
           present[id] = plan
         } else {
@@ -137,11 +138,18 @@ test "no id is counted under two combinations, and one that's safe to forget is 
         }
       }
       :ask(mask, margin) => {
-        if state.ask(1, group_of(mask), margin) is not :answered { continue }
+        if state.ask(state.periods.current, group_of(mask), margin) is not :answered { continue }
         paid.extend(members_of(mask))
         for id, plan in present {
           if members_of(mask).has(plan) { expect counted.get_or_insert(id, plan) == plan }
         }
+      }
+      :open_period => {
+        expect state.open_period(state.periods.current + 1)
+        state.set_budget(plans(plan_names), 100)
+        paid.clear()
+        tied.clear()
+        counted.clear()
       }
     }
   }
@@ -187,7 +195,7 @@ test "not even the officer can forget an id whose combination has spent" {
   before.add_subscriber("s1", 0)
   _ = before.ask(1, plans(["a"]), 7)
   expect is_allowed(before, officer_role, state => state.remove_subscriber("s1"))
-  expect not is_allowed(before, officer_role, state => state.subscribers.remove("s1", Budgets()))
+  expect not is_allowed(before, officer_role, state => state.subscribers.remove("s1", 1, Budgets()))
 }
 
 // A margin of 7 costs 0.4. A mask of 0 leaves out the answer or the charge.

@@ -1,8 +1,9 @@
-// Adding and removing subscribers. No route reads them back.
+// Adding, moving and removing subscribers. No route reads them back.
+import error
 import json { Json }
 import server/http { Request, Response, Staff }
 import server/verbs { Verbs }
-import ./categories { Labels }
+import ./categories { Combination, Labels }
 import ./state { database }
 import ./subscribers { SubscriberId }
 
@@ -22,8 +23,17 @@ data Batch is Json { subscribers: Records }
 fn add(officer: Staff<Text>, request: Request, batch: Batch) -> Response {
   database.write(request, officer, (state, _) => {
     defined = state.defined_categories()
+    var listed = Map<Text, Combination>()
     for record in batch.subscribers {
-      state.add_subscriber(record.id, categories.combination_of(defined, record.values))
+      combination = categories.combination_of(defined, record.values)
+      if listed.get_or_insert(record.id, combination) != combination {
+        fail error.conflict(
+          "A batch can't list an id in two combinations.",
+          code: "subscriber_moved",
+        )
+      }
+
+      state.add_subscriber(record.id, combination)
     }
 
     http.empty(204)

@@ -8,6 +8,7 @@ import ./accuracy { Price }
 import ./budgets { Budgets }
 import ./categories { Combination, Group }
 import ./noise
+import ./periods { Period, first_period }
 
 // An id has to work in a path, or its subscriber couldn't be removed.
 pub type SubscriberId = Text
@@ -23,45 +24,67 @@ Indexes is store.Indexes<Text, Combination> {
 
 pub type Subscribers {
   records: store.Table<Text, Combination, store.InMemory, Indexes> = store.Table(),
-  // The combination of each id that was removed after it had spent. These are never counted.
-  ties: store.Table<Text, Combination> = store.Table(),
+  // The combination of each id that was removed after it had spent in that period. These are never
+  // counted, and only the current period's are read.
+  ties: store.Table<(Period, Text), Combination> = store.Table(),
 }
 
-pub Subscribers is store.Tables { may edit }
+pub Subscribers is store.Tables {
+  may edit
+  ties as store.key_version(2, by: in_first_period)
+}
+
+// Upgrades a key that was saved before there were periods.
+fn in_first_period(id: Text) -> (Period, Text)? { (first_period, id) }
 
 pub fn Subscribers.new() -> Subscribers { Subscribers {} }
 
-// Adding the same record again does nothing, so nobody is counted twice. A move is refused, even
-// after a removal, since it would expose the subscriber to the spending of two combinations.
-pub fn Subscribers.add(edit self, id: SubscriberId, combination: Combination) {
+// Adding the same record again does nothing, so nobody is counted twice. A move out of a
+// combination that has spent is refused, even after a removal, since it would expose the subscriber
+// to the spending of two combinations in one period.
+pub fn Subscribers.add(
+  edit self,
+  id: SubscriberId,
+  combination: Combination,
+  period: Period,
+  budgets: Budgets,
+) {
   claim fails
-    == (((old @records).row(id) else (old @ties).row(id)) is some(home) and home != combination)
+    == (((old @records).row(id) else (old @ties).row((period, id))) is some(home)
+      and home != combination
+      and budgets.balance(home).spent > 0)
   claim if succeeds {
     @records.row(id) == combination and @records.differs_only_at(old @records, id)
   }
 
-  if @home_of(id) is some(home) and home != combination {
-    fail error.conflict("A subscriber can't move to another combination.", code: "subscriber_moved")
+  if @home_of(id, period) is some(home)
+      and home != combination
+      and budgets.balance(home).spent > 0 {
+    fail error.conflict(
+      "A subscriber can't leave a combination that has spent in this period.",
+      code: "subscriber_moved",
+    )
   }
 
   @records.put(id, combination)
 }
 
-// If their combination has spent nothing, no answer has counted them there, so the id is forgotten.
-pub fn Subscribers.remove(edit self, id: Str, budgets: Budgets) {
+// If their combination has spent nothing, none of this period's answers has counted them, so the id
+// is forgotten.
+pub fn Subscribers.remove(edit self, id: Str, period: Period, budgets: Budgets) {
   claim fails == ((old @records).row(id) is none)
   claim if succeeds {
     @records.row(id) is none and @records.differs_only_at(old @records, id)
   }
 
   claim if (old @records).row(id) is some(home) and budgets.balance(home).spent > 0 {
-    @ties.row(id) == home and @ties.differs_only_at(old @ties, id)
+    @ties.row((period, id)) == home and @ties.differs_only_at(old @ties, (period, id))
   } else {
     identical(@ties, old @ties)
   }
 
   combination = error.found(@records.get(id))
-  if budgets.balance(combination).spent > 0 { @ties.put(id, combination) }
+  if budgets.balance(combination).spent > 0 { @ties.put((period, id), combination) }
   @records.remove(id)
 }
 
@@ -86,18 +109,26 @@ pub fn Subscribers.is_unchanged(self, before: Subscribers) -> Bool {
 }
 
 // Whether each id that belonged to a combination with any spending still belongs to it.
-pub fn Subscribers.keeps_ties(self, before: Subscribers, budgets: Budgets) -> Bool {
-  @records.all_changes(before.records, (id, _, _) => @keeps_tie(before, budgets, id))
-    and @ties.all_changes(before.ties, (id, _, _) => @keeps_tie(before, budgets, id))
+pub fn Subscribers.keeps_ties(self, before: Subscribers, period: Period, budgets: Budgets) -> Bool {
+  @records.all_changes(before.records, (id, _, _) => @keeps_tie(before, id, period, budgets))
+    and @ties.all_changes(before.ties, (key, _, _) => @keeps_tie(before, key.1, period, budgets))
 }
 
-fn Subscribers.keeps_tie(self, before: Subscribers, budgets: Budgets, id: Str) -> Bool {
-  home = before.home_of(id) else return true
-  budgets.balance(home).spent == 0 or @home_of(id) == home
+fn Subscribers.keeps_tie(
+  self,
+  before: Subscribers,
+  id: Str,
+  period: Period,
+  budgets: Budgets,
+) -> Bool {
+  home = before.home_of(id, period) else return true
+  budgets.balance(home).spent == 0 or @home_of(id, period) == home
 }
 
-// The only combination that this id may be added to, or none if it may go anywhere.
-fn Subscribers.home_of(self, id: Str) -> Combination? { @records.get(id) else @ties.get(id) }
+// The combination that this id is in, or is tied to since its removal in this period.
+fn Subscribers.home_of(self, id: Str, period: Period) -> Combination? {
+  @records.get(id) else @ties.get((period, id))
+}
 
 // ## Terms for claims
 

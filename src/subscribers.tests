@@ -9,12 +9,12 @@ fn mean_count(subscribers: Subscribers, group: Group) -> F64 {
 
 test "a count is centered on the group's size, with each subscriber counted once" {
   var subscribers = Subscribers()
-  subscribers.add("s1", 0)
-  subscribers.add("s1", 0)
-  subscribers.add("s2", 0)
-  subscribers.add("s3", 1)
-  subscribers.add("s4", 2)
-  subscribers.remove("s4", Budgets())
+  subscribers.add("s1", 0, 1, Budgets())
+  subscribers.add("s1", 0, 1, Budgets())
+  subscribers.add("s2", 0, 1, Budgets())
+  subscribers.add("s3", 1, 1, Budgets())
+  subscribers.add("s4", 2, 1, Budgets())
+  subscribers.remove("s4", 1, Budgets())
   expect mean_count(subscribers, plans(["a"])) == 2.0
   expect mean_count(subscribers, plans(["a", "b"])) == 3.0
   expect mean_count(subscribers, plans(["c"])) == 0.0
@@ -24,16 +24,16 @@ test "a removed subscriber whose id is kept is in no count, until they come back
   var subscribers = Subscribers(), budgets = Budgets()
   budgets.set(plans(["a"]), 1)
   budgets.charge(plans(["a"]), 1)
-  subscribers.add("s1", 0)
-  subscribers.remove("s1", budgets)
+  subscribers.add("s1", 0, 1, budgets)
+  subscribers.remove("s1", 1, budgets)
   expect mean_count(subscribers, plans(["a", "b", "c"])) == 0.0
-  subscribers.add("s1", 0)
+  subscribers.add("s1", 0, 1, budgets)
   expect mean_count(subscribers, plans(["a", "b", "c"])) == 1.0
 }
 
 test "about one count in twenty is outside the margin that was paid for" {
   var subscribers = Subscribers()
-  subscribers.add("s1", 0)
+  subscribers.add("s1", 0, 1, Budgets())
   margin = accuracy.Margin(each(5, 500))
   counts =
     List.filled_by(10_000, _ => subscribers.noisy_count(plans(["a"]), accuracy.price(margin)))
@@ -45,21 +45,21 @@ test "the store's rule notices an id that's freed or moved, whether or not it ha
   var before = Subscribers(), budgets = Budgets()
   budgets.set(plans(["a"]), 1)
   if has_spent { budgets.charge(plans(["a"]), 1) }
-  if has_left { before.ties.put("s1", 0) } else { before.records.put("s1", 0) }
+  if has_left { before.ties.put((1, "s1"), 0) } else { before.records.put("s1", 0) }
 
   var after = copy before
   match each(0..3) {
     0 => after.records.put("s1", 1)
     1 => {
       after.records.remove("s1")
-      after.ties.put("s1", 1)
+      after.ties.put((1, "s1"), 1)
     }
     else => {
       after.records.remove("s1")
-      after.ties.remove("s1")
+      after.ties.remove((1, "s1"))
     }
   }
 
-  expect after.keeps_ties(before, budgets) == not has_spent
+  expect after.keeps_ties(before, 1, budgets) == not has_spent
   expect not after.is_unchanged(before)
 }
