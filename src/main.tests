@@ -460,6 +460,31 @@ test "a subscriber whose combination has spent can come back only there" with sc
   })
 }
 
+fn stored_tie_count() -> Int { scenarios.stored_rows("subscribers.ties").size }
+
+test "whatever fails, a closed period's ties are removed, and the new period's stay"
+    with scenarios {
+  set_time_limit(5m)
+
+  with_server(() => {
+    officer = set_up()
+    _ = add_subscribers(officer, [("s1", "north"), ("s2", "north")])
+    expect ask(officer, north).status() == 200
+    expect officer.delete("/subscribers/s1").status() == 204
+    expect stored_tie_count() == 1
+
+    _ = simulate(() => open_period(officer, 2))
+    _ = open_period(officer, 2)
+    expect set_every_budget(officer, 1) == 200
+    expect ask(officer, north).int_at("period") == 2
+    expect officer.delete("/subscribers/s2").status() == 204
+
+    scenarios.wait(2m)
+    expect stored_tie_count() == 1
+    expect conflict_of(add_subscribers(officer, [("s2", "south")])) == "subscriber_moved"
+  })
+}
+
 // ## Replacing the officer
 
 fn start_with_officer(name: Str) {

@@ -65,7 +65,10 @@ fn State.uses_categories(self) -> Bool { @answers.size() > 0 or not @subscribers
 // Returns false if that period is already the current one.
 pub fn State.open_period(edit self, period: Period) -> Bool {
   _ = @defined_categories()
-  @periods.open(period, edit @budgets)
+  closing = @periods.current
+  is_new = @periods.open(period, edit @budgets)
+  if is_new { @subscribers.schedule_cleanup(closing) }
+  is_new
 }
 
 pub fn State.balance_in(self, period: Period, combination: Combination) -> Balance {
@@ -81,6 +84,14 @@ pub fn State.add_subscriber(edit self, id: SubscriberId, combination: Combinatio
 
 pub fn State.remove_subscriber(edit self, id: Str) {
   @subscribers.remove(id, @periods.current, @budgets)
+}
+
+pub fn State.cleanup_times(self) -> store.Times<Period> { @subscribers.cleanup_times() }
+
+pub fn State.forget_ties(edit self, closed: Period) {
+  require closed < @periods.current
+
+  @subscribers.clean_up(closed)
 }
 
 // ## Questions
@@ -194,7 +205,7 @@ pub State is saved_state.Stored {
     kept_budgets = tx.keeps_rule("only the officer sets budgets", is_officer or same_budgets)
     proved require kept_budgets
 
-    same_subscribers = subscribers.is_unchanged(before.subscribers)
+    same_subscribers = subscribers.is_unchanged(before.subscribers, before.periods.current)
     kept_subscribers =
       tx.keeps_rule("only the officer changes subscribers", is_officer or same_subscribers)
     proved require kept_subscribers

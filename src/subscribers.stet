@@ -22,11 +22,19 @@ Indexes is store.Indexes<Text, Combination> {
   fn add_keys(edit self, _id: Text, combination: Combination) { @combination.add(combination) }
 }
 
+data CleanupIndexes { due: store.Due }
+
+CleanupIndexes is store.Indexes<Period, Moment> {
+  fn add_keys(edit self, _period: Period, due: Moment) { @due.add(due) }
+}
+
 pub type Subscribers {
   records: store.Table<Text, Combination, store.InMemory, Indexes> = store.Table(),
   // The combination of each id that was removed after it had spent in that period. These are never
   // counted, and only the current period's are read.
   ties: store.Table<(Period, Text), Combination> = store.Table(),
+  // The closed periods whose ties are still to be removed. They may be too many for one change.
+  cleanups: store.Table<Period, Moment, store.InMemory, CleanupIndexes> = store.Table(),
 }
 
 pub Subscribers is store.Tables {
@@ -103,9 +111,10 @@ pub fn Subscribers.noisy_count(self, group: Group, price: Price) -> Int {
 
 pub fn Subscribers.is_empty(self) -> Bool { @records.size() == 0 }
 
-pub fn Subscribers.is_unchanged(self, before: Subscribers) -> Bool {
+// Forgetting a closed period's ties doesn't count as a change.
+pub fn Subscribers.is_unchanged(self, before: Subscribers, current: Period) -> Bool {
   @records.all_changes(before.records, (_, _, _) => false)
-    and @ties.all_changes(before.ties, (_, _, _) => false)
+    and @ties.all_changes(before.ties, (key, _, now) => key.0 < current and now is none)
 }
 
 // Whether each id that belonged to a combination with any spending still belongs to it.
@@ -128,6 +137,27 @@ fn Subscribers.keeps_tie(
 // The combination that this id is in, or is tied to since its removal in this period.
 fn Subscribers.home_of(self, id: Str, period: Period) -> Combination? {
   @records.get(id) else @ties.get((period, id))
+}
+
+// ## Forgetting a closed period's ties
+
+const ties_per_cleanup = 1_000
+
+// A time in the past is due at once, even if the clock is set back.
+pub fn Subscribers.schedule_cleanup(edit self, closed: Period) {
+  @cleanups.put(closed, Moment.epoch())
+}
+
+pub fn Subscribers.cleanup_times(self) -> store.Times<Period> { @cleanups.times(it => it.due) }
+
+// Removes some of the ties, and stays due if there are more.
+pub fn Subscribers.clean_up(edit self, closed: Period) {
+  removed = @ties.remove_range(:under(closed), limit: ties_per_cleanup)
+  if removed.size < ties_per_cleanup {
+    @cleanups.remove(closed)
+  } else {
+    _ = @cleanups.update(closed, due => { due += 1ms })
+  }
 }
 
 // ## Terms for claims

@@ -61,5 +61,22 @@ test "the store's rule notices an id that's freed or moved, whether or not it ha
   }
 
   expect after.keeps_ties(before, 1, budgets) == not has_spent
-  expect not after.is_unchanged(before)
+  expect not after.is_unchanged(before, 1)
+}
+
+test "a closed period's ties are removed a few at a time, until none is left" {
+  tie_count = each(0, ties_per_cleanup, 2 * ties_per_cleanup + 1)
+  var subscribers = Subscribers()
+  for i in 0..tie_count { subscribers.ties.put((1, "s{i}"), 0) }
+  subscribers.ties.put((2, "s0"), 1)
+  subscribers.schedule_cleanup(1)
+
+  for _ in 0..=tie_count / ties_per_cleanup {
+    due = subscribers.cleanups.get(1) else panic("the cleanup ended early")
+    subscribers.clean_up(1)
+    expect subscribers.cleanups.get(1) != due  // Otherwise the job's change wouldn't be saved.
+  }
+
+  expect subscribers.cleanups.size() == 0
+  expect subscribers.ties.size() == 1 and subscribers.home_of("s0", 2) == 1
 }
