@@ -25,7 +25,7 @@ fn State.payments_match_answers(self, before: State) -> Bool {
   }
 }
 
-data Payment { payer: Combination, amount: accuracy.Epsilon }
+data Payment { payer: Combination, amount: Epsilon }
 
 fn State.payments_since(self, before: State) -> List<Payment> {
   var payments = List<Payment>()

@@ -89,6 +89,14 @@ pub spec fn Budgets.is_charged(self, before: Budgets, group: Group, price: Price
   }
 }
 
+pub fn Budgets.largest(self) -> Amount {
+  @balances.all().values().map(balance => balance.budget).max() else 0
+}
+
+pub fn Budgets.most_spent(self) -> Amount {
+  @balances.all().values().map(balance => balance.spent).max() else 0
+}
+
 // ## A closed period's budgets
 
 // They're one row, so that resetting every period's budgets fits in one change to the store.
@@ -101,10 +109,6 @@ pub ClosedBudgets is store.Row
 
 pub fn ClosedBudgets.balance(self, combination: Combination) -> Balance {
   @balances.get(combination) else Balance {}
-}
-
-pub fn Budgets.most_spent(self) -> Amount {
-  @balances.all().values().map(balance => balance.spent).max() else 0
 }
 
 pub fn Budgets.snapshot(self) -> ClosedBudgets {

@@ -406,6 +406,78 @@ test "whatever fails, questions that race with a new period are each charged in 
   })
 }
 
+// ## The lifetime limit
+
+fn set_limit(officer: TestClient, limit: Str) -> Reply {
+  officer.put("/limit", "\{\"limit\":{limit}}")
+}
+
+fn set_budget(officer: TestClient, group: Str, budget: Str) -> Reply {
+  officer.put("/budgets", "\{\"group\":{group},\"budget\":{budget}}")
+}
+
+test "the limit takes a budget's amounts, needs no categories, and can't be unset" with scenarios {
+  with_server(() => {
+    officer = log_in("olga")
+    expect officer.get("/periods").body
+      == `{"current":1,"limit":null,"exposure":0.000000000,"periods":[{"period":1,"most_spent":0.000000000}]}`
+    expect set_limit(officer, "100000").body == `{"limit":100000.000000000}`
+    expect set_limit(officer, "0").status() == 200
+    for limit in ["null", "-1", "0.0000000009", "100000.000000001"] {
+      expect set_limit(officer, limit).status() == 400
+    }
+
+    expect officer.put("/limit", `{}`).status() == 400
+    expect officer.get("/periods").json_at("limit") == "0.000000000"
+  })
+}
+
+test "a combination that never spent is limited by what the others did" with scenarios {
+  with_server(() => {
+    officer = set_up()
+    expect ask(officer, north).status() == 200
+    _ = open_period(officer, 2)
+    expect conflict_of(set_limit(officer, "0.399999999")) == "over_limit"
+    expect set_limit(officer, "1").status() == 200
+    expect conflict_of(set_budget(officer, south, "0.600000001")) == "over_limit"
+    expect budgets_of(officer) == [0; 4]
+    expect set_budget(officer, south, "0.6").status() == 200
+    expect ask(officer, south, 12).status() == 200
+    expect officer.get("/periods").body
+      == `{"current":2,"limit":1.000000000,"exposure":0.640000000,"periods":[{"period":1,"most_spent":0.400000000},{"period":2,"most_spent":0.240000000}]}`
+  })
+}
+
+test "of a budget and a limit that clash and are set at once, just one is taken" with scenarios {
+  with_server(() => {
+    officer = set_up()
+    statuses = simulate(only: [], () => tasks.map_index(2, i => {
+      if i == 0 { set_every_budget(officer, 3) } else { set_limit(officer, "2").status() }
+    }))
+
+    expect statuses.sorted() == [200, 409]
+  })
+}
+
+test "new categories reset every period's budgets, until any period has an answer" with scenarios {
+  with_server(() => {
+    officer = set_up()
+    _ = open_period(officer, 2)
+    expect set_every_budget(officer, 2) == 200 and set_limit(officer, "3").status() == 200
+    periods = officer.get("/periods").body
+    expect officer.put("/categories", region_and_plan).status() == 200
+    expect budgets_of(officer, "?period=1") == [1; 4]
+
+    expect officer.put("/categories", region_and_plan.replace("south", "east")).status() == 200
+    for period in [1, 2] { expect budgets_of(officer, "?period={period}") == [0; 4] }
+    expect officer.get("/periods").body == periods
+
+    expect set_every_budget(officer, 1) == 200 and ask(officer, north).status() == 200
+    expect open_period(officer, 3).status() == 201
+    expect conflict_of(officer.put("/categories", region_and_plan)) == "categories_in_use"
+  })
+}
+
 // ## Subscribers who move or leave
 
 test "subscribers move until their combination has spent in this period" with scenarios {
@@ -732,6 +804,7 @@ fn set_up_people(name: Str) -> Customer {
   (analyst, spare) = (add_analyst(officer, name), add_analyst(officer, "{name}-spare"))
   _ = add_subscribers(officer, [("{name}-subscriber", "north")])
   _ = open_period(officer, 2)
+  _ = set_limit(officer, "5")
   group = `{"region":["north","south"],"plan":["basic","plus"]}`
   _ = officer.put("/budgets", "\{\"group\":{group},\"budget\":1}")
   _ = ask(analyst, group)

@@ -1,7 +1,7 @@
-// The reporting periods, and what was spent in those that have closed.
+// The reporting periods, what was spent in those that have closed, and the limit on them all.
 import error
 import server/store
-import ./accuracy { Amount }
+import ./accuracy { Amount, Epsilon }
 import ./budgets { Balance, Budgets, ClosedBudgets }
 import ./categories { Combination }
 
@@ -12,6 +12,7 @@ pub const first_period: Period = 1
 
 pub type Periods {
   pub readonly current: Period = first_period,
+  pub readonly limit: Amount? = none,
   // A period whose budgets were reset has no row. It had spent nothing.
   closed: store.Table<Period, ClosedBudgets> = store.Table(),
 }
@@ -60,10 +61,36 @@ pub fn Periods.closed_most_spent(self, period: Period) -> Amount {
   @closed.read(period, budgets => budgets.most_spent) else 0
 }
 
+// ## The lifetime limit
+
+pub fn Periods.closed_exposure(self) -> Epsilon {
+  @closed.all().map(row => row.read(budgets => budgets.most_spent)).sum()
+}
+
+// Whether a combination may have this budget in the current period.
+pub fn Periods.allows(self, budget: Amount) -> Bool {
+  limit = @limit else return true
+  @closed_exposure() + budget <= limit
+}
+
+pub fn Periods.set_limit(edit self, limit: Amount, budgets: Budgets) {
+  if @closed_exposure() + budgets.largest() > limit { fail over_limit() }
+  @limit = limit
+}
+
+pub fn over_limit() -> error.Error {
+  error.conflict(
+    "The closed periods and the largest budget would exceed the limit.",
+    code: "over_limit",
+  )
+}
+
 // ## For the store's rules
 
 pub fn Periods.is_unchanged(self, before: Periods) -> Bool {
-  @current == before.current and @closed.all_changes(before.closed, (_, _, _) => false)
+  @current == before.current
+    and @limit == before.limit
+    and @closed.all_changes(before.closed, (_, _, _) => false)
 }
 
 // Whether periods open in order, each is closed with the budgets and spending that it had, and none

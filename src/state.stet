@@ -4,7 +4,7 @@ part accounting, harms
 import error
 import server/saved_state { Database, Tx }
 import server/store
-import ./accuracy { Amount, Margin }
+import ./accuracy { Amount, Epsilon, Margin }
 import ./budgets { Balance, Budgets }
 import ./categories { Categories, Combination, Filter, Group }
 import ./periods { Period, Periods }
@@ -76,7 +76,25 @@ pub fn State.balance_in(self, period: Period, combination: Combination) -> Balan
   @periods.closed_balance(period, combination)
 }
 
-pub fn State.set_budget(edit self, group: Group, budget: Amount) { @budgets.set(group, budget) }
+pub fn State.set_budget(edit self, group: Group, budget: Amount) {
+  if not @periods.allows(budget) { fail periods.over_limit() }
+  @budgets.set(group, budget)
+}
+
+pub fn State.set_limit(edit self, limit: Amount) { @periods.set_limit(limit, @budgets) }
+
+pub fn State.most_spent_in(self, period: Period) -> Amount {
+  if period == @periods.current {
+    @budgets.most_spent()
+  } else {
+    @periods.closed_most_spent(period)
+  }
+}
+
+// The most that the answers which counted any one subscriber can have cost.
+pub fn State.exposure(self) -> Epsilon { @periods.closed_exposure() + @budgets.most_spent() }
+
+fn State.is_within_limit(self) -> Bool { @periods.allows(@budgets.largest()) }
 
 pub fn State.add_subscriber(edit self, id: SubscriberId, combination: Combination) {
   @subscribers.add(id, combination, @periods.current, @budgets)
@@ -186,7 +204,8 @@ pub State is saved_state.Stored {
     proved require kept_categories
 
     same_periods = periods.is_unchanged(before.periods)
-    kept_periods = tx.keeps_rule("only the officer opens periods", is_officer or same_periods)
+    kept_periods =
+      tx.keeps_rule("only the officer opens periods and sets the limit", is_officer or same_periods)
     proved require kept_periods
 
     history_stays = periods.keeps_history(before.periods, before.budgets)
@@ -204,6 +223,12 @@ pub State is saved_state.Stored {
     )
     kept_budgets = tx.keeps_rule("only the officer sets budgets", is_officer or same_budgets)
     proved require kept_budgets
+
+    // A question changes neither of the first two, so it doesn't have to read every budget.
+    stays_within = (same_periods and same_budgets) or after.is_within_limit()
+    limit_stays = before.periods.limit is none or periods.limit is not none
+    kept_limit = tx.keeps_rule("the limit is never passed or unset", stays_within and limit_stays)
+    proved require kept_limit
 
     same_subscribers = subscribers.is_unchanged(before.subscribers, before.periods.current)
     kept_subscribers =

@@ -167,7 +167,7 @@ fn is_allowed(before: State, role: Int, change: fn(edit State)) -> Bool {
   tx.broken_rule is none
 }
 
-test "only the officer changes categories, budgets, subscribers and periods" {
+test "only the officer changes categories, budgets, subscribers, periods and the limit" {
   role = each(analyst_role, officer_role)
   is_officer = role == officer_role
   var before = with_budget(1)
@@ -177,6 +177,7 @@ test "only the officer changes categories, budgets, subscribers and periods" {
   expect is_allowed(before, role, state => state.add_subscriber("s2", 0)) == is_officer
   expect is_allowed(before, role, state => state.remove_subscriber("s1")) == is_officer
   expect is_allowed(with_budget(0), role, state => { _ = state.open_period(2) }) == is_officer
+  expect is_allowed(before, role, state => state.set_limit(5)) == is_officer
   expect is_allowed(before, role, state => { _ = state.ask(1, plans(["a"]), 7) })
 }
 
@@ -265,4 +266,16 @@ test "not even the officer can reopen a closed period, or add an answer to it" {
   })
 
   expect allowed == (period == 2)
+}
+
+test "not even the officer can pass the limit, or unset it" {
+  var before = after_one_answer()
+  before.set_limit(1)
+  expect not is_allowed(before, officer_role, state => { state.periods = Periods() })
+  expect not is_allowed(before, officer_role, state => state.periods.set_limit(0.9, Budgets()))
+
+  _ = before.open_period(2)
+  budget: Amount = each(0.6, 0.600000001)
+  expect is_allowed(before, officer_role, state => state.budgets.set(plans(["b"]), budget))
+    == (budget == 0.6)
 }
