@@ -721,7 +721,7 @@ fn set_every_budget(officer: TestClient, budget: Int) -> Int {
   officer.put("/budgets", "\{\"group\":\{},\"budget\":{budget}}").status()
 }
 
-test "categories are corrected, subscribers come and go, and the officer is replaced"
+test "categories are corrected, subscribers come and go, the officer is replaced, and periods pass"
     with scenarios {
   with_server(() => {
     olga = log_in("olga")
@@ -793,6 +793,132 @@ test "categories are corrected, subscribers come and go, and the officer is repl
       expect try_login("olga").status() == 401
       expect anonymous().post("/login", "name=pat&password=x", :form).status() == 401
     }
+
+    first_count = finish_first_period(omar, ann)
+    second_count = run_second_period(omar, ann, first_count)
+    run_third_period(omar, ann, [first_count, second_count])
+  })
+}
+
+data Answer is json.Json { count: Int, charged: Epsilon, period: Int }
+
+fn answer_of(reply: Reply) -> Answer { json.decode<Answer>(reply.body) }
+
+// Returns the south's count at margin 7.
+fn finish_first_period(omar: TestClient, ann: TestClient) -> Int {
+  expect set_every_budget(omar, 3) == 200
+  expect add_subscribers(omar, [("s4", "north")]).status() == 204
+  answer = answer_of(ask(ann, south))
+  expect answer.charged == 0.4 and answer.period == 1
+  expect ann.get("/periods").body
+    == `{"current":1,"limit":null,"exposure":2.000000000,"periods":[{"period":1,"most_spent":2.000000000}]}`
+  expect conflict_of(add_subscribers(omar, [("s4", "south")])) == "subscriber_moved"
+
+  expect set_limit(ann, "5").status() == 403 and open_period(ann, 2).status() == 403
+  expect conflict_of(set_limit(omar, "2.9")) == "over_limit"
+  expect set_limit(omar, "5").status() == 200
+  expect open_period(omar, 0).status() == 400
+  expect conflict_of(open_period(omar, 3)) == "wrong_period"
+  expect open_period(omar, 2).status() == 201
+  expect budgets_of(ann) == [0; 4] and spending(ann) == [0; 4]
+  expect budgets_of(ann, "?period=1") == [3; 4]
+  expect spending(ann, "?period=1") == [2, 2, 0.400694204, 0.400694204]
+  refusal = ask(ann, north, 1)
+  expect conflict_of(refusal) == "over_budget" and refusal.json_at("best_margin") == "null"
+  answer.count
+}
+
+// Returns the south's count at margin 7.
+fn run_second_period(omar: TestClient, ann: TestClient, first_count: Int) -> Int {
+  moved = omar.post(
+    "/subscribers",
+    `{"subscribers":[{"id":"s1","values":{"region":"south","plan":"plus"}},{"id":"s4","values":{"region":"south","plan":"basic"}}]}`,
+  )
+  expect moved.status() == 204
+  torn = omar.post(
+    "/subscribers",
+    `{"subscribers":[{"id":"s5","values":{"region":"north","plan":"basic"}},{"id":"s5","values":{"region":"north","plan":"plus"}}]}`,
+  )
+  expect conflict_of(torn) == "subscriber_moved"
+  expect conflict_of(set_budget(omar, everyone, "3.000000001")) == "over_limit"
+  expect set_every_budget(omar, 3) == 200
+
+  // Each period has its own answers, and opening this one again changes nothing.
+  answer = answer_of(ask(ann, south))
+  expect answer.charged == 0.4 and answer.period == 2 and (answer.count - 2).abs() < 50
+  expect open_period(omar, 2).status() == 200
+  expect budgets_of(ann) == [3; 4] and spending(ann) == [0, 0, 0.4, 0.4]
+  expect answer_of(ask_in(ann, 2, south)) == Answer { ..answer, charged: 0 }
+  expect answer_of(ask_in(ann, 1, south)) == Answer { count: first_count, charged: 0, period: 1 }
+  expect conflict_of(ask_in(ann, 3, south)) == "wrong_period"
+  for (group, margin, best) in [(south, 20, "7"), (everyone, 7, "null")] {
+    refusal = ask_in(ann, 1, group, margin)
+    expect conflict_of(refusal) == "period_closed" and refusal.json_at("best_margin") == best
+  }
+
+  // Only the south has spent in this period, so only it can't be left.
+  expect add_subscribers(omar, [("s5", "north")]).status() == 204
+  leaving = omar.post(
+    "/subscribers",
+    `{"subscribers":[{"id":"s6","values":{"region":"north","plan":"plus"}},{"id":"s4","values":{"region":"north","plan":"basic"}}]}`,
+  )
+  expect conflict_of(leaving) == "subscriber_moved"
+  expect omar.delete("/subscribers/s6").status() == 404
+  expect add_subscribers(omar, [("s5", "south")]).status() == 204
+  expect conflict_of(add_subscribers(omar, [("s5", "north")])) == "subscriber_moved"
+  expect omar.delete("/subscribers/s1").status() == 204
+  expect conflict_of(add_subscribers(omar, [("s1", "north")], plan: "plus")) == "subscriber_moved"
+
+  // The exposure is more than any one combination has spent in all.
+  expect answer_of(ask(ann, south, 1)).charged == 2
+  expect ann.get("/periods").body
+    == `{"current":2,"limit":5.000000000,"exposure":4.400000000,"periods":[{"period":1,"most_spent":2.000000000},{"period":2,"most_spent":2.400000000}]}`
+  expect conflict_of(set_limit(omar, "4.8")) == "over_limit"
+  expect set_budget(omar, everyone, "2.4").status() == 200
+  for limit in ["4.4", "4.8"] { expect set_limit(omar, limit).status() == 200 }
+  answer.count
+}
+
+fn run_third_period(omar: TestClient, ann: TestClient, earlier_counts: [Int]) {
+  expect open_period(omar, 3).status() == 201
+  start([])
+  expect conflict_of(open_period(omar, 2)) == "wrong_period"
+  expect add_subscribers(omar, [("s1", "north")], plan: "plus").status() == 204
+  expect conflict_of(set_budget(omar, everyone, "0.5")) == "over_limit"
+  expect set_budget(omar, everyone, "0.4").status() == 200
+
+  refusal = ask(ann, everyone, 6)
+  expect conflict_of(refusal) == "over_budget" and refusal.int_at("best_margin") == 7
+  answer = answer_of(ask(ann, everyone))
+  expect answer.charged == 0.4 and answer.period == 3
+  expect ann.get("/periods").json_at("exposure") == "4.800000000"
+  for at, count in earlier_counts {
+    period = at + 1
+    expect answer_of(ask_in(ann, period, south)) == Answer { count, charged: 0, period }
+  }
+}
+
+// The release before periods wrote this. Its budgets are 2, the north got a count of 2 at margin 1,
+// and s1 was then removed from north/plus. s2 is still in north/basic.
+const data_before_periods = embed "../test/data_before_periods/"
+
+test "data from before there were periods belongs to the first" with scenarios {
+  scenarios.run(main, autostart: false, scene: () => {
+    for (name, contents) in data_before_periods { scenarios.write_file("data/{name}", contents) }
+    start_with_officer("omar")
+    omar = log_in("omar")
+    expect omar.get("/periods").body
+      == `{"current":1,"limit":null,"exposure":2.000000000,"periods":[{"period":1,"most_spent":2.000000000}]}`
+    for id in ["s1", "s2"] {
+      expect conflict_of(add_subscribers(omar, [(id, "south")], plan: "plus")) == "subscriber_moved"
+    }
+
+    expect open_period(omar, 2).status() == 201
+    start([])
+    expect add_subscribers(omar, [("s1", "south"), ("s2", "south")], plan: "plus").status() == 204
+    expect answer_of(ask_in(omar, 1, north, 1)) == Answer { count: 2, charged: 0, period: 1 }
+    expect spending(omar, "?period=1") == [2, 2, 0, 0]
+    expect stored_tie_count() == 0
   })
 }
 

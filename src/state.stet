@@ -54,6 +54,8 @@ pub fn State.define_categories(edit self, take categories: Categories) {
 
   // allow(slow-guard): it reads no more rows than the reset removes.
   @budgets.reset()
+
+  // allow(slow-guard): the same.
   @periods.reset_budgets()
   @categories = categories
 }

@@ -1,0 +1,2 @@
+
+1473358425 5252 12 2 3827

@@ -1,0 +1,2 @@
+ÖøI
+)´Žs•Ò½?mWÎRÕgÄŠŒi¢A‘ÍÂzˆ
