@@ -1,7 +1,7 @@
 import ./fixtures { plans, three_plans }
 
-fn State.count_for(self, group: Group, margin: Margin) -> Int? {
-  @answers.get((1, digest(group), margin))
+fn State.count_for(self, period: Period, group: Group, margin: Margin) -> Int? {
+  @answers.get((period, digest(group), margin))
 }
 
 fn with_budget(budget: Amount) -> State {
@@ -22,11 +22,11 @@ test "a refusal offers the best margin, whether it's new or was already answered
   var state = with_budget(0.5)
   expect state.ask(1, plans(["a"]), 1) == :refused(6)
   expect state.ask(1, plans(["a"]), 7) == :answered
-  count = state.count_for(plans(["a"]), 7) else panic("the answer wasn't stored")
+  count = state.count_for(1, plans(["a"]), 7) else panic("the answer wasn't stored")
   expect state.ask(1, plans(["a", "b"]), 1) == :refused(30)
   expect state.ask(1, plans(["a"]), 1) == :refused(7)
   expect state.ask(1, plans(["a"]), 7) == :repeated
-  expect state.count_for(plans(["a"]), 7) == count
+  expect state.count_for(1, plans(["a"]), 7) == count
 
   state.set_budget(plans(["a"]), 2)
   expect state.ask(1, plans(["a"]), 1) == :refused(2)
@@ -38,20 +38,35 @@ test "a refusal offers the best margin, whether it's new or was already answered
 type Mask = Int where 1 <= it <= 7
 type FewMargins = Int where 1 <= it <= 8
 type Tenths = Int where 0 <= it <= 30
-type Step = ask(Mask, FewMargins) | set_budget(Mask, Tenths) | add_subscriber(Mask)
+type PeriodsAgo = Int where 0 <= it <= 2
 
-// Amounts are in billionths, and answers are kept by mask and margin.
-type Model { budgets: [Int; 3], spent: [Int; 3], answers: Map<(Int, Int), Int> = Map() }
+type Step =
+  | ask(Mask, FewMargins)
+  | ask_earlier(Mask, FewMargins, PeriodsAgo)
+  | set_budget(Mask, Tenths)
+  | set_limit(Tenths)
+  | open_period
+  | add_subscriber(Mask)
+
+// One period. Amounts are in billionths, and answers are kept by mask and margin.
+type Model {
+  budgets: [Int; 3] = [0; 3],
+  spent: [Int; 3] = [0; 3],
+  answers: Map<(Int, Int), Int> = Map(),
+  is_closed: Bool = false,
+}
 
 const plan_names: List<Text> = ["a", "b", "c"]
 
 fn members_of(mask: Mask) -> List<Int> { [0, 1, 2].filter(plan => ((mask >> plan) & 1) == 1) }
 fn group_of(mask: Mask) -> Group { plans(members_of(mask).map(plan => plan_names[plan])) }
 fn model_price(margin: Int) -> Int { (6_000_000_000 + 2 * margin) / (2 * margin + 1) }
+fn greatest(amounts: [Int; 3]) -> Int { max(amounts[0], max(amounts[1], amounts[2])) }
 
 fn Model.allows(self, mask: Mask, margin: Int) -> Bool {
-  @answers.has((mask, margin))
-    or members_of(mask).all(plan => @spent[plan] + model_price(margin) <= @budgets[plan])
+  if @answers.has((mask, margin)) { return true }
+  not @is_closed
+    and members_of(mask).all(plan => @spent[plan] + model_price(margin) <= @budgets[plan])
 }
 
 fn Model.best_margin(self, mask: Mask) -> Margin? {
@@ -75,27 +90,63 @@ fn Model.check(edit self, mask: Mask, margin: Int, outcome: Outcome, stored: Int
 }
 
 test "any history matches a model that knows nothing of subscribers" (steps: List<Step>) {
-  var state = with_budget(2), model = Model { budgets: [2_000_000_000; 3], spent: [0; 3] }
+  var state = with_budget(2), limit: Int? = none
+  var models: List<Model> = [Model { budgets: [2_000_000_000; 3] }]
   for at, step in steps {
+    now = models.size - 1
+    closed = models[..now].sum(model => greatest(model.spent))
     match step {
-      :ask(mask, margin) => {
-        outcome = state.ask(1, group_of(mask), margin)
-        model.check(mask, margin, outcome, state.count_for(group_of(mask), margin))
-      }
+      :ask(mask, margin) => ask_both(edit state, edit models, now + 1, mask, margin)
+      :ask_earlier(mask, margin, ago) =>
+        ask_both(edit state, edit models, max(now - ago, 1), mask, margin)
       :add_subscriber(mask) => state.add_subscriber("s{at}", members_of(mask)[0])
       :set_budget(mask, tenths) => {
-        budget = accuracy.Epsilon.units(tenths * 100_000_000)
-        if members_of(mask).any(plan => model.spent[plan] > budget.units) {
+        budget = Epsilon.units(tenths * 100_000_000)
+        is_over = limit is some(most) and closed + budget.units > most
+        if is_over or members_of(mask).any(plan => models[now].spent[plan] > budget.units) {
           expect state.set_budget(group_of(mask), budget) fails error.Error { status: 409, .. }
         } else {
           state.set_budget(group_of(mask), budget)
-          for plan in members_of(mask) { model.budgets[plan] = budget.units }
+          for plan in members_of(mask) { models[now].budgets[plan] = budget.units }
         }
+      }
+      :set_limit(tenths) => {
+        wanted = Epsilon.units(2 * tenths * 100_000_000)
+        if closed + greatest(models[now].budgets) > wanted.units {
+          expect state.set_limit(wanted) fails error.Error { status: 409, .. }
+        } else {
+          state.set_limit(wanted)
+          limit = wanted.units
+        }
+      }
+      :open_period => {
+        models[now].is_closed = true
+        models.push(Model {})
+        expect state.open_period(models.size)
       }
     }
 
+    expect_same_amounts(state, models)
+  }
+}
+
+fn ask_both(
+  edit state: State,
+  edit models: List<Model>,
+  period: Period,
+  mask: Mask,
+  margin: Margin,
+) {
+  outcome = state.ask(period, group_of(mask), margin)
+  models[period - 1].check(mask, margin, outcome, state.count_for(period, group_of(mask), margin))
+}
+
+fn expect_same_amounts(state: State, models: [Model]) {
+  expect state.exposure().units == models.sum(model => greatest(model.spent))
+  for at, model in models {
+    expect state.most_spent_in(at + 1).units == greatest(model.spent)
     for plan in 0..3 {
-      balance = state.budgets.balance(plan)
+      balance = state.balance_in(at + 1, plan)
       expect balance.budget.units == model.budgets[plan]
       expect balance.spent.units == model.spent[plan]
     }
@@ -114,7 +165,7 @@ fn id_of(is_first: Bool) -> SubscriberId {
 test "no id is counted under two combinations in a period, and any that's safe to move may" (
   moves: List<Move>,
 ) {
-  var state = with_budget(100), paid = Set<Int>()
+  var state = with_budget(100), paid = Set<Int>(), lifetime_prices = Map<Text, Int>()
   var present = Map<Text, Int>(), tied = Map<Text, Int>(), counted = Map<Text, Int>()
   for move in moves {
     match move {
@@ -141,7 +192,9 @@ test "no id is counted under two combinations in a period, and any that's safe t
         if state.ask(state.periods.current, group_of(mask), margin) is not :answered { continue }
         paid.extend(members_of(mask))
         for id, plan in present {
-          if members_of(mask).has(plan) { expect counted.get_or_insert(id, plan) == plan }
+          if not members_of(mask).has(plan) { continue }
+          expect counted.get_or_insert(id, plan) == plan
+          lifetime_prices.get_or_insert(id, 0) += model_price(margin)
         }
       }
       :open_period => {
@@ -152,6 +205,8 @@ test "no id is counted under two combinations in a period, and any that's safe t
         counted.clear()
       }
     }
+
+    expect lifetime_prices.all((_, total) => total <= state.exposure().units)
   }
 }
 

@@ -15,7 +15,8 @@ data Definition is Json { categories: List<Category> }
 data Record { id: Text, values: Map<Text, Text> }
 data Batch is Json { subscribers: List<Record> }
 data NewBudget is Json { group: Map<Text, List<Text>>, budget: Epsilon }
-data Question is Json { group: Map<Text, List<Text>>, margin: Int }
+data Question is Json { group: Map<Text, List<Text>>, margin: Int, period: Int = 1 }
+data NewPeriod is Json { period: Int }
 data Answer is Json { count: Int, charged: Epsilon }
 data BudgetLine { budget: Epsilon, spent: Epsilon }
 data BudgetPage is Json { budgets: List<BudgetLine> }
@@ -71,12 +72,22 @@ fn full_batch(categories: [Category], first_id: Int) -> Batch {
   Batch { subscribers }
 }
 
-fn main() {
+fn log_in() -> web.Client {
   url = settings.url("URL") else panic("URL isn't set")
-  var api = web.Client { site: web.site(url) }, server = start(officer_settings())
+  var api = web.Client { site: web.site(url) }
   token = api.post_json<Session>("/login", json.encode(Login { name, password })).token
   api.auth = web.bearer_from_secret(copy token, url)
+  api
+}
 
+fn main() {
+  send_largest_requests()
+  open_period_for_a_million()
+}
+
+fn send_largest_requests() {
+  var server = start(officer_settings())
+  api = log_in()
   categories = largest_categories()
   group = Map.of(categories, category => (category.name, category.values))
 
@@ -113,5 +124,34 @@ fn main() {
   charged = answers.sum(answer => answer.charged)
   page = api.get_json<BudgetPage>("/budgets?from=9000&limit=1000")
   if page.budgets.count(line => line.spent == charged) != 1_000 { panic("a charge is lost") }
+  if exec.stop(server, :term, 10s) is not :exited(0) { panic("the server didn't stop cleanly") }
+}
+
+// These categories have 10,000 combinations too, but short names, so that loading is quick.
+fn open_period_for_a_million() {
+  server = start(officer_settings() + [exec.EnvVar { name: "DATA", value: "million" }])
+  api = log_in()
+  categories =
+    List.filled_by(2, at => Category { name: "c{at}", values: List.filled_by(100, i => "{i}") })
+  definition = json.encode(Definition { categories })
+  _ = api.request("/categories", web.Request { method: "PUT", body: :json(definition) })
+  for batch in 0..1_000 {
+    _ = api.post("/subscribers", :json(json.encode(full_batch(categories, batch * 1_000))))
+  }
+
+  for period in [1, 2] {
+    budget = json.encode(NewBudget { group: Map(), budget: 2 })
+    _ = api.request("/budgets", web.Request { method: "PUT", body: :json(budget) })
+    question = json.encode(Question { group: Map(), margin: 1, period })
+    answer = api.post_json<Answer>("/questions", question)
+    if (answer.count - 1_000_000).abs() > 20 or answer.charged != 2 { panic("the answer is wrong") }
+
+    _ = api.post("/periods", :json(json.encode(NewPeriod { period: period + 1 })))
+    repeat = api.post_json<Answer>("/questions", question)
+    if repeat.count != answer.count or repeat.charged != 0 { panic("an answer is lost") }
+    page = api.get_json<BudgetPage>("/budgets?from=9000&limit=1000&period={period}")
+    if page.budgets.count(line => line.spent == 2) != 1_000 { panic("a charge is lost") }
+  }
+
   if exec.stop(server, :term, 10s) is not :exited(0) { panic("the server didn't stop cleanly") }
 }
