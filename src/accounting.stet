@@ -59,7 +59,8 @@ spec fn State.pays_just_for_answers(self, before: State) -> Bool {
 spec fn State.has_same_answers_and_spending(self, before: State) -> Bool {
   identical(@answers, before.answers) and every period: Period {
     every combination: Combination {
-      @balance_in(period, combination).spent == before.balance_in(period, combination).spent
+      period > before.periods.current
+        or @balance_in(period, combination).spent == before.balance_in(period, combination).spent
     }
   }
 }

@@ -90,10 +90,16 @@ pub spec fn Budgets.is_charged(self, before: Budgets, group: Group, price: Price
 }
 
 pub fn Budgets.largest(self) -> Amount {
+  claim every combination: Combination { @balance(combination).budget <= result }
+  claim result == 0 or any combination: Combination { @balance(combination).budget == result }
+
   @balances.all().values().map(balance => balance.budget).max() else 0
 }
 
 pub fn Budgets.most_spent(self) -> Amount {
+  claim every combination: Combination { @balance(combination).spent <= result }
+  claim result == 0 or any combination: Combination { @balance(combination).spent == result }
+
   @balances.all().values().map(balance => balance.spent).max() else 0
 }
 
@@ -104,6 +110,7 @@ pub type ClosedBudgets {
   balances: Map<Combination, Balance> = Map(),
   pub readonly most_spent: Amount = 0,
 }
+  claim every _, balance in @balances { balance.spent <= @most_spent }
 
 pub ClosedBudgets is store.Row
 
@@ -112,6 +119,9 @@ pub fn ClosedBudgets.balance(self, combination: Combination) -> Balance {
 }
 
 pub fn Budgets.snapshot(self) -> ClosedBudgets {
+  claim every combination: Combination { result.balance(combination) == @balance(combination) }
+  claim result.most_spent == @most_spent()
+
   ClosedBudgets { balances: @balances.all().to_map(), most_spent: @most_spent() }
 }
 

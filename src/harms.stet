@@ -41,13 +41,13 @@ pub fn histories_reveal_nothing(
   proof_only(not were_alike or (outcome == twin_outcome and state.looks_like(twin)))
 }
 
-// Whether both have the same budgets and spending, and have answered the same questions.
+// Whether both have the same period, budgets and spending, and have answered the same questions.
 spec fn State.looks_like(self, twin: State) -> Bool {
   same_balances = every combination: Combination {
     @budgets.balance(combination) == twin.budgets.balance(combination)
   }
 
-  same_balances and every question: QuestionKey {
+  @periods.current == twin.periods.current and same_balances and every question: QuestionKey {
     (@answers.row(question) is none) == (twin.answers.row(question) is none)
   }
 }
@@ -57,6 +57,7 @@ pub fn repeats_reveal_nothing(
   take state: State,
   take others: Subscribers,
   new_budgets: Budgets,
+  take new_periods: Periods,
   period: Period,
   group: Group,
   margin: Margin,
@@ -69,6 +70,7 @@ pub fn repeats_reveal_nothing(
   count = state.answers.get((period, digest(group), margin)) else return false
   state.subscribers = others
   state.budgets = copy new_budgets
+  state.periods = new_periods
   state.ask(period, group, margin) == :repeated
     and state.answers.get((period, digest(group), margin)) == count
     and state.budgets.balance(combination) == new_budgets.balance(combination)
@@ -94,7 +96,8 @@ pub fn separate_groups_never_interfere(
   state.ask(period, mine, my_margin) is not :refused(_)
 }
 
-// Someone who was counted in a paid answer can leave and come back, but only to where they were.
+// Someone who was counted in a paid answer can leave and come back, but in that period only to
+// where they were.
 pub fn leaving_moves_nobody(
   take state: State,
   id: SubscriberId,

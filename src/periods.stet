@@ -40,12 +40,22 @@ pub fn Periods.closed_balance(self, period: Period, combination: Combination) ->
 
 // Closes the current period, whose budgets these are. Returns false if `period` is already open.
 pub fn Periods.open(edit self, period: Period, edit budgets: Budgets) -> Bool {
+  claim if succeeds and result {
+    @closed_units() == (old self).closed_units() + (old budgets).most_spent().units
+  }
+
   if period == @current { return false }
   if period != @current + 1 {
     fail error.conflict("Only the next period can be opened.", code: "wrong_period")
   }
 
   @closed.insert(@current, budgets.close())
+  proof sum_same(
+    range_list(1, @current),
+    earlier => @units_in(earlier),
+    earlier => (old self).units_in(earlier),
+  )
+  prove @units_before(period) == @units_before(@current) + @units_in(@current)
   @current = period
   true
 }
@@ -53,6 +63,8 @@ pub fn Periods.open(edit self, period: Period, edit budgets: Budgets) -> Bool {
 // Sets every closed period's budgets to 0. It's only for before the first answer.
 pub fn Periods.reset_budgets(edit self) {
   require @closed.all().keys().all(period => @closed_most_spent(period) == 0)
+
+  claim @closed_units() == (old self).closed_units()
 
   @closed.clear()
 }
@@ -63,8 +75,28 @@ pub fn Periods.closed_most_spent(self, period: Period) -> Amount {
 
 // ## The lifetime limit
 
+// The sum of the closed periods' `most_spent`, in units of Epsilon.
+pub spec fn Periods.closed_units(self) -> Int { @units_before(@current) }
+
+spec fn Periods.units_before(self, end: Int) -> Int {
+  range_list(1, end).sum(period => @units_in(period))
+}
+
+spec fn Periods.units_in(self, period: Int) -> Int {
+  if 1 <= period <= 10_000 { @closed_most_spent(period).units } else { 0 }
+}
+
 pub fn Periods.closed_exposure(self) -> Epsilon {
-  @closed.all().map(row => row.read(budgets => budgets.most_spent)).sum()
+  claim result.units == @closed_units()
+
+  var total: Epsilon = 0
+  for period in 1..@current {
+    invariant total.units == @units_before(period)
+
+    total += @closed_most_spent(period)
+  }
+
+  total
 }
 
 // Whether a combination may have this budget in the current period.

@@ -1,5 +1,5 @@
 // The stored data, and the rules that every change to it follows.
-part accounting, harms
+part accounting, harms, lifetime
 
 import error
 import server/saved_state { Database, Tx }
@@ -66,6 +66,13 @@ fn State.uses_categories(self) -> Bool { @answers.size() > 0 or not @subscribers
 
 // Returns false if that period is already the current one.
 pub fn State.open_period(edit self, period: Period) -> Bool {
+  claim succeeds == (old @categories is not none and period - old @periods.current is 0 | 1)
+  claim if succeeds {
+    @periods.current == period and result == (period != old @periods.current)
+  }
+
+  claim if fails or not result { identical(self, old self) }
+
   _ = @defined_categories()
   closing = @periods.current
   is_new = @periods.open(period, edit @budgets)
@@ -79,11 +86,21 @@ pub fn State.balance_in(self, period: Period, combination: Combination) -> Balan
 }
 
 pub fn State.set_budget(edit self, group: Group, budget: Amount) {
+  claim fails
+    == ((old @periods.limit is some(limit)
+        and (old @periods).closed_units() + budget.units > limit.units)
+      or group.combinations.any(member => (old @budgets).balance(member).spent > budget))
+
   if not @periods.allows(budget) { fail periods.over_limit() }
   @budgets.set(group, budget)
 }
 
-pub fn State.set_limit(edit self, limit: Amount) { @periods.set_limit(limit, @budgets) }
+pub fn State.set_limit(edit self, limit: Amount) {
+  claim succeeds == (old self).is_within(limit)
+  claim if succeeds { @periods.limit == limit }
+
+  @periods.set_limit(limit, @budgets)
+}
 
 pub fn State.most_spent_in(self, period: Period) -> Amount {
   if period == @periods.current {
@@ -94,9 +111,12 @@ pub fn State.most_spent_in(self, period: Period) -> Amount {
 }
 
 // The most that the answers which counted any one subscriber can have cost.
-pub fn State.exposure(self) -> Epsilon { @periods.closed_exposure() + @budgets.most_spent() }
+pub fn State.exposure(self) -> Epsilon {
+  claim if @is_within_limit() and @periods.limit is some(limit) { result <= limit }
+  claim every id: Text { @units_against(id) <= result.units }
 
-fn State.is_within_limit(self) -> Bool { @periods.allows(@budgets.largest()) }
+  @periods.closed_exposure() + @budgets.most_spent()
+}
 
 pub fn State.add_subscriber(edit self, id: SubscriberId, combination: Combination) {
   @subscribers.add(id, combination, @periods.current, @budgets)
@@ -153,6 +173,15 @@ pub fn State.ask(edit self, period: Period, group: Group, margin: Margin) -> Out
   // The charge and the answer are stored together, as the rule in accounting.stet requires.
   claim if result is :answered { @adds_paid_answer(old self, group, margin) }
   claim @pays_just_for_answers(old self)
+
+  // It adds its price to the lifetime total of every subscriber that it counted.
+  claim if result is :answered {
+    every id: Text {
+      if @subscribers.is_in(id, group) {
+        @units_against(id) == (old self).units_against(id) + accuracy.price(margin).units
+      }
+    }
+  }
 
   // An answer is kept, and is what its question gets from then on.
   claim (result is :repeated) == ((old self).answer_to(period, group, margin) is not none)
@@ -227,9 +256,11 @@ pub State is saved_state.Stored {
     proved require kept_budgets
 
     // A question changes neither of the first two, so it doesn't have to read every budget.
-    stays_within = (same_periods and same_budgets) or after.is_within_limit()
+    stays_within = (same_periods and same_budgets) or periods.allows(budgets.largest())
+    tx.guard_rule("the limit is never exceeded", stays_within)
+
     limit_stays = before.periods.limit is none or periods.limit is not none
-    kept_limit = tx.keeps_rule("the limit is never passed or unset", stays_within and limit_stays)
+    kept_limit = tx.keeps_rule("the limit is never unset", limit_stays)
     proved require kept_limit
 
     same_subscribers = subscribers.is_unchanged(before.subscribers, before.periods.current)
@@ -255,6 +286,8 @@ pub State is saved_state.Stored {
     tx.guard_rule("spending matches the answers", after.payments_match_answers(before))
     if not tx.skips_proof {
       proved require after.pays_just_for_answers(before)
+      proved require if before.is_within_limit() { after.is_within_limit() }
+      proved require every id: Text { before.units_against(id) <= after.units_against(id) }
     }
   }
 }

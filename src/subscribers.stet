@@ -167,6 +167,15 @@ pub spec fn Subscribers.size_of(self, group: Group) -> Int {
   @records.entries().count(record => group.combinations.has(record.1))
 }
 
+pub spec fn Subscribers.is_in(self, id: Str, group: Group) -> Bool {
+  @records.row(id) is some(combination) and group.combinations.has(combination)
+}
+
+// Where this id is, or was when it was removed and tied in this period.
+pub spec fn Subscribers.last_combination(self, id: Str, period: Period) -> Combination? {
+  @records.row(id) else @ties.row((period, id))
+}
+
 // An index stops counting here, far beyond what fits in memory.
 const max_index_count = 1 << 50
 
