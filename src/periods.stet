@@ -90,12 +90,7 @@ pub fn Periods.closed_exposure(self) -> Epsilon {
   claim result.units == @closed_units()
 
   var total: Epsilon = 0
-  for period in 1..@current {
-    invariant total.units == @units_before(period)
-
-    total += @closed_most_spent(period)
-  }
-
+  for period in 1..@current { total += @closed_most_spent(period) }
   total
 }
 

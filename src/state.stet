@@ -255,7 +255,7 @@ pub State is saved_state.Stored {
     kept_budgets = tx.keeps_rule("only the officer sets budgets", is_officer or same_budgets)
     proved require kept_budgets
 
-    // A question changes neither of the first two, so it doesn't have to read every budget.
+    // The first test saves a question from reading every budget.
     stays_within = (same_periods and same_budgets) or periods.allows(budgets.largest())
     tx.guard_rule("the limit is never exceeded", stays_within)
 
