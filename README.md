@@ -25,9 +25,33 @@ The officer sets things up, and then an analyst asks:
 
     ann=$(login '{"name":"ann","password":"another password"}')
     call $ann POST /questions '{"group":{"region":["north"]},"margin":7}'
-    # {"count":3,"margin":7,"charged":0.400000000}, where the count is 1 plus noise
+    # {"count":3,"margin":7,"charged":0.400000000,"period":1}, where the count is 1 plus noise
     call $ann POST /questions '{"group":{"plan":["plus"]},"margin":2}'
     # {"error":"over_budget","message":"…","price":1.200000000,"best_margin":5}
+
+### The officer's monthly routine
+
+**Each period adds to what can be learned about a person.** New budgets don't undo the old answers,
+and fresh counts of people who haven't moved can be averaged. So first set a lifetime limit:
+
+    call $olga PUT /limit '{"limit":5}'
+
+Then, each month:
+
+    # 1. See the current period, and how much of the limit the exposure has used.
+    curl -s 127.0.0.1:8080/periods -H "Authorization: Bearer $olga"
+
+    # 2. Close it for good, and open the next. Its budgets are 0, so nobody can spend yet.
+    call $olga POST /periods '{"period":2}'
+
+    # 3. Load those who joined or moved, and DELETE /subscribers/:id for those who left.
+    call $olga POST /subscribers '{"subscribers":[{"id":"s1","values":{"region":"south","plan":"plus"}}]}'
+
+    # 4. Set the budgets last, since nobody can move out of a combination once it has spent.
+    call $olga PUT /budgets '{"group":{},"budget":1}'
+
+Data from before there were periods becomes period 1. Back it up before the first start, since the
+earlier release can't open it afterward.
 
 ### Replacing the officer
 
@@ -48,10 +72,18 @@ with several officers, they all stay until a start creates another.
 - A **margin** is the accuracy: at least 95% of answers are within that many subscribers of the true
   count. It costs 6 / (2 × margin + 1), which each combination in the group pays. The noise is
   discrete Laplace, so a count can be negative.
-- A **repeat** covers the same combinations at the same margin, whoever asks and however it's
-  worded. It gets the first count, even if the subscribers have changed, and `charged` is 0.
+- A **repeat** covers the same combinations at the same margin in the same period, whoever asks and
+  however it's worded. It gets the first count, even if the subscribers have changed, and `charged`
+  is 0.
 - A **refusal** is a 409. Its `best_margin` is the smallest that would be answered, which may be a
-  free repeat, or null if none would.
+  free repeat, or null if none would. It never offers another period's answer.
+- A **period** has its own budgets, spending and answers. A question is about the current one unless
+  it has a `period`. A closed one answers only repeats, and otherwise gives 409 `period_closed`. One
+  that hasn't opened gives 409 `wrong_period`.
+- **Exposure** is the sum of every period's `most_spent`, the most that any one combination spent in
+  it. Someone who moves could have been in that combination every time.
+- The **limit** is the most that the closed periods' `most_spent` and the largest current budget may
+  add up to. A budget or a limit that would break it gets 409 `over_limit`. It's null until it's set.
 
 | Route | Who | Details |
 |-|-|-|
@@ -59,28 +91,35 @@ with several officers, they all stay until a start creates another.
 | `POST /password` | all | Takes `old_password` and `new_password` |
 | `POST /questions` | all | Margins are 1 to 50,000 |
 | `GET /categories` | all | |
-| `GET /budgets?from=0&limit=100` | all | Each combination's budget and spending. `next` is the next `from` |
+| `GET /budgets?from=0&limit=100` | all | Each combination's budget and spending. `next` is the next `from`. Add `period=1` for that period's |
+| `GET /periods` | all | The current period, the limit, the exposure and each period's `most_spent` |
+| `POST /periods` | officer | Periods are 1 to 10,000. The next gets 201, the current one 200, and any other 409 `wrong_period` |
+| `PUT /limit` | officer | From 0 to 100,000, with 9 decimals. It can be raised or lowered, but not unset |
 | `PUT /categories` | officer | Up to 16 categories of 1,000 values, and 10,000 combinations |
 | `PUT /budgets` | officer | Sets it for each combination in the group: from what's spent to 100,000, with 9 decimals |
 | `POST /subscribers`, `DELETE /subscribers/:id` | officer | Up to 1,000 in a batch. Records can't be read back |
 | `POST /analysts`, `DELETE /analysts/:name` | officer | |
 | `GET /healthz` | anyone | |
 
-The categories may be replaced while there are no subscribers and no question has been answered.
-That sets every budget to 0. Otherwise it gets 409 `categories_in_use`. Sending the same categories
-again changes nothing.
+The categories may be replaced while there are no subscribers and no period has an answer. That sets
+every period's budgets to 0, and keeps the current period and the limit. Otherwise it gets 409
+`categories_in_use`. Sending the same categories again changes nothing.
 
-A request's body may have 256 KiB, or 4 MiB for a batch of subscribers.
+A request's body may have 256 KiB, or 4 MiB for a batch of subscribers. A closed period with 10,000
+budgets takes about 0.6 MB of memory, for good.
 
 ## Subscribers who move or leave
 
-A subscriber can't move, since that would expose them to the spending of two combinations. A batch
-that puts one elsewhere gets 409 `subscriber_moved`, and none of it is saved.
+To move a subscriber, send their new record. That's refused if the combination that they're leaving
+has spent anything in this period, since it would expose them to the spending of two. The batch then
+gets 409 `subscriber_moved`, and none of it is saved. So does one that lists an id in two
+combinations.
 
 A removed subscriber is in no new count, and removing them again gets 404.
-- If their combination has spent anything, **their id and that combination are kept for good,** and
-  the id may come back only there.
-- If it has spent nothing, the id is forgotten, so you can correct a loading mistake.
+- If their combination has spent anything in this period, **their id and that combination are kept
+  until it closes,** and until then the id may come back only there. After that it may go anywhere
+  at once. It's deleted in the background, and can stay in the store's files for another day.
+- If it has spent nothing, the id is forgotten.
 
 The service can't recognize a person under a new id, or one who was removed before it began to keep
 ids. Adding them to another combination exposes them to the spending of both.
@@ -88,7 +127,12 @@ ids. Adding them to another combination exposes them to the spending of both.
 ## How sure it is
 
 **Proved,** trusting the store and the HTTP library:
-- No combination's spending exceeds its budget, or ever goes down.
+- No combination's spending in a period exceeds its budget, or ever goes down.
+- However an id moves, leaves or returns, the prices of the answers that counted it add up to at
+  most the exposure.
+- No route takes the closed periods' `most_spent` plus a current budget over the limit, or unsets
+  it, so the exposure never exceeds it. A budget or a limit is refused for that only if it would.
+- Periods open in order, with no budgets. No route changes a closed period's answers or spending.
 - A new answer charges its price to exactly the combinations of its group. Repeats and refusals
   change nothing. A question about a separate group can't get yours refused for its budget.
 - No route stores an answer without that charge, or charges without storing an answer.
@@ -100,15 +144,15 @@ ids. Adding them to another combination exposes them to the spending of both.
   price that it paid.
 - The reply has that count and that price, or the stored count and 0, or the refusal's best margin.
 - A stored answer never changes, and asking its question again returns it.
-- A well-formed question gets `over_budget` just when it's new and one of its combinations can't
-  pay, and the service's own code refuses it for no other reason. With any other subscribers and any
-  other earlier counts, the refusal and the charges would be the same.
+- The service's own code refuses a well-formed question about a period that has opened just when
+  it's new, and either that period has closed or one of its combinations can't pay. With any other
+  subscribers and any other earlier counts, the refusal and the charges would be the same.
 - A refusal's best margin is affordable, and no sharper one is. Sharper margins cost more.
 - Other categories are refused just when there's a subscriber or an answer. Replacing them sets every
-  budget to 0, and sending the same ones changes nothing.
-- No route lets an analyst change categories, budgets or subscribers.
-- Once a subscriber's combination has spent anything, no route lets their id into another, even
-  after a removal. They can still be removed, and can come back to the same one.
+  current budget to 0, and sending the same ones changes nothing.
+- No route lets an analyst change categories, budgets, subscribers, the period or the limit.
+- Once a subscriber's combination has spent anything, no route lets their id into another in that
+  period, even after a removal. They can still be removed, and can come back to the same one.
 
 **Where the proofs stop:**
 - They end at the store. That what it calls saved is on the disk is only tested.
@@ -122,11 +166,13 @@ ids. Adding them to another combination exposes them to the spending of both.
     to be added to src/state.stet or its parts. It could then put that count in an error.
 - They know a stored question by its margin and its group's SHA-256, so two groups with the same
   hash would share an answer. That the hash covers the whole group is only tested.
+- The bound on an id's prices is proved in three parts, which src/lifetime.stet lists. For answers
+  that an earlier release gave, it rests on that release's ban on moves.
 
 **Checked by the store on every change,** as well as proved: only the officer changes categories,
-budgets and subscribers, an id stays tied to a combination that has spent, spending and answers
-stay, and each new answer matches its charge. Data that's already saved isn't checked against these
-rules.
+budgets, subscribers, the period and the limit, an id stays tied to a combination that has spent,
+spending and answers stay, each new answer is in the current period and matches its charge, and the
+limit holds. Data that's already saved isn't checked against these rules.
 
 **Only tested:**
 - The noise's distribution, and the 95% promise.
@@ -137,6 +183,10 @@ rules.
   failing disk.
 - That an answer is sent only once its charge is on the disk, despite races, crashes and full disks.
   With a full disk, a new question gets no count and no charge, and repeats and refusals go on.
+- That a period opens whole or not at all, despite races and crashes, and that the ids which were
+  kept for the closed one are then deleted.
+- Refusing a batch that lists an id in two combinations, resetting closed periods' budgets, the
+  error codes of refusals, and opening data from before there were periods.
 - That creating an officer locks the earlier ones out, and that a crash can't leave both or neither.
 - That an analyst can add nothing to the store but sessions and answers that were paid for.
 
