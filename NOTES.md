@@ -1,7 +1,9 @@
 # Notes
 
 ## Open questions
-None.
+- Should a question that leaves a category out stay a repeat once that category gains a value in the
+  same period? It does today, because of rule 3, so its count leaves the new value out and the reply
+  doesn't say so. Listing every value, or using another margin, buys a count that includes it.
 
 ## Rules that must always hold
 Rules 1 to 9 hold within each period.
@@ -27,9 +29,17 @@ Rules 1 to 9 hold within each period.
     does `exposure`. A limit is never unset.
 12. A period closes for good. Its answers and spending never change, and its repeats stay identical
     and free.
+13. Only the officer adds a value, and it's added whole or not at all, however many subscribers there
+    are.
+14. Adding a value changes no budget that was set, and moves no subscriber. By rules 3 and 12, every
+    question that had an answer still gets it, in the same words, for free.
 
 ## Other rules that a user would notice
 - The same group at another margin is a new question, and is charged in full, even if it's wider.
+- A question that names a value never repeats an answer from before that value was added. One that
+  could repeat several answers gets the oldest.
+- `GET /budgets` for a closed period lists values that were added later too, with budgets of 0.
+- A value that the category already has gets 200, even if there's no room for another.
 - The officer may raise a budget or the limit, which weakens its protection.
 - There's no fixed limit on the number of subscribers or answers.
 - Budgets and answers are shared by everyone. Removing an analyst refunds nothing.
