@@ -21,15 +21,16 @@ BudgetPage is Json { writes_null = true }
 
 fn list(_: SignedIn<Text>, request: Request, wanted: Wanted) -> BudgetPage {
   database.read(request, state => {
-    defined = state.defined_categories()
+    grid = state.grid()
     period = state.periods.select(wanted.period)
-    total = categories.combination_count(defined)
+    total = grid.size()
     end = min(wanted.from + wanted.limit, total)
     var lines = List<BudgetLine>()
-    for combination in wanted.from..end {
+    for place in wanted.from..end {
+      combination = grid.listed_at(place)
       balance = state.balance_in(period, combination)
       lines.push(BudgetLine {
-        values: categories.labels_of(defined, combination),
+        values: categories.labels_of(grid, combination),
         budget: balance.budget,
         spent: balance.spent,
         remaining: balance.remaining(),
@@ -45,7 +46,7 @@ data BudgetSet is Json { combinations: Int, budget: Amount }
 
 fn set(officer: Staff<Text>, request: Request, new: NewBudget) -> Response {
   database.write(request, officer, (state, _) => {
-    group = categories.select(state.defined_categories(), new.group)
+    group = categories.select(state.grid(), new.group)
     state.set_budget(group, new.budget)
     http.json_of(200, BudgetSet { combinations: group.combinations.size, budget: new.budget })
   })

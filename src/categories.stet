@@ -2,6 +2,7 @@
 // describe.
 import error
 import json { Json }
+import ./blocks { Block, Span }
 
 // One question may charge every combination, and that has to fit in one change to the store.
 pub const max_combinations = 10_000
@@ -38,44 +39,75 @@ pub fn combination_count(categories: Categories) -> Int {
 
 // ## Combinations
 
-// One value of each category. They're numbered from 0, with the last category changing fastest.
+// One value of each category, by its number in a Grid.
 pub type Combination = Int
 
 // A combination in words: a value under each category's name.
 pub type Labels = Map<Text, Text>
 
-// The value that a combination has in `categories[at]`.
-fn value_at(categories: [Category], combination: Combination, at: Int) -> Str {
-  var rest = combination
-  for later in categories[at + 1..] { rest /= later.values.size }
-  categories[at].values[rest % categories[at].values.size]
+// The categories, with the blocks that number their combinations.
+pub type Grid { pub readonly categories: Categories, pub readonly blocks: List<Block> }
+
+// No blocks are saved until a value is added.
+pub fn Grid.new(take categories: Categories, take blocks: List<Block> = []) -> Grid {
+  if blocks.is_empty() { blocks.push(whole_block(categories)) }
+  Grid { categories, blocks }
 }
 
-pub fn labels_of(categories: Categories, combination: Combination) -> Labels {
+fn whole_block(categories: [Category]) -> Block {
+  Block {
+    first: 0,
+    spans: categories.map(category => Span { from: 0, size: category.values.size }),
+  }
+}
+
+pub fn Grid.size(self) -> Int { combination_count(@categories) }
+
+fn Grid.block_of(self, combination: Combination) -> read Block {
+  @blocks.last_where(block => block.first <= combination) else panic("the first block starts at 0")
+}
+
+// The value that one of the block's combinations has in `categories[at]`.
+fn value_at(categories: [Category], block: Block, combination: Combination, at: Int) -> Str {
+  categories[at].values[block.position(combination, at)]
+}
+
+pub fn labels_of(grid: Grid, combination: Combination) -> Labels {
+  block = grid.block_of(combination)
   var labels = Labels()
-  for at, category in categories {
-    labels[category.name] = value_at(categories, combination, at)
+  for at, category in grid.categories {
+    labels[category.name] = value_at(grid.categories, block, combination, at)
   }
 
   labels
 }
 
-pub fn combination_of(categories: Categories, labels: Labels) -> Combination {
+pub fn combination_of(grid: Grid, labels: Labels) -> Combination {
   for name, _ in labels {
-    if not categories.any(category => category.name == name) {
+    if not grid.categories.any(category => category.name == name) {
       fail no_such_category("values.{name}")
     }
   }
 
-  var combination = 0
-  for category in categories {
+  grid.combination_at(grid.categories.map(category => {
     field = "values.{category.name}"
     value = error.check_field(field, labels.get(category.name), "is needed")
-    position = category.values.find_where(known => known == value) else fail no_such_value(field)
-    combination = combination * category.values.size + position
+    category.values.find_where(known => known == value) else fail no_such_value(field)
+  }))
+}
+
+// The combination at this place in a list of them all, in which the last category changes fastest.
+pub fn Grid.listed_at(self, place: Int) -> Combination {
+  whole = whole_block(@categories)
+  @combination_at(List.filled_by(@categories.size, at => whole.position(place, at)))
+}
+
+fn Grid.combination_at(self, positions: [Int]) -> Combination {
+  for block in @blocks {
+    if block.combination(positions) is some(combination) { return combination }
   }
 
-  combination
+  panic("every combination is in a block")
 }
 
 fn no_such_category(field: Str) -> error.Error {
@@ -84,6 +116,31 @@ fn no_such_category(field: Str) -> error.Error {
 
 fn no_such_value(field: Str) -> error.Error {
   error.with_field(error.bad_request("must name values of that category"), field)
+}
+
+// ## Adding a value
+
+// Puts the value last in its category. Returns false if the category already has it.
+pub fn Grid.add_value(edit self, category: Name, value: Name) -> Bool {
+  at = @categories.find_where(known => known.name == category)
+    else fail no_such_category("category")
+  if @categories[at].values.has(value) { return false }
+
+  var block = Block { ..whole_block(@categories), first: @size() }
+  block.spans[at] = Span { from: @categories[at].values.size, size: 1 }
+
+  var grown: List<Category> = copy @categories
+  grown[at].values = Values.of(@categories[at].values + [value]) else fail too_many_values()
+  @categories = Categories.of(grown) else fail too_many_values()
+  @blocks.push(block)
+  true
+}
+
+fn too_many_values() -> error.Error {
+  error.conflict(
+    "That would make more than 1,000 values in a category, or 10,000 combinations.",
+    code: "too_many_values",
+  )
 }
 
 // ## Groups
@@ -99,16 +156,16 @@ pub type Group { pub readonly combinations: List<Combination> }
     every i in 0..j { @combinations[i] < @combinations[j] }
   }
 
-fn covers(categories: [Category], filter: Filter, combination: Combination) -> Bool {
+fn covers(categories: [Category], block: Block, filter: Filter, combination: Combination) -> Bool {
   claim result == every at in 0..categories.size {
     if filter.get(categories[at].name) is some(values) {
-      values.has(value_at(categories, combination, at))
+      values.has(value_at(categories, block, combination, at))
     }
   }
 
   for at, category in categories {
     wanted = filter.get(category.name) else continue
-    if not wanted.has(value_at(categories, combination, at)) { return false }
+    if not wanted.has(value_at(categories, block, combination, at)) { return false }
   }
 
   true
@@ -124,19 +181,20 @@ fn check_filter(categories: [Category], filter: Filter) {
   }
 }
 
-pub fn select(categories: Categories, filter: Filter) -> Group {
+pub fn select(grid: Grid, filter: Filter) -> Group {
   claim if succeeds {
     every candidate: Combination {
       result.combinations.has(candidate)
-        == (0 <= candidate < combination_count(categories)
-          and covers(categories, filter, candidate))
+        == (0 <= candidate < grid.size()
+          and covers(grid.categories, grid.block_of(candidate), filter, candidate))
     }
   }
 
-  check_filter(categories, filter)
+  check_filter(grid.categories, filter)
   var combinations = List<Combination>()
-  for combination in 0..combination_count(categories) {
-    if covers(categories, filter, combination) { combinations.push(combination) }
+  for combination in 0..grid.size() {
+    block = grid.block_of(combination)
+    if covers(grid.categories, block, filter, combination) { combinations.push(combination) }
   }
 
   Group { combinations }

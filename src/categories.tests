@@ -12,7 +12,9 @@ test "categories may have up to 10,000 combinations" {
   expect with_sizes([]) is none
 }
 
-fn three_categories() -> Categories { with_sizes([2, 3, 4]) else panic("24 combinations fit") }
+fn grid_of(sizes: [Int]) -> Grid { Grid(with_sizes(sizes) else panic("too many combinations")) }
+
+fn three_categories() -> Grid { grid_of([2, 3, 4]) }
 
 test "combinations and their labels match one to one" {
   categories = three_categories()
@@ -65,4 +67,46 @@ fn allows(mask: Int, position: Int) -> Bool { mask == 0 or ((mask >> position) &
 test "a filter with an unknown name or no values is rejected" {
   filter = json.decode<Filter>(each(`{"c3":["v0"]}`, `{"c0":["v0","v2"]}`, `{"c0":[]}`))
   expect select(three_categories(), filter) fails error.Error { status: 400, .. }
+}
+
+// ## Adding a value
+
+// Each item is the position of a category that gains a value.
+type CategoryAt = Int where 0 <= it <= 2
+type Additions = List<CategoryAt> where it.size <= 8
+
+test "added values renumber nothing, and are listed as if they'd always been there" (
+  additions: Additions,
+) {
+  var sizes = [2, 1, 3], grid = grid_of(sizes)
+  for at in additions {
+    before = copy grid
+    value = "v{sizes[at]}"
+    expect grid.add_value("c{at}", value) and not grid.add_value("c{at}", value)
+    for combination in 0..before.size() {
+      expect labels_of(grid, combination) == labels_of(before, combination)
+    }
+
+    expect select(grid, Map.of_pairs([("c{at}", Set.of([value]))])).combinations
+      == List.filled_by(grid.size() - before.size(), i => before.size() + i)
+
+    sizes[at] += 1
+    defined = grid_of(sizes)
+    expect grid.categories == defined.categories
+    for place in 0..defined.size() {
+      labels = labels_of(defined, place)
+      expect labels_of(grid, grid.listed_at(place)) == labels
+      expect combination_of(grid, labels) == grid.listed_at(place)
+    }
+  }
+}
+
+test "the last value that fits is added, and the next changes nothing" {
+  var grid = grid_of(each([999, 1], [99, 100], [999, 10], [71, 137]))
+  expect grid.add_value("c0", "last")
+  full = copy grid
+  expect not grid.add_value("c0", "last")
+  expect grid.add_value("c0", "next") fails error.Error { status: 409, .. }
+  expect grid.add_value("c2", "next") fails error.Error { status: 400, .. }
+  expect grid == full
 }

@@ -1,8 +1,8 @@
 // A small world for the tests, in which plans "a", "b" and "c" are combinations 0, 1 and 2.
-import ./categories { Categories, Category, Group }
+import ./categories { Categories, Category, Grid, Group }
 
 pub fn three_plans() -> Categories { [Category { name: "plan", values: ["a", "b", "c"] }] }
 
 pub fn plans(wanted: [Text]) -> Group {
-  categories.select(three_plans(), Map.of_pairs([("plan", Set.of(wanted))]))
+  categories.select(Grid(three_plans()), Map.of_pairs([("plan", Set.of(wanted))]))
 }

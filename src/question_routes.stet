@@ -79,7 +79,7 @@ fn settle(caller: SignedIn<Text>, question: Question) -> Settled {
         }
     }
 
-    group = categories.select(state.defined_categories(), question.group)
+    group = categories.select(state.grid(), question.group)
     period = state.periods.select(question.period)
     outcome = state.ask(period, group, question.margin)
     Settled { period, is_closed: period < state.periods.current, group, outcome }

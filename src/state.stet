@@ -6,7 +6,7 @@ import server/saved_state { Database, Tx }
 import server/store
 import ./accuracy { Amount, Epsilon, Margin }
 import ./budgets { Balance, Budgets }
-import ./categories { Categories, Combination, Filter, Group }
+import ./categories { Categories, Combination, Filter, Grid, Group }
 import ./periods { Period, Periods }
 import ./questions { Answers, QuestionKey, digest }
 import ./subscribers { SubscriberId, Subscribers }
@@ -32,6 +32,8 @@ pub const database = Database<State>.new()
 pub fn State.defined_categories(self) -> Categories {
   @categories else fail error.conflict("No categories are defined yet.", code: "no_categories")
 }
+
+pub fn State.grid(self) -> Grid { Grid(@defined_categories()) }
 
 pub fn State.define_categories(edit self, take categories: Categories) {
   // Only a subscriber or an answer keeps them from being replaced.
@@ -151,7 +153,7 @@ pub fn saved_count(period: Period, group: Group, margin: Margin) -> Int {
 
 // For claims: the group that a filter covers, or none if it isn't a filter of these categories.
 pub fn State.group_of(self, filter: Filter) -> Group? {
-  categories.select(try @categories, filter) catch _ { return none }
+  categories.select(@grid(), filter) catch _ { return none }
 }
 
 pub spec fn State.answer_to(self, period: Period, group: Group, margin: Margin) -> Int? {

@@ -22,10 +22,10 @@ data Batch is Json { subscribers: Records }
 
 fn add(officer: Staff<Text>, request: Request, batch: Batch) -> Response {
   database.write(request, officer, (state, _) => {
-    defined = state.defined_categories()
+    grid = state.grid()
     var listed = Map<Text, Combination>()
     for record in batch.subscribers {
-      combination = categories.combination_of(defined, record.values)
+      combination = categories.combination_of(grid, record.values)
       if listed.get_or_insert(record.id, combination) != combination {
         fail error.conflict(
           "A batch can't list an id in two combinations.",
