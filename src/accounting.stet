@@ -17,7 +17,7 @@ fn State.payments_match_answers(self, before: State) -> Bool {
   payments = @payments_since(before)
   match answered {
     [] => payments.is_empty()
-    [(period, group, margin)] => period == @periods.current
+    [(period, _, group, margin)] => period == @periods.current
       and not payments.is_empty()
       and questions.digest_combinations(payments.map(payment => payment.payer).sorted()) == group
       and payments.all(payment => payment.amount == accuracy.price(margin))
@@ -69,6 +69,6 @@ spec fn State.adds_paid_answer(self, before: State, group: Group, margin: Margin
   period = @periods.current
   before.answer_to(period, group, margin) is none
     and @answer_to(period, group, margin) is not none
-    and @answers.differs_only_at(before.answers, (period, digest(group), margin))
+    and @answers.differs_only_at(before.answers, new_key(period, group, margin))
     and @budgets.is_charged(before.budgets, group, accuracy.price(margin))
 }

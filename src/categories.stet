@@ -48,6 +48,9 @@ pub type Labels = Map<Text, Text>
 // The categories, with the blocks that number their combinations.
 pub type Grid { pub readonly categories: Categories, pub readonly blocks: List<Block> }
 
+// How many values had been added at some time. Each edition has its block at that position.
+pub type Edition = Size
+
 // No blocks are saved until a value is added.
 pub fn Grid.new(take categories: Categories, take blocks: List<Block> = []) -> Grid {
   if blocks.is_empty() { blocks.push(whole_block(categories)) }
@@ -148,13 +151,27 @@ fn too_many_values() -> error.Error {
 // The values that are wanted, under their category's name. A category that's left out may have any.
 pub type Filter = Map<Text, Set<Text>>
 
-// The combinations that a filter covers. Filters that cover the same ones give equal groups.
-pub type Group { pub readonly combinations: List<Combination> }
+// The combinations that a filter covers, and what it covered before values were added.
+pub type Group {
+  pub readonly combinations: List<Combination>,
+  // The first edition that had every value which the filter names.
+  pub readonly first_edition: Edition,
+  // How many combinations there were in each edition before the current one.
+  earlier_totals: List<Int>,
+}
+  claim @first_edition <= @earlier_totals.size
   claim @combinations.size <= max_combinations
   claim every combination in @combinations { 0 <= combination < max_combinations }
   claim every j in 0..@combinations.size {
     every i in 0..j { @combinations[i] < @combinations[j] }
   }
+
+pub fn Group.edition(self) -> Edition { @earlier_totals.size }
+
+pub fn Group.combinations_in(self, edition: Edition) -> List<Combination> {
+  total = @earlier_totals.get(edition) else return @combinations
+  @combinations.filter(combination => combination < total)
+}
 
 fn covers(categories: [Category], block: Block, filter: Filter, combination: Combination) -> Bool {
   claim result == every at in 0..categories.size {
@@ -197,5 +214,20 @@ pub fn select(grid: Grid, filter: Filter) -> Group {
     if covers(grid.categories, block, filter, combination) { combinations.push(combination) }
   }
 
-  Group { combinations }
+  Group {
+    combinations,
+    first_edition: grid.first_edition(filter),
+    earlier_totals: grid.blocks[1..].map(block => block.first),
+  }
+}
+
+fn Grid.first_edition(self, filter: Filter) -> Edition {
+  @blocks.find_last_where(block => names_added_value(@categories, block, filter)) else 0
+}
+
+fn names_added_value(categories: [Category], block: Block, filter: Filter) -> Bool {
+  // Only an added value's span starts after the first of its category.
+  at = block.spans.find_where(span => span.from > 0) else return false
+  wanted = filter.get(categories[at].name) else return false
+  wanted.has(categories[at].values[block.spans[at].from])
 }

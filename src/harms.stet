@@ -67,12 +67,12 @@ pub fn repeats_reveal_nothing(
 
   // allow(lost-edit): it's a dry run.
   if state.ask(period, group, margin) is not :answered { return true }
-  count = state.answers.get((period, digest(group), margin)) else return false
+  count = stored_count(state.answers, period, group, margin) else return false
   state.subscribers = others
   state.budgets = copy new_budgets
   state.periods = new_periods
   state.ask(period, group, margin) == :repeated
-    and state.answers.get((period, digest(group), margin)) == count
+    and stored_count(state.answers, period, group, margin) == count
     and state.budgets.balance(combination) == new_budgets.balance(combination)
 }
 

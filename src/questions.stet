@@ -5,7 +5,7 @@ import sha256
 import server/store
 import ./accuracy { Amount, Margin }
 import ./budgets { Budgets }
-import ./categories { Combination, Group }
+import ./categories { Combination, Edition, Group }
 import ./periods { Period, first_period }
 
 // Stands for a group in a key, which its list of combinations would be too long for.
@@ -14,16 +14,32 @@ pub type Digest = Text
 // The count that was given for each question, which is a period, a group and a margin.
 pub type Answers = store.Table<QuestionKey, Int>
 
-pub type QuestionKey = (Period, Digest, Margin)
+// The edition is the one in which the answer was given. A question repeats that answer if it would
+// have covered the same combinations then, whatever values have been added since.
+pub type QuestionKey = (Period, Edition, Digest, Margin)
 
 // Upgrades a key that was saved before there were periods.
-pub fn in_first_period(key: (Digest, Margin)) -> QuestionKey? { (first_period, key.0, key.1) }
+pub fn in_first_period(key: (Digest, Margin)) -> (Period, Digest, Margin)? {
+  (first_period, key.0, key.1)
+}
 
-pub fn digest(group: Group) -> Digest {
+// Upgrades a key that was saved before values could be added.
+pub fn in_first_edition(key: (Period, Digest, Margin)) -> QuestionKey? { (key.0, 0, key.1, key.2) }
+
+pub fn key_in(period: Period, edition: Edition, group: Group, margin: Margin) -> QuestionKey {
+  (period, edition, digest(group, edition), margin)
+}
+
+// Where a new answer to this question is kept.
+pub fn new_key(period: Period, group: Group, margin: Margin) -> QuestionKey {
+  key_in(period, group.edition(), group, margin)
+}
+
+fn digest(group: Group, edition: Edition) -> Digest {
   claim never panics
   claim terminates
 
-  digest_combinations(group.combinations)
+  digest_combinations(group.combinations_in(edition))
 }
 
 // Digests are saved, so changing this would make every earlier question look new.
@@ -44,12 +60,12 @@ pub fn decide(
   group: Group,
   margin: Margin,
 ) -> Decision {
-  if answers.has((period, digest(group), margin)) { return :repeat }
+  if stored_count(answers, period, group, margin) is not none { return :repeat }
   available: Amount = if period == current { budgets.available(group) } else { 0 }
   if accuracy.price(margin) <= available { return :charge }
 
   // An earlier answer is free, so it's affordable even when nothing is left.
-  answered = sharpest_answered(answers, period, digest(group))
+  answered = sharpest_answered(answers, period, group)
   :refuse(sharper(accuracy.best_margin(available), answered))
 }
 
@@ -57,18 +73,70 @@ fn sharper(a: Margin?, b: Margin?) -> Margin? {
   if a is some(first) and b is some(second) { min(first, second) } else { a else b }
 }
 
-fn sharpest_answered(answers: Answers, period: Period, group: Digest) -> Margin? {
-  claim if result is some(sharpest) { answers.row((period, group, sharpest)) is not none }
+// A question may match answers of several editions. It gets the oldest, as it did before there were
+// others.
+pub fn stored_count(answers: Answers, period: Period, group: Group, margin: Margin) -> Int? {
+  claim result == answer_to(answers, period, group, margin)
+
+  for edition in group.first_edition..=group.edition() {
+    if not has_answers(answers, period, edition) { continue }
+    if answers.get(key_in(period, edition, group, margin)) is some(count) { return count }
+  }
+
+  none
+}
+
+// There may be a thousand editions, and this saves working out a digest for most of them.
+fn has_answers(answers: Answers, period: Period, edition: Edition) -> Bool {
+  answers.count_under((period, edition)) > 0
+}
+
+fn sharpest_answered(answers: Answers, period: Period, group: Group) -> Margin? {
+  claim if result is some(sharpest) { answer_to(answers, period, group, sharpest) is not none }
   claim every margin: Margin {
-    if answers.row((period, group, margin)) is not none {
+    if answer_to(answers, period, group, margin) is not none {
       result is some(sharpest) and sharpest <= margin
     }
   }
 
-  answers.all().under((period, group)).limit(1).keys().first()?.2
+  var best: Margin? = none
+  for edition in group.first_edition..=group.edition() {
+    if not has_answers(answers, period, edition) { continue }
+    best = sharper(best, sharpest_in(answers, period, edition, digest(group, edition)))
+  }
+
+  best
+}
+
+fn sharpest_in(answers: Answers, period: Period, edition: Edition, group: Digest) -> Margin? {
+  claim if result is some(sharpest) { answers.row((period, edition, group, sharpest)) is not none }
+  claim every margin: Margin {
+    if answers.row((period, edition, group, margin)) is not none {
+      result is some(sharpest) and sharpest <= margin
+    }
+  }
+
+  answers.all().under((period, edition, group)).limit(1).keys().first()?.3
 }
 
 // ## Terms for claims
+
+pub spec fn answer_to(answers: Answers, period: Period, group: Group, margin: Margin) -> Int? {
+  answer_before(answers, period, group, margin, group.edition() + 1)
+}
+
+// The oldest answer that the question matches, among the editions before `end`.
+spec fn answer_before(
+  answers: Answers,
+  period: Period,
+  group: Group,
+  margin: Margin,
+  end: Int,
+) -> Int? {
+  if not (group.first_edition < end <= group.edition() + 1) { return none }
+  answer_before(answers, period, group, margin, end - 1)
+    else answers.row(key_in(period, end - 1, group, margin))
+}
 
 pub spec fn is_affordable(
   budgets: Budgets,
@@ -78,6 +146,6 @@ pub spec fn is_affordable(
   group: Group,
   margin: Margin,
 ) -> Bool {
-  answers.row((period, digest(group), margin)) is not none
+  answer_to(answers, period, group, margin) is not none
     or (period == current and budgets.can_pay(group, accuracy.price(margin)))
 }

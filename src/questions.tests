@@ -1,7 +1,7 @@
 import ./fixtures { plans }
 
 // Saved answers are found by this, so it must be the same in every release.
-expect digest(plans(["c", "a"]))
+expect digest(plans(["c", "a"]), 0)
   == "cd04a4754498e06db5a13c5f371f1f04ff6d2470f24aa9bd886540e5dce77f70"
 
 // Groups that shared a digest would get each other's answers, and no claim would notice.

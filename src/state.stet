@@ -8,7 +8,7 @@ import ./accuracy { Amount, Epsilon, Margin }
 import ./budgets { Balance, Budgets }
 import ./categories { Categories, Combination, Filter, Grid, Group }
 import ./periods { Period, Periods }
-import ./questions { Answers, QuestionKey, digest }
+import ./questions { Answers, QuestionKey, new_key, stored_count }
 import ./subscribers { SubscriberId, Subscribers }
 
 // Analysts have role 0.
@@ -24,7 +24,9 @@ pub type State {
 }
 
 pub State is store.Tables {
-  answers as store.key_version(2, by: questions.in_first_period)
+  answers as store
+    .key_version(2, by: questions.in_first_period)
+    .key_version(3, by: questions.in_first_edition)
 }
 
 pub const database = Database<State>.new()
@@ -147,7 +149,7 @@ pub fn saved_count(period: Period, group: Group, margin: Margin) -> Int {
   claim last Database<State>.state returned saved
     and saved.answer_to(period, group, margin) == result
 
-  database.state().answers.get((period, digest(group), margin))
+  stored_count(database.state().answers, period, group, margin)
     else panic("the answer was never saved")
 }
 
@@ -157,7 +159,7 @@ pub fn State.group_of(self, filter: Filter) -> Group? {
 }
 
 pub spec fn State.answer_to(self, period: Period, group: Group, margin: Margin) -> Int? {
-  @answers.row((period, digest(group), margin))
+  questions.answer_to(@answers, period, group, margin)
 }
 
 spec fn State.is_affordable(self, period: Period, group: Group, margin: Margin) -> Bool {
@@ -213,7 +215,7 @@ pub fn State.ask(edit self, period: Period, group: Group, margin: Margin) -> Out
       price = accuracy.price(margin)
       @budgets.charge(group, price)
       count = @subscribers.noisy_count(group, price)
-      @answers.insert((period, digest(group), margin), count)
+      @answers.insert(new_key(period, group, margin), count)
       :answered
     }
   }

@@ -1,7 +1,7 @@
 import ./fixtures { plans, three_plans }
 
 fn State.count_for(self, period: Period, group: Group, margin: Margin) -> Int? {
-  @answers.get((period, digest(group), margin))
+  stored_count(@answers, period, group, margin)
 }
 
 fn with_budget(budget: Amount) -> State {
@@ -30,6 +30,38 @@ test "a refusal offers the best margin, whether it's new or was already answered
 
   state.set_budget(plans(["a"]), 2)
   expect state.ask(1, plans(["a"]), 1) == :refused(2)
+}
+
+// ## Repeats after a value is added
+
+fn everyone_in(grid: Grid) -> Group { categories.select(grid, Filter()) }
+
+fn plans_in(grid: Grid, wanted: [Text]) -> Group {
+  categories.select(grid, Map.of_pairs([("plan", Set.of(wanted))]))
+}
+
+test "a question keeps its answer, even once its larger group has one too" {
+  var state = with_budget(1), grid = Grid(three_plans())
+  expect state.ask(1, everyone_in(grid), 5_000) == :answered
+  count = state.count_for(1, everyone_in(grid), 5_000)
+
+  _ = grid.add_value("plan", "d")
+  all_four = plans_in(grid, ["a", "b", "c", "d"])
+  expect state.ask(1, everyone_in(grid), 7) == :refused(5_000)
+  expect state.ask(1, all_four, 5_000) == :refused(none)
+
+  state.set_budget(all_four, 1)
+  expect state.ask(1, all_four, 5_000) == :answered
+  for group in [everyone_in(grid), plans_in(grid, ["a", "b", "c"])] {
+    expect state.ask(1, group, 5_000) == :repeated and state.count_for(1, group, 5_000) == count
+  }
+}
+
+test "an answer that left out a value on purpose isn't one about everyone" {
+  var state = with_budget(1), grid = Grid(three_plans())
+  _ = grid.add_value("plan", "d")
+  expect state.ask(1, plans_in(grid, ["a", "b", "c"]), 7) == :answered
+  expect state.ask(1, everyone_in(grid), 7) == :refused(none)
 }
 
 // ## A plain model
@@ -239,7 +271,7 @@ test "only the officer changes categories, budgets, subscribers, periods and the
 test "not even the officer can erase spending, answers or categories in use" {
   var before = with_budget(1)
   _ = before.ask(1, plans(["a"]), 7)
-  key = (1, digest(plans(["a"])), Margin(7))
+  key = new_key(1, plans(["a"]), 7)
   expect not is_allowed(before, officer_role, state => { state.budgets = with_budget(1).budgets })
   expect not is_allowed(before, officer_role, state => state.answers.remove(key))
   expect not is_allowed(before, officer_role, state => state.answers.put(key, 1_000_000))
@@ -261,7 +293,7 @@ test "an answer and a charge are allowed only together, for the same group at th
   var before = with_budget(1)
   _ = before.ask(1, plans(["a", "b"]), 100)
   allowed = is_allowed(before, role, state => {
-    if answered > 0 { state.answers.insert((1, digest(group_of(answered)), 7), 12) }
+    if answered > 0 { state.answers.insert(new_key(1, group_of(answered), 7), 12) }
     if charged > 0 { state.budgets.charge(group_of(charged), price) }
   })
 
@@ -273,14 +305,14 @@ test "each combination has to pay the whole price, in whatever order" {
   allowed = is_allowed(with_budget(1), analyst_role, state => {
     state.budgets.charge(plans(["b"]), price)
     state.budgets.charge(plans(["a"]), 0.8 - price)
-    state.answers.insert((1, digest(plans(["a", "b"])), 7), 12)
+    state.answers.insert(new_key(1, plans(["a", "b"]), 7), 12)
   })
 
   expect allowed == (price == 0.4)
 }
 
 test "a paid answer can't bring a free one with it" {
-  free = (1, digest(plans([each("a", "b")])), Margin(each(6, 8)))
+  free = new_key(1, plans([each("a", "b")]), each(6, 8))
   expect not is_allowed(with_budget(1), officer_role, state => {
     _ = state.ask(1, plans(["a"]), 7)
     state.answers.insert(free, 12)
@@ -301,7 +333,7 @@ test "opening a period can't lose spending, or bring a budget or an answer with 
     _ = state.open_period(2)
     if slip == 3 { state.set_budget(plans(["a"]), 1) }
     if slip == 4 {
-      state.answers.insert((each(1, 2), digest(plans(["b"])), 7), 12)
+      state.answers.insert(new_key(each(1, 2), plans(["b"]), 7), 12)
     }
   })
 
@@ -317,7 +349,7 @@ test "not even the officer can reopen a closed period, or add an answer to it" {
   period: Period = each(1, 2, 3)
   allowed = is_allowed(before, officer_role, state => {
     state.budgets.charge(plans(["b"]), 0.4)
-    state.answers.insert((period, digest(plans(["b"])), 7), 12)
+    state.answers.insert(new_key(period, plans(["b"]), 7), 12)
   })
 
   expect allowed == (period == 2)
