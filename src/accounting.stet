@@ -17,7 +17,8 @@ fn State.payments_match_answers(self, before: State) -> Bool {
   payments = @payments_since(before)
   match answered {
     [] => payments.is_empty()
-    [(period, _, group, margin)] => period == @periods.current
+    [(period, edition, group, margin)] => period == @periods.current
+      and edition == @edition()
       and not payments.is_empty()
       and questions.digest_combinations(payments.map(payment => payment.payer).sorted()) == group
       and payments.all(payment => payment.amount == accuracy.price(margin))

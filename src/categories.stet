@@ -146,6 +146,18 @@ fn too_many_values() -> error.Error {
   )
 }
 
+// Whether this has all the names, values and blocks of `before`, and one more block after them.
+pub fn Grid.extends(self, before: Grid) -> Bool {
+  @blocks.size == before.blocks.size + 1
+    and @blocks[..before.blocks.size] == before.blocks
+    and @blocks[before.blocks.size].first == before.size()
+    and @categories.size == before.categories.size
+    and every at, was in before.categories {
+      @categories[at].name == was.name
+        and @categories[at].values.first_items(was.values.size) == was.values
+    }
+}
+
 // ## Groups
 
 // The values that are wanted, under their category's name. A category that's left out may have any.

@@ -188,10 +188,13 @@ fn ask(analyst: TestClient, group: Str, margin: Int = 7) -> Reply {
   analyst.post("/questions", "\{\"group\":{group},\"margin\":{margin}}")
 }
 
-// What's been spent by north basic, north plus, south basic and south plus.
+// What each combination has spent, such as north basic, north plus, south basic and south plus.
 fn spending(client: TestClient, query: Str = "") -> List<Epsilon> {
   page = client.get("/budgets{query}")
-  List.filled_by(4, at => json.decode<Epsilon>(page.json_at("budgets.{at}.spent")))
+  List.filled_by(
+    page.int_at("budgets.size"),
+    at => json.decode<Epsilon>(page.json_at("budgets.{at}.spent")),
+  )
 }
 
 test "an answer is near the true count, and charges only the group" with scenarios {
@@ -554,6 +557,135 @@ test "whatever fails, a closed period's ties are removed, and the new period's s
     scenarios.wait(2m)
     expect stored_tie_count() == 1
     expect conflict_of(add_subscribers(officer, [("s2", "south")])) == "subscriber_moved"
+  })
+}
+
+// ## Adding a value
+
+const max_plan = `{"plan":["max"]}`
+
+fn add_value(officer: TestClient, category: Str, value: Str) -> Reply {
+  officer.post("/values", json.object().put("category", category).put("value", value).finish())
+}
+
+test "a bad name gets 400, even without categories" with scenarios {
+  with_server(() => {
+    officer = log_in("olga")
+    for name in ["", " ", "x".repeat(65)] {
+      expect add_value(officer, "plan", name).status() == 400
+      expect add_value(officer, name, "max").status() == 400
+    }
+  })
+}
+
+fn numbered_category(name: Str, size: Int) -> Text {
+  json.object().put("name", name).put("values", List.filled_by(size, i => "v{i}")).finish()
+}
+
+fn define(officer: TestClient, categories: [Text]) -> Reply {
+  officer.put("/categories", `{"categories":[` + categories.join(",") + "]}")
+}
+
+test "values are added up to the limits, and go when the categories are replaced" with scenarios {
+  with_server(() => {
+    officer = log_in("olga")
+    expect conflict_of(add_value(officer, "plan", "max")) == "no_categories"
+    expect define(officer, [numbered_category("region", 100), numbered_category("plan", 99)])
+        .status()
+      == 200
+    for status in [201, 200] { expect add_value(officer, "plan", "max").status() == status }
+    full = officer.get("/categories").body
+    for category in ["plan", "region"] {
+      expect conflict_of(add_value(officer, category, "more")) == "too_many_values"
+    }
+
+    expect officer.get("/categories").body == full
+
+    expect define(officer, [numbered_category("plan", 1_000)]).status() == 200
+    expect conflict_of(add_value(officer, "plan", "max")) == "too_many_values"
+    expect officer.get("/budgets?from=999").json_at("budgets.0.values") == `{"plan":"v999"}`
+  })
+}
+
+test "a new value leaves every period's budgets, spending and repeats as they were" with scenarios {
+  with_server(() => {
+    officer = set_up()
+    margin = 1_562  // It's so wide that two draws would hardly ever agree.
+    closed = answer_of(ask(officer, south, margin))
+    _ = open_period(officer, 2)
+    expect set_every_budget(officer, 2) == 200
+    current = answer_of(ask(officer, south, margin))
+
+    expect add_value(officer, "plan", "max").status() == 201
+    power_loss()
+    start([])
+    expect set_budget(officer, max_plan, "0.3").status() == 200
+    for answer in [closed, current] {
+      expect answer_of(ask_in(officer, answer.period, south, margin))
+        == Answer { ..answer, charged: 0 }
+      expect spending(officer, "?period={answer.period}") == [0, 0, 0, 0.00192, 0.00192, 0]
+    }
+
+    expect budgets_of(officer, "?period=1") == [1, 1, 0, 1, 1, 0]
+    expect budgets_of(officer) == [2, 2, 0.3, 2, 2, 0.3]
+
+    // Naming the value makes it another question.
+    listed = `{"region":["south"],"plan":["basic","plus","max"]}`
+    for (group, best) in [(south, "1562"), (listed, "null"), (max_plan, "null")] {
+      refusal = ask_in(officer, 1, group)
+      expect conflict_of(refusal) == "period_closed" and refusal.json_at("best_margin") == best
+    }
+
+    expect answer_of(ask(officer, listed, margin)).charged == 0.00192
+  })
+}
+
+test "a new value moves nobody, and frees no id that was tied" with scenarios {
+  with_server(() => {
+    officer = set_up()
+    _ = add_subscribers(officer, List.filled_by(500, i => ("s{i}", "south")))
+    expect ask(officer, south).status() == 200
+    expect officer.delete("/subscribers/s1").status() == 204
+
+    // North max takes the place in the list that south basic had.
+    expect add_value(officer, "plan", "max").status() == 201
+    for id in ["s1", "s2"] {
+      expect conflict_of(add_subscribers(officer, [(id, "north")], plan: "max"))
+        == "subscriber_moved"
+      expect add_subscribers(officer, [(id, "south")]).status() == 204
+    }
+
+    expect set_every_budget(officer, 1) == 200
+    expect ask(officer, max_plan).int_at("count") < 50
+    expect 450 < ask(officer, `{"region":["south"],"plan":["basic"]}`).int_at("count") < 550
+  })
+}
+
+test "whatever fails, values that race with a question are added whole, and it's charged once"
+    with scenarios {
+  set_time_limit(5m)
+
+  with_server(() => {
+    officer = set_up()
+    margin = 1_562
+    replies = simulate(() => tasks.map_index(4, i => match i {
+      0 => ask(officer, south, margin)
+      1 => add_value(officer, "region", "east")
+      else => add_value(officer, "plan", "max")
+    }))
+
+    created = replies[2..].count(reply => reply.end is :status(201))
+    expect (created, add_value(officer, "plan", "max").status()) is (0, 200) | (0, 201) | (1, 200)
+    _ = add_value(officer, "region", "east")
+    expect budgets_of(officer) == [1, 1, 0, 1, 1, 0, 0, 0, 0]
+
+    repeat = ask(officer, south, margin)
+    if replies[0].end is :status(200) {
+      expect answer_of(repeat) == Answer { ..answer_of(replies[0]), charged: 0 }
+    }
+
+    charged: Epsilon = if repeat.status() == 200 { 0.00192 } else { 0 }
+    expect spending(officer) == [0, 0, 0, charged, charged, 0, 0, 0, 0]
   })
 }
 
@@ -931,6 +1063,7 @@ fn set_up_people(name: Str) -> Customer {
   _ = add_subscribers(officer, [("{name}-subscriber", "north")])
   _ = open_period(officer, 2)
   _ = set_limit(officer, "5")
+  _ = add_value(officer, "plan", "plus")
   group = `{"region":["north","south"],"plan":["basic","plus"]}`
   _ = officer.put("/budgets", "\{\"group\":{group},\"budget\":1}")
   _ = ask(analyst, group)

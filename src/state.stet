@@ -5,8 +5,9 @@ import error
 import server/saved_state { Database, Tx }
 import server/store
 import ./accuracy { Amount, Epsilon, Margin }
+import ./blocks { Block }
 import ./budgets { Balance, Budgets }
-import ./categories { Categories, Combination, Filter, Grid, Group }
+import ./categories { Categories, Combination, Edition, Filter, Grid, Group, Name }
 import ./periods { Period, Periods }
 import ./questions { Answers, QuestionKey, new_key, stored_count }
 import ./subscribers { SubscriberId, Subscribers }
@@ -16,6 +17,7 @@ pub const officer_role = 1
 
 pub type State {
   categories: Categories? = none,
+  blocks: List<Block> = [],
   pub readonly periods: Periods = Periods(),
   // These are the current period's.
   pub readonly budgets: Budgets = Budgets(),
@@ -35,7 +37,11 @@ pub fn State.defined_categories(self) -> Categories {
   @categories else fail error.conflict("No categories are defined yet.", code: "no_categories")
 }
 
-pub fn State.grid(self) -> Grid { Grid(@defined_categories()) }
+pub fn State.grid(self) -> Grid { Grid(@defined_categories(), @blocks) }
+
+fn State.edition(self) -> Edition {
+  if @blocks.is_empty() { 0 } else { @blocks.size - 1 }
+}
 
 pub fn State.define_categories(edit self, take categories: Categories) {
   // Only a subscriber or an answer keeps them from being replaced.
@@ -62,6 +68,20 @@ pub fn State.define_categories(edit self, take categories: Categories) {
   // allow(slow-guard): the same.
   @periods.reset_budgets()
   @categories = categories
+  @blocks.clear()
+}
+
+// Returns false if the category already has the value.
+pub fn State.add_value(edit self, category: Name, value: Name) -> Bool {
+  var grid = @grid()
+  if not grid.add_value(category, value) { return false }
+  @categories = grid.categories
+  @blocks = grid.blocks
+  true
+}
+
+fn State.extends_grid(self, before: State) -> Bool {
+  @grid().extends(before.grid()) catch _ { false }
 }
 
 // Rows refer to combinations by number, so other categories would change what they mean. There's no
@@ -228,15 +248,16 @@ pub State is saved_state.Stored {
 
   fn rules(before: State, after: State, edit tx: Tx) {
     // A new field won't compile until it's listed here. Give it a rule.
-    State { categories, periods, budgets, subscribers, answers } = after
+    State { categories, blocks, periods, budgets, subscribers, answers } = after
     is_officer = tx.role >= officer_role
 
-    may_define = is_officer and not before.uses_categories()
-    kept_categories = tx.keeps_rule(
-      "only the officer defines categories, before they're used",
-      may_define or categories == before.categories,
-    )
+    same_grid = categories == before.categories and blocks == before.blocks
+    kept_categories = tx.keeps_rule("only the officer changes categories", is_officer or same_grid)
     proved require kept_categories
+
+    grid_stays = same_grid or not before.uses_categories() or after.extends_grid(before)
+    kept_grid = tx.keeps_rule("categories that are in use only gain values", grid_stays)
+    proved require kept_grid
 
     same_periods = periods.is_unchanged(before.periods)
     kept_periods =

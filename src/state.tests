@@ -260,6 +260,7 @@ test "only the officer changes categories, budgets, subscribers, periods and the
   var before = with_budget(1)
   before.add_subscriber("s1", 0)
   expect is_allowed(State {}, role, state => state.define_categories(three_plans())) == is_officer
+  expect is_allowed(before, role, state => { _ = state.add_value("plan", "d") }) == is_officer
   expect is_allowed(before, role, state => state.set_budget(plans(["a"]), 2)) == is_officer
   expect is_allowed(before, role, state => state.add_subscriber("s2", 0)) == is_officer
   expect is_allowed(before, role, state => state.remove_subscriber("s1")) == is_officer
@@ -365,4 +366,29 @@ test "not even the officer can pass the limit, or unset it" {
   budget: Amount = each(0.6, 0.600000001)
   expect is_allowed(before, officer_role, state => state.budgets.set(plans(["b"]), budget))
     == (budget == 0.6)
+}
+
+test "a new value can't bring a renamed or renumbered combination with it" {
+  slip = each(0..5)
+  allowed = is_allowed(after_one_answer(), officer_role, state => {
+    _ = state.add_value("plan", "d")
+    if slip == 1 {
+      state.categories =
+        Categories.of([categories.Category { name: "plan", values: ["b", "a", "c", "d"] }])
+    }
+
+    if slip == 2 { state.blocks.clear() }
+    if slip == 3 { state.blocks[0].spans[0].size = 2 }
+    if slip == 4 { state.blocks[1].first = 2 }
+  })
+
+  expect allowed == (slip == 0)
+}
+
+test "an answer can't be stored as if it were older than a value" {
+  var before = with_budget(1)
+  _ = before.add_value("plan", "d")
+  group = each(plans(["a"]), plans_in(before.grid(), ["a"]))
+  expect is_allowed(before, analyst_role, state => { _ = state.ask(1, group, 7) })
+    == (group.edition() == 1)
 }
