@@ -929,6 +929,8 @@ test "categories are corrected, subscribers come and go, the officer is replaced
     first_count = finish_first_period(omar, ann)
     second_count = run_second_period(omar, ann, first_count)
     run_third_period(omar, ann, [first_count, second_count])
+    launch_max(omar, ann)
+    add_east(omar, ann, first_count)
   })
 }
 
@@ -1030,6 +1032,74 @@ fn run_third_period(omar: TestClient, ann: TestClient, earlier_counts: [Int]) {
   }
 }
 
+// The values of each line, as in "north/basic".
+fn lines_of(page: Reply) -> List<Text> {
+  List.filled_by(page.int_at("budgets.size"), at => {
+    ["region", "plan"].map(name => page.text_at("budgets.{at}.values.{name}")).join("/")
+  })
+}
+
+fn with_max() -> Text { region_and_plan.replace(`"plus"`, `"plus","max"`) }
+
+fn launch_max(omar: TestClient, ann: TestClient) {
+  expect set_limit(omar, "10").status() == 200 and open_period(omar, 4).status() == 201
+  expect set_budget(omar, north, "1").status() == 200
+  expect set_budget(omar, south, "2").status() == 200
+  expect add_value(ann, "plan", "max").status() == 403
+  for status in [201, 200] {
+    added = add_value(omar, "plan", "max")
+    expect added.status() == status and added.body == with_max()
+  }
+
+  expect lines_of(ann.get("/budgets"))
+    == ["north/basic", "north/plus", "north/max", "south/basic", "south/plus", "south/max"]
+  expect budgets_of(ann) == [1, 1, 0, 2, 2, 0]
+
+  expect add_value(omar, "age", "young").status() == 400
+  for size in [0, 65] {
+    expect add_value(omar, "plan", "x".repeat(size)).status() == 400
+  }
+
+  expect conflict_of(omar.put("/categories", region_and_plan)) == "categories_in_use"
+  expect omar.put("/categories", with_max()).status() == 200
+  expect budgets_of(ann) == [1, 1, 0, 2, 2, 0]
+
+  // The value can be used at once, but has nothing to spend.
+  loaded = omar.post(
+    "/subscribers",
+    `{"subscribers":[{"id":"s7","values":{"region":"north","plan":"max"}},{"id":"s5","values":{"region":"south","plan":"max"}}]}`,
+  )
+  expect loaded.status() == 204
+  refusal = ask(ann, max_plan)
+  expect conflict_of(refusal) == "over_budget" and refusal.json_at("best_margin") == "null"
+  expect_answer(ask(ann, `{"region":["south"],"plan":["basic"]}`), near: 1, charged: 0.4)
+
+  expect conflict_of(set_budget(omar, max_plan, "5.200000001")) == "over_limit"
+  expect set_budget(omar, max_plan, "1").int_at("combinations") == 2
+  expect_answer(ask(ann, max_plan), near: 2, charged: 0.4)
+  expect conflict_of(add_subscribers(omar, [("s7", "north")])) == "subscriber_moved"
+  expect_answer(ask(ann, everyone, 12), near: 4, charged: 0.24)
+  expect spending(ann) == [0.24, 0.24, 0.64, 0.64, 0.24, 0.64]
+  expect ann.get("/periods").json_at("exposure") == "5.440000000"
+}
+
+// Honest noise is this far off about once in 500 million answers.
+fn expect_answer(reply: Reply, near: Int, charged: Epsilon) {
+  answer = answer_of(reply)
+  expect answer.charged == charged and charged * (answer.count - near).abs() < 20
+}
+
+fn add_east(omar: TestClient, ann: TestClient, first_count: Int) {
+  expect open_period(omar, 5).status() == 201 and add_value(omar, "region", "east").status() == 201
+  start([])
+  expect ann.get("/categories").body == with_max().replace(`"south"`, `"south","east"`)
+  expect set_budget(omar, everyone, "1").int_at("combinations") == 9
+  page = ann.get("/budgets?from=6")
+  expect lines_of(page) == ["east/basic", "east/plus", "east/max"]
+    and page.json_at("next") == "null"
+  expect answer_of(ask_in(ann, 1, south)) == Answer { count: first_count, charged: 0, period: 1 }
+}
+
 // The release before periods wrote this. Its budgets are 2, the north got a count of 2 at margin 1,
 // and s1 was then removed from north/plus. s2 is still in north/basic.
 const data_before_periods = embed "../test/data_before_periods/"
@@ -1051,6 +1121,28 @@ test "data from before there were periods belongs to the first" with scenarios {
     expect answer_of(ask_in(omar, 1, north, 1)) == Answer { count: 2, charged: 0, period: 1 }
     expect spending(omar, "?period=1") == [2, 2, 0, 0]
     expect stored_tie_count() == 0
+  })
+}
+
+// The release before values could be added wrote this. s1 is in south/basic. Periods 1 and 2 have
+// budgets of 1, and the south got counts of -16 and -332 in them, at margin 1,562.
+const data_before_values = embed "../test/data_before_values/"
+
+test "a value can be added to data from an earlier release" with scenarios {
+  scenarios.run(main, autostart: false, scene: () => {
+    for (name, contents) in data_before_values { scenarios.write_file("data/{name}", contents) }
+    start_with_officer("omar")
+    omar = log_in("omar")
+    expect add_value(omar, "plan", "max").status() == 201
+    start([])
+    for (period, count) in [(1, -16), (2, -332)] {
+      expect answer_of(ask_in(omar, period, south, 1_562)) == Answer { count, charged: 0, period }
+      expect budgets_of(omar, "?period={period}") == [1, 1, 0, 1, 1, 0]
+      expect spending(omar, "?period={period}") == [0, 0, 0, 0.00192, 0.00192, 0]
+    }
+
+    expect conflict_of(add_subscribers(omar, [("s1", "north")], plan: "max")) == "subscriber_moved"
+    expect add_subscribers(omar, [("s1", "south")]).status() == 204
   })
 }
 

@@ -1,0 +1,2 @@
+
+2959820551 6402 14 2 4588

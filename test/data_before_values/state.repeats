@@ -1,0 +1,1 @@
+ыжБњжa`6OЙмб–0GщїoЭЇч?\Сi1nЈФV
