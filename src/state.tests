@@ -185,6 +185,152 @@ fn expect_same_amounts(state: State, models: [Model]) {
   }
 }
 
+// ## A model of added values
+// It has no numbers or editions. It keeps each answer under every wording that fits it at the time.
+
+// A mask of the wanted values for each of two categories, where 0 leaves the category out.
+type Wanted = Int where 0 <= it <= 7
+type Wording = (Wanted, Wanted)
+
+type Launch =
+  | add_value(Bool)
+  | ask(Wording, Bool)
+  | ask_everything
+  | set_budget(Wording)
+  | open_period
+
+// A cell is the position of a value in each category.
+type Cell = (Int, Int)
+
+type GrowingModel {
+  sizes: [Int; 2] = [1, 1],
+  period: Period = 1,
+  funded: Set<(Period, Cell)> = Set(),
+  spent: Map<(Period, Cell), Int> = Map(),
+  answers: Map<(Period, Wording, Margin), Int> = Map(),
+}
+
+// They're so wide that two draws would hardly ever agree.
+const wide_margins: [Margin; 2] = [40_000, 50_000]
+
+fn GrowingModel.cells(self, wording: Wording) -> List<Cell> {
+  rows = positions_of(wording.0, @sizes[0])
+  rows.flat_map(row => positions_of(wording.1, @sizes[1]).map(column => (row, column)))
+}
+
+fn positions_of(wanted: Wanted, size: Int) -> List<Int> {
+  if wanted == 0 { List.filled_by(size, position => position) } else { members_of(wanted) }
+}
+
+// Drops the values that haven't been added yet.
+fn GrowingModel.known(self, wording: Wording) -> Wording {
+  (wording.0 % (1 << @sizes[0]), wording.1 % (1 << @sizes[1]))
+}
+
+fn worded(state: State, wording: Wording) -> Group {
+  var filter = Filter()
+  for at, wanted in [wording.0, wording.1] {
+    if wanted != 0 {
+      filter["c{at}"] = Set.of(members_of(wanted).map(position => "v{position}"))
+    }
+  }
+
+  categories.select(state.grid(), filter)
+}
+
+fn GrowingModel.ask(
+  edit self,
+  edit state: State,
+  period: Period,
+  wording: Wording,
+  margin: Margin,
+) {
+  outcome = state.ask(period, worded(state, wording), margin)
+  stored = state.count_for(period, worded(state, wording), margin)
+  cells = @cells(wording)
+  if @answers.get((period, wording, margin)) is some(count) {
+    expect outcome == :repeated and stored == count
+  } else if period == @period and cells.all(cell => @funded.has((period, cell))) {
+    expect outcome == :answered
+    for cell in cells {
+      @spent.get_or_insert((period, cell), 0) += model_price(margin)
+    }
+
+    @keep_answer(cells, margin, stored else panic("the answer wasn't stored"))
+  } else {
+    free = wide_margins.filter(other => @answers.has((period, wording, other)))
+    expect outcome == :refused(free.min())
+  }
+}
+
+fn GrowingModel.keep_answer(edit self, cells: [Cell], margin: Margin, count: Int) {
+  for wording in @wordings() {
+    if @cells(wording) == cells {
+      _ = @answers.get_or_insert((@period, wording, margin), count)
+    }
+  }
+}
+
+fn GrowingModel.wordings(self) -> List<Wording> {
+  var wordings = List<Wording>()
+  for first in 0..(1 << @sizes[0]) {
+    for second in 0..(1 << @sizes[1]) { wordings.push((first, second)) }
+  }
+
+  wordings
+}
+
+fn GrowingModel.expect_same_balances(self, state: State) {
+  for cell in @cells((0, 0)) {
+    labels: categories.Labels = Map.of_pairs([("c0", "v{cell.0}"), ("c1", "v{cell.1}")])
+    for period in 1..=@period {
+      balance = state.balance_in(period, categories.combination_of(state.grid(), labels))
+      expect balance.budget == if @funded.has((period, cell)) { 100 } else { 0 }
+      expect balance.spent.units == (@spent.get((period, cell)) else 0)
+    }
+  }
+}
+
+type Launches = List<Launch> where it.size <= 30
+
+test "any history with added values matches a model that goes by wordings" (steps: Launches) {
+  var state = State {}, model = GrowingModel {}
+  state.define_categories(List.filled_by(2, at => categories.Category {
+    name: "c{at}",
+    values: ["v0"],
+  }))
+
+  for step in steps {
+    match step {
+      :add_value(is_first) => {
+        at = if is_first { 0 } else { 1 }
+        position = min(model.sizes[at], 2)
+        expect state.add_value("c{at}", "v{position}") == (position == model.sizes[at])
+        model.sizes[at] = position + 1
+      }
+      :ask(wording, is_sharper) => model.ask(
+        edit state,
+        model.period,
+        model.known(wording),
+        wide_margins[if is_sharper { 0 } else { 1 }],
+      )
+      :ask_everything => for period in 1..=state.periods.current {
+        for wording in model.wordings() { model.ask(edit state, period, wording, wide_margins[1]) }
+      }
+      :set_budget(wording) => {
+        state.set_budget(worded(state, model.known(wording)), 100)
+        for cell in model.cells(model.known(wording)) { model.funded.add((model.period, cell)) }
+      }
+      :open_period => {
+        model.period += 1
+        expect state.open_period(model.period)
+      }
+    }
+
+    model.expect_same_balances(state)
+  }
+}
+
 // ## Subscribers who come and go
 
 type Plan = Int where 0 <= it <= 2

@@ -12,6 +12,7 @@ data Login is Json { name: Text, password: Text }
 data Session is Json { token: Text }
 data Category { name: Text, values: List<Text> }
 data Definition is Json { categories: List<Category> }
+data NewValue is Json { category: Text, value: Text }
 data Record { id: Text, values: Map<Text, Text> }
 data Batch is Json { subscribers: List<Record> }
 data NewBudget is Json { group: Map<Text, List<Text>>, budget: Epsilon }
@@ -83,6 +84,7 @@ fn log_in() -> web.Client {
 fn main() {
   send_largest_requests()
   open_period_for_a_million()
+  add_values_for_a_million()
 }
 
 fn send_largest_requests() {
@@ -153,5 +155,37 @@ fn open_period_for_a_million() {
     if page.budgets.count(line => line.spent == 2) != 1_000 { panic("a charge is lost") }
   }
 
+  if exec.stop(server, :term, 10s) is not :exited(0) { panic("the server didn't stop cleanly") }
+}
+
+// One combination, which has all the subscribers, grows to 10,000 by the most additions that fit.
+fn add_values_for_a_million() {
+  server = start(officer_settings() + [exec.EnvVar { name: "DATA", value: "growing" }])
+  api = log_in()
+  categories = List.filled_by(2, at => Category { name: "c{at}", values: ["0"] })
+  definition = json.encode(Definition { categories })
+  _ = api.request("/categories", web.Request { method: "PUT", body: :json(definition) })
+  for batch in 0..1_000 {
+    _ = api.post("/subscribers", :json(json.encode(full_batch(categories, batch * 1_000))))
+  }
+
+  budget = json.encode(NewBudget { group: Map(), budget: 4 })
+  _ = api.request("/budgets", web.Request { method: "PUT", body: :json(budget) })
+  everyone = json.encode(Question { group: Map(), margin: 1 })
+  first = api.post_json<Answer>("/questions", everyone)
+  for (category, size) in [("c0", 10), ("c1", 1_000)] {
+    for i in 1..size {
+      _ = api.post("/values", :json(json.encode(NewValue { category, value: longest_name(i) })))
+    }
+  }
+
+  repeat = api.post_json<Answer>("/questions", everyone)
+  if repeat.count != first.count or repeat.charged != 0 { panic("an answer is lost") }
+
+  _ = api.request("/budgets", web.Request { method: "PUT", body: :json(budget) })
+  answer = api.post_json<Answer>("/questions", json.encode(Question { group: Map(), margin: 2 }))
+  if (answer.count - 1_000_000).abs() > 30 { panic("the answer is wrong") }
+  page = api.get_json<BudgetPage>("/budgets?from=9000&limit=1000")
+  if page.budgets.count(line => line.spent == 1.2) != 1_000 { panic("a charge is lost") }
   if exec.stop(server, :term, 10s) is not :exited(0) { panic("the server didn't stop cleanly") }
 }
