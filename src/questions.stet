@@ -79,6 +79,9 @@ pub fn stored_count(answers: Answers, period: Period, group: Group, margin: Marg
   claim result == answer_to(answers, period, group, margin)
 
   for edition in group.first_edition..=group.edition() {
+    invariant answer_from(answers, period, edition, group, margin)
+      == answer_to(answers, period, group, margin)
+
     if not has_answers(answers, period, edition) { continue }
     if answers.get(key_in(period, edition, group, margin)) is some(count) { return count }
   }
@@ -88,6 +91,10 @@ pub fn stored_count(answers: Answers, period: Period, group: Group, margin: Marg
 
 // There may be a thousand editions, and this saves working out a digest for most of them.
 fn has_answers(answers: Answers, period: Period, edition: Edition) -> Bool {
+  claim result or every group: Digest {
+    every margin: Margin { answers.row((period, edition, group, margin)) is none }
+  }
+
   answers.count_under((period, edition)) > 0
 }
 
@@ -101,6 +108,15 @@ fn sharpest_answered(answers: Answers, period: Period, group: Group) -> Margin? 
 
   var best: Margin? = none
   for edition in group.first_edition..=group.edition() {
+    invariant if best is some(sharpest) { answer_to(answers, period, group, sharpest) is not none }
+    invariant every earlier in group.first_edition..edition {
+      every margin: Margin {
+        if answers.row(key_in(period, earlier, group, margin)) is not none {
+          best is some(sharpest) and sharpest <= margin
+        }
+      }
+    }
+
     if not has_answers(answers, period, edition) { continue }
     best = sharper(best, sharpest_in(answers, period, edition, digest(group, edition)))
   }
@@ -121,21 +137,31 @@ fn sharpest_in(answers: Answers, period: Period, edition: Edition, group: Digest
 
 // ## Terms for claims
 
+// The oldest answer that the question matches.
 pub spec fn answer_to(answers: Answers, period: Period, group: Group, margin: Margin) -> Int? {
-  answer_before(answers, period, group, margin, group.edition() + 1)
+  answer_from(answers, period, group.first_edition, group, margin)
 }
 
-// The oldest answer that the question matches, among the editions before `end`.
-spec fn answer_before(
+spec fn answer_from(
   answers: Answers,
   period: Period,
+  from: Edition,
   group: Group,
   margin: Margin,
-  end: Int,
 ) -> Int? {
-  if not (group.first_edition < end <= group.edition() + 1) { return none }
-  answer_before(answers, period, group, margin, end - 1)
-    else answers.row(key_in(period, end - 1, group, margin))
+  decreases group.edition() - from
+  claim every edition in from..=group.edition() {
+    if answers.row(key_in(period, edition, group, margin)) is not none { result is not none }
+  }
+
+  claim if from <= group.edition() and result is not none {
+    any edition in from..=group.edition() {
+      answers.row(key_in(period, edition, group, margin)) == result
+    }
+  }
+
+  if answers.row(key_in(period, from, group, margin)) is some(count) { return count }
+  if from < group.edition() { answer_from(answers, period, from + 1, group, margin) } else { none }
 }
 
 pub spec fn is_affordable(
