@@ -75,6 +75,11 @@ fn value_at(categories: [Category], block: Block, combination: Combination, at: 
   categories[at].values[block.position(combination, at)]
 }
 
+// For claims.
+pub fn Grid.value_of(self, combination: Combination, at: Int) -> Str {
+  value_at(@categories, @block_of(combination), combination, at)
+}
+
 pub fn labels_of(grid: Grid, combination: Combination) -> Labels {
   block = grid.block_of(combination)
   var labels = Labels()
@@ -125,6 +130,8 @@ fn no_such_value(field: Str) -> error.Error {
 
 // Puts the value last in its category. Returns false if the category already has it.
 pub fn Grid.add_value(edit self, category: Name, value: Name) -> Bool {
+  claim if succeeds and result { @extends(old self) } else { identical(self, old self) }
+
   at = @categories.find_where(known => known.name == category)
     else fail no_such_category("category")
   if @categories[at].values.has(value) { return false }
@@ -183,6 +190,15 @@ pub fn Group.edition(self) -> Edition { @earlier_totals.size }
 pub fn Group.combinations_in(self, edition: Edition) -> List<Combination> {
   total = @earlier_totals.get(edition) else return @combinations
   @combinations.filter(combination => combination < total)
+}
+
+// Whether this covered just what `earlier` did, in each edition that `earlier` knows of.
+pub spec fn Group.widens(self, earlier: Group) -> Bool {
+  @first_edition == earlier.first_edition
+    and @edition() >= earlier.edition()
+    and every edition in 0..=earlier.edition() {
+      @combinations_in(edition) == earlier.combinations_in(edition)
+    }
 }
 
 fn covers(categories: [Category], block: Block, filter: Filter, combination: Combination) -> Bool {

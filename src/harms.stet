@@ -1,5 +1,5 @@
-// Proofs that the harms which people fear can't happen. Each compares two questions, without
-// relying on how prices or refusals are worked out. Nothing calls them.
+// Proofs that the harms which people fear can't happen. Each compares two questions or states,
+// without relying on how prices or refusals are worked out. Nothing calls them.
 part of state
 
 // An analyst learns nothing about subscribers from a refusal, or from the budgets afterward.
@@ -117,4 +117,24 @@ pub fn leaving_moves_nobody(
   state.remove_subscriber(id) catch _ { return false }
   state.add_subscriber(id, second) catch _ { return second != first }
   second == first
+}
+
+// Budgets and subscribers are saved under a combination's number. That stands for the same values
+// after one is added, so no budget passes to another combination, and nobody moves.
+pub fn adding_a_value_renumbers_nothing(
+  take state: State,
+  category: Name,
+  value: Name,
+  combination: Combination,
+  at: Int,
+) -> Bool fails nothing {
+  claim result
+
+  before = state.grid() catch _ { return true }
+  if combination >= before.size() { return true }
+
+  // allow(lost-edit): it's a dry run.
+  _ = state.add_value(category, value) catch _ { false }
+  after = state.grid() catch _ { return false }
+  before.value_of(combination, at) == after.value_of(combination, at)
 }

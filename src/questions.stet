@@ -175,3 +175,43 @@ pub spec fn is_affordable(
   answer_to(answers, period, group, margin) is not none
     or (period == current and budgets.can_pay(group, accuracy.price(margin)))
 }
+
+// A question keeps its answer when its group gains the combinations of added values.
+pub proof fn widening_loses_no_answer(
+  answers: Answers,
+  period: Period,
+  group: Group,
+  wider: Group,
+  margin: Margin,
+) {
+  require wider.widens(group)
+
+  claim if answer_to(answers, period, group, margin) is some(count) {
+    answer_to(answers, period, wider, margin) == count
+  }
+
+  same_answer_from(answers, period, group.first_edition, group, wider, margin)
+}
+
+proof fn same_answer_from(
+  answers: Answers,
+  period: Period,
+  from: Edition,
+  group: Group,
+  wider: Group,
+  margin: Margin,
+) {
+  require wider.widens(group) and from <= group.edition()
+
+  decreases group.edition() - from
+  claim if answer_from(answers, period, from, group, margin) is some(count) {
+    answer_from(answers, period, from, wider, margin) == count
+  }
+
+  prove wider.combinations_in(from) == group.combinations_in(from)
+  prove digest(wider, from) == digest(group, from)
+
+  if from < group.edition() {
+    same_answer_from(answers, period, from + 1, group, wider, margin)
+  }
+}

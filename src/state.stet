@@ -73,6 +73,10 @@ pub fn State.define_categories(edit self, take categories: Categories) {
 
 // Returns false if the category already has the value.
 pub fn State.add_value(edit self, category: Name, value: Name) -> Bool {
+  // It touches no budget, subscriber or answer.
+  claim identical(self, State { ..old self, categories: @categories, blocks: @blocks })
+  claim if succeeds and result { @extends_grid(old self) } else { identical(self, old self) }
+
   var grid = @grid()
   if not grid.add_value(category, value) { return false }
   @categories = grid.categories
