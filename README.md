@@ -50,8 +50,29 @@ Then, each month:
     # 4. Set the budgets last, since nobody can move out of a combination once it has spent.
     call $olga PUT /budgets '{"group":{},"budget":1}'
 
-Data from before there were periods becomes period 1. Back it up before the first start, since the
-earlier release can't open it afterward.
+### Launching a plan
+
+A value can be added at any point in a period. It goes last in its category, changes no budget and
+moves nobody. It can't be removed or renamed while the categories are in use.
+
+    # 1. Add it. Its combinations have a budget of 0.
+    call $olga POST /values '{"category":"plan","value":"max"}'
+
+    # 2. Load its subscribers. Those whose combination has spent can't move until the next period.
+    call $olga POST /subscribers '{"subscribers":[{"id":"s7","values":{"region":"north","plan":"max"}}]}'
+
+    # 3. Set its budgets. Until then, new questions that leave the plan out are refused too.
+    call $olga PUT /budgets '{"group":{"plan":["max"]},"budget":1}'
+
+**A question that was answered before the launch keeps its answer,** which doesn't count the new
+plan. For one that does, use another margin or list every plan:
+
+    call $ann POST /questions '{"group":{"region":["north"],"plan":["basic","plus","max"]},"margin":7}'
+
+### Upgrading
+
+Back the data up before this release first starts on it, since an earlier one can't open it
+afterward. Data from before there were periods becomes period 1.
 
 ### Replacing the officer
 
@@ -74,7 +95,7 @@ with several officers, they all stay until a start creates another.
   discrete Laplace, so a count can be negative.
 - A **repeat** covers the same combinations at the same margin in the same period, whoever asks and
   however it's worded. It gets the first count, even if the subscribers have changed, and `charged`
-  is 0.
+  is 0. A group is compared as it was when that answer was given, without any values added since.
 - A **refusal** is a 409. Its `best_margin` is the smallest that would be answered, which may be a
   free repeat, or null if none would. It never offers another period's answer.
 - A **period** has its own budgets, spending and answers. A question is about the current one unless
@@ -96,6 +117,7 @@ with several officers, they all stay until a start creates another.
 | `POST /periods` | officer | Periods are 1 to 10,000. The next gets 201, the current one 200, and any other 409 `wrong_period` |
 | `PUT /limit` | officer | From 0 to 100,000, with 9 decimals. It can be raised or lowered, but not unset |
 | `PUT /categories` | officer | Up to 16 categories of 1,000 values, and 10,000 combinations |
+| `POST /values` | officer | Replies with the categories: 201, or 200 if it's already there. Past those limits, 409 `too_many_values` |
 | `PUT /budgets` | officer | Sets it for each combination in the group: from what's spent to 100,000, with 9 decimals |
 | `POST /subscribers`, `DELETE /subscribers/:id` | officer | Up to 1,000 in a batch. Records can't be read back |
 | `POST /analysts`, `DELETE /analysts/:name` | officer | |
@@ -143,13 +165,17 @@ ids. Adding them to another combination exposes them to the spending of both.
 - A new count is the number of subscribers in the group that paid, plus one draw of noise at the
   price that it paid.
 - The reply has that count and that price, or the stored count and 0, or the refusal's best margin.
-- A stored answer never changes, and asking its question again returns it.
+- A stored answer never changes, and asking its question again returns it. That's so after values
+  are added too, given what its group covered before. Working that out is only tested.
 - The service's own code refuses a well-formed question about a period that has opened just when
   it's new, and either that period has closed or one of its combinations can't pay. With any other
   subscribers and any other earlier counts, the refusal and the charges would be the same.
 - A refusal's best margin is affordable, and no sharper one is. Sharper margins cost more.
 - Other categories are refused just when there's a subscriber or an answer. Replacing them sets every
   current budget to 0, and sending the same ones changes nothing.
+- Adding a value changes no stored budget, subscriber or answer, and each combination that they
+  refer to keeps its values. If it's refused, nothing changes. No route removes, renames or reorders
+  a value while there's a subscriber or an answer.
 - No route lets an analyst change categories, budgets, subscribers, the period or the limit.
 - Once a subscriber's combination has spent anything, no route lets their id into another in that
   period, even after a removal. They can still be removed, and can come back to the same one.
@@ -170,9 +196,10 @@ ids. Adding them to another combination exposes them to the spending of both.
   that an earlier release gave, it rests on that release's ban on moves.
 
 **Checked by the store on every change,** as well as proved: only the officer changes categories,
-budgets, subscribers, the period and the limit, an id stays tied to a combination that has spent,
-spending and answers stay, each new answer is in the current period and matches its charge, and the
-limit holds. Data that's already saved isn't checked against these rules.
+budgets, subscribers, the period and the limit, categories in use only gain values, an id stays tied
+to a combination that has spent, spending and answers stay, each new answer is in the current period
+and matches its charge, and the limit holds. Data that's already saved isn't checked against these
+rules.
 
 **Only tested:**
 - The noise's distribution, and the 95% promise.
@@ -185,8 +212,10 @@ limit holds. Data that's already saved isn't checked against these rules.
   With a full disk, a new question gets no count and no charge, and repeats and refusals go on.
 - That a period opens whole or not at all, despite races and crashes, and that the ids which were
   kept for the closed one are then deleted.
+- When a value is added or refused, that it's added whole despite races and crashes, that its
+  combinations start with no budget or subscriber, and the order in which they're listed.
 - Refusing a batch that lists an id in two combinations, resetting closed periods' budgets, the
-  error codes of refusals, and opening data from before there were periods.
+  error codes of refusals, and opening data from earlier releases.
 - That creating an officer locks the earlier ones out, and that a crash can't leave both or neither.
 - That an analyst can add nothing to the store but sessions and answers that were paid for.
 
