@@ -108,7 +108,6 @@ fn sharpest_answered(answers: Answers, period: Period, group: Group) -> Margin? 
 
   var best: Margin? = none
   for edition in group.first_edition..=group.edition() {
-    invariant if best is some(sharpest) { answer_to(answers, period, group, sharpest) is not none }
     invariant every earlier in group.first_edition..edition {
       every margin: Margin {
         if answers.row(key_in(period, earlier, group, margin)) is not none {
@@ -207,9 +206,6 @@ proof fn same_answer_from(
   claim if answer_from(answers, period, from, group, margin) is some(count) {
     answer_from(answers, period, from, wider, margin) == count
   }
-
-  prove wider.combinations_in(from) == group.combinations_in(from)
-  prove digest(wider, from) == digest(group, from)
 
   if from < group.edition() {
     same_answer_from(answers, period, from + 1, group, wider, margin)
