@@ -166,7 +166,8 @@ ids. Adding them to another combination exposes them to the spending of both.
   price that it paid.
 - The reply has that count and that price, or the stored count and 0, or the refusal's best margin.
 - A stored answer never changes, and asking its question again returns it. That's so after values
-  are added too, given what its group covered before. Working that out is only tested.
+  are added too, given what its group covered before. Working that out is only tested. That no newer
+  answer is stored as if it came before a value is checked on every change.
 - The service's own code refuses a well-formed question about a period that has opened just when
   it's new, and either that period has closed or one of its combinations can't pay. With any other
   subscribers and any other earlier counts, the refusal and the charges would be the same.
