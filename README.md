@@ -152,60 +152,61 @@ ids. Adding them to another combination exposes them to the spending of both.
 - No combination's spending in a period exceeds its budget, or ever goes down.
 - However an id moves, leaves or returns, the prices of the answers that counted it add up to at
   most the exposure.
-- No route takes the closed periods' `most_spent` plus a current budget over the limit, or unsets
-  it, so the exposure never exceeds it. A budget or a limit is refused for that only if it would.
+- The closed periods' `most_spent` plus any current budget stays within the limit, so the exposure
+  does too. Only a budget or a limit that would break this is refused as over the limit. No route
+  unsets the limit.
 - Periods open in order, with no budgets. No route changes a closed period's answers or spending.
 - A new answer charges its price to exactly the combinations of its group. Repeats and refusals
   change nothing. A question about a separate group can't get yours refused for its budget.
-- No route stores an answer without that charge, or charges without storing an answer.
-- A count is drawn only by `POST /questions`, in a change that hands the store both the count and
-  its charge.
-- On every path through that route, the count in a reply is the one that the saved data has for its
-  question. That there is one is checked on every call.
-- A new count is the number of subscribers in the group that paid, plus one draw of noise at the
-  price that it paid.
-- The reply has that count and that price, or the stored count and 0, or the refusal's best margin.
-- A stored answer never changes, and asking its question again returns it. That's so after values
-  are added too, given what its group covered before. Working that out is only tested. That no newer
-  answer is stored as if it came before a value is checked on every change.
-- The service's own code refuses a well-formed question about a period that has opened just when
-  it's new, and either that period has closed or one of its combinations can't pay. With any other
-  subscribers and any other earlier counts, the refusal and the charges would be the same.
-- A refusal's best margin is affordable, and no sharper one is. Sharper margins cost more.
-- Other categories are refused just when there's a subscriber or an answer. Replacing them sets every
+- Only `POST /questions` makes a count, and it stores the count and its charge together. No route
+  stores one without the other.
+- A new count is the number of stored subscribers in the group that paid, plus one draw of noise at
+  the price that it paid. Sharper margins cost more.
+- An answer's reply has the saved count and what was charged, which is 0 for a repeat. That a saved
+  count exists is checked on every call.
+- A stored answer never changes, and a repeat gets it.
+- A well-formed question about a period that has opened is refused just when it's new, and either
+  that period has closed or one of its combinations can't pay. With any other subscribers and any
+  other earlier counts, the refusal and the charges would be the same. Outages aren't covered.
+- A refusal gives the sharpest margin that would be answered, which may be a free repeat.
+- Replacing the categories is refused just when there's a subscriber or an answer. It sets every
   current budget to 0, and sending the same ones changes nothing.
-- Adding a value changes no stored budget, subscriber or answer, and each combination that they
-  refer to keeps its values. If it's refused, nothing changes. No route removes, renames or reorders
-  a value while there's a subscriber or an answer.
-- No route lets an analyst change categories, budgets, subscribers, the period or the limit.
+- Adding a value changes no stored budget, subscriber or answer, and each existing combination keeps
+  its values. If it's refused, nothing changes. No route removes, renames or reorders a value while
+  there's a subscriber or an answer.
+- Only an account with the officer's role can change categories, budgets, subscribers, the period or
+  the limit. That an analyst never gets that role is only tested.
 - Once a subscriber's combination has spent anything, no route lets their id into another in that
   period, even after a removal. They can still be removed, and can come back to the same one.
 
 **Where the proofs stop:**
 - They end at the store. That what it calls saved is on the disk is only tested.
-- Only `settle`, in src/question_routes.stet, may ask. A branch anywhere else that asks on a copy of
-  the state doesn't compile, whatever picks it, and one inside `settle`'s change isn't proved. Two
-  edits would still get past the prover:
-  - A new branch of `settle` with a change of its own, which that change's claims don't cover. It
-    could refuse wrongly, ask about another group or misstate `charged`. It couldn't send an unpaid
-    count, since asking returns none: if it asked on a copy, a new question would get 500.
-  - Such a branch together with a new way to read a count from an unsaved State, which would have
-    to be added to src/state.stet or its parts. It could then put that count in an error.
-- They know a stored question by its margin and its group's SHA-256, so two groups with the same
-  hash would share an answer. That the hash covers the whole group is only tested.
-- The bound on an id's prices is proved in three parts, which src/lifetime.stet lists. For answers
-  that an earlier release gave, it rests on that release's ban on moves.
+- Which questions count as repeats is partly just tested: that a reworded question is one, that a
+  question stays one after a value is added, and that one about another group or a newer value
+  isn't. Groups are compared by their SHA-256, so two with the same hash would share an answer.
+- A repeat's count is as old as its first answer. It leaves out values that were added since, even
+  if it asks about everyone.
+- For answers that an earlier release gave, the bound on an id's prices rests on that release's ban
+  on moves. src/lifetime.stet lists the three parts of that proof.
+- For programmers: only `settle`, in src/question_routes.stet, may ask for a count, but the prover
+  would miss two edits there:
+  - A new branch with a store change of its own could refuse wrongly, ask about another group or
+    misstate `charged`. It couldn't send an unpaid count.
+  - Such a branch could put an unpaid count in an error, if src/state.stet or its parts also gained
+    a way to read a count that isn't saved.
 
 **Checked by the store on every change,** as well as proved: only the officer changes categories,
 budgets, subscribers, the period and the limit, categories in use only gain values, an id stays tied
 to a combination that has spent, spending and answers stay, each new answer is in the current period
-and matches its charge, and the limit holds. Data that's already saved isn't checked against these
-rules.
+and matches its charge, and the limit holds. It also checks that a new answer isn't stored as if it
+came before an added value, where it could displace an older one. Data that's already saved isn't
+checked against these rules.
 
 **Only tested:**
 - The noise's distribution, and the 95% promise.
-- Matching the names of values to combinations, telling whether a group is well formed, and
-  recognizing a reworded question.
+- Matching the names of values to combinations, and telling whether a group is well formed.
+- That the officer's routes act on just what was sent, such as a budget's amount, the limit or every
+  record of a batch, and refuse nothing that the rules allow.
 - Sign-in, and the other routes' replies. That they don't give subscribers away is tested by
   comparing two servers whose records differ, before and after paid answers, and with a full or
   failing disk.
