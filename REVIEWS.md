@@ -46,3 +46,63 @@ README.md or NOTES.md allows each of these, but each could hurt someone. All wer
 - Timing: groups of 0 to 900,000 subscribers all took 0.31 ms, by the median of 1,000 new answers.
 
 A full disk wasn't tried.
+
+## 2027-01-08, of b6c358d
+
+A second review, of what the first left out. **One bug found,** in replacing the officer. None was
+found in counts, budgets or saved data.
+
+### Bug: after one failed try, a former analyst can never become the officer, and the old one stays
+**Input.** Every password is a valid one.
+1. The officer, olga, adds the analyst ann.
+2. Restart with `OFFICER_NAME=ann`. That creates nobody, as README.md says, since she's an analyst.
+3. olga sends `DELETE /analysts/ann`: 204.
+4. Restart with `OFFICER_NAME=ann` again.
+
+**Right answer.** ann is the officer, and olga's token gets 401. By README.md, a start creates nobody
+if the name "is unset, was ever an officer's or is an analyst's, or if the password is too short",
+and none of those holds. Without step 2, ann does become the officer. The project's own model agrees:
+`Accounts.take_step` in src/main.tests fails on `[:hire(:ann), :appoint(:ann), :fire(:ann),
+:appoint(:ann)]`, so the gate can fail too, whenever its random test draws those steps.
+
+**What it did.** It served with olga still the officer. She could log in, her old token changed the
+limit, and ann couldn't log in. More restarts and another password made no difference. The log does
+warn that "a member has it or once had it", and a name that's never been tried still works.
+
+### For the owner to decide
+These add to the six above. All were seen, worst first.
+
+1. **Restoring a backup also undoes removals.** A removed analyst's token worked again, and a removed
+   subscriber was back. With `OFFICER_NAME` unset, a replaced officer's old token changed the limit.
+   README.md warns only of spending and answers.
+2. **Replacing the officer on a server that's short of memory leaves nobody who can act as one.**
+   With `STET_MEMORY=100M` and 1,023,000 subscribers whose ids had 40 characters, the start ended
+   olga's session, and the new officer's login got 503. Raising the limit cured it. So gap 3 above
+   isn't only at 64M, and README.md's 1.3 million subscribers in 64 MB holds only for short ids.
+3. **Other settings also keep the old officer,** with only a warning in the log: a common password
+   such as `password1`, one that ends in a line break, as from a file, or a name that starts with a
+   space. README.md lists none of them, though it says to log in to be sure.
+4. **A refused batch doesn't say which record is at fault.** One move among 1,000 records got
+   `subscriber_moved`, and one misspelled region got `values.region`, with no id or position. Records
+   can't be read back, so the officer has to split the batch to find a move. A launch is likely to
+   meet this, since one question about everyone, for 0.00006, bans every move in that period.
+
+### What was tried, on the built server
+- A full disk, imitated by refusing the server's writes past a size. New questions got 507, while
+  repeats, refusals, logins, removals and replacing the officer went on. An upgrade with no room
+  refused to start, and the earlier release still opened the data.
+- Failed writes and syncs, and slow syncs, under eight callers and then a kill. No answer changed or
+  was lost, and spending matched the answers. If even overwrites fail, repeats and refusals can get
+  507 or 503 while others ask new questions.
+- Upgrades from 84f23ff and from the previous release, each with a million subscribers and 640,000
+  answers, in 128 MB.
+- Limits together: an answer after each of 1,008 added values, with the longest names, took at most
+  0.15 s. 1,000 closed periods of 10,000 budgets each were reloaded and reset. A period with 100,000
+  removed ids was closed, and the server killed just after.
+- The noise of 32 callers, 16 at once and across a kill, showed no correlation.
+- 42 odd names for analysts, all of which were refused or could be removed. Officers' names in other
+  cases and scripts. A question whose body arrives after a removal, a logout or a new password.
+- Malformed HTTP, and replies' headers and the log, for anything about subscribers. README.md's
+  commands, in order.
+
+A real full disk, a change of the clock and the erasure of files after a day weren't tried.
