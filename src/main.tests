@@ -661,6 +661,26 @@ test "a new value moves nobody, and frees no id that was tied" with scenarios {
   })
 }
 
+// The reply's `leaves_out` as JSON, or none if it has no such field.
+fn leaves_out(reply: Reply) -> Text? {
+  if reply.contains("leaves_out") { reply.json_at("leaves_out") } else { none }
+}
+
+test "a count of everyone says that it leaves a new plan out" with scenarios {
+  with_server(() => {
+    officer = set_up()
+    _ = add_subscribers(officer, List.filled_by(100, i => ("s{i}", "north")))
+    first = ask(officer, `{"plan":["basic","plus"]}`)
+    expect add_value(officer, "plan", "max").status() == 201
+    _ = add_subscribers(officer, List.filled_by(1_000, i => ("m{i}", "north")), plan: "max")
+    expect set_budget(officer, max_plan, "1").status() == 200
+
+    repeat = ask(officer, everyone)
+    expect answer_of(repeat) == Answer { ..answer_of(first), charged: 0 }
+    expect leaves_out(repeat) == max_plan
+  })
+}
+
 test "whatever fails, values that race with a question are added whole, and it's charged once"
     with scenarios {
   set_time_limit(5m)
@@ -929,8 +949,9 @@ test "categories are corrected, subscribers come and go, the officer is replaced
     first_count = finish_first_period(omar, ann)
     second_count = run_second_period(omar, ann, first_count)
     run_third_period(omar, ann, [first_count, second_count])
-    launch_max(omar, ann)
+    fourth = launch_max(omar, ann)
     add_east(omar, ann, first_count)
+    outgrow_answers(omar, ann, fourth)
   })
 }
 
@@ -1041,7 +1062,11 @@ fn lines_of(page: Reply) -> List<Text> {
 
 fn with_max() -> Text { region_and_plan.replace(`"plus"`, `"plus","max"`) }
 
-fn launch_max(omar: TestClient, ann: TestClient) {
+const south_basic = `{"region":["south"],"plan":["basic"]}`
+
+data FourthPeriod { south_basic: Answer, everyone: Answer }
+
+fn launch_max(omar: TestClient, ann: TestClient) -> FourthPeriod {
   expect set_limit(omar, "10").status() == 200 and open_period(omar, 4).status() == 201
   expect set_budget(omar, north, "1").status() == 200
   expect set_budget(omar, south, "2").status() == 200
@@ -1072,15 +1097,18 @@ fn launch_max(omar: TestClient, ann: TestClient) {
   expect loaded.status() == 204
   refusal = ask(ann, max_plan)
   expect conflict_of(refusal) == "over_budget" and refusal.json_at("best_margin") == "null"
-  expect_answer(ask(ann, `{"region":["south"],"plan":["basic"]}`), near: 1, charged: 0.4)
+  narrow = ask(ann, south_basic)
+  expect_answer(narrow, near: 1, charged: 0.4)
 
   expect conflict_of(set_budget(omar, max_plan, "5.200000001")) == "over_limit"
   expect set_budget(omar, max_plan, "1").int_at("combinations") == 2
   expect_answer(ask(ann, max_plan), near: 2, charged: 0.4)
   expect conflict_of(add_subscribers(omar, [("s7", "north")])) == "subscriber_moved"
-  expect_answer(ask(ann, everyone, 12), near: 4, charged: 0.24)
+  whole = ask(ann, everyone, 12)
+  expect_answer(whole, near: 4, charged: 0.24)
   expect spending(ann) == [0.24, 0.24, 0.64, 0.64, 0.24, 0.64]
   expect ann.get("/periods").json_at("exposure") == "5.440000000"
+  FourthPeriod { south_basic: answer_of(narrow), everyone: answer_of(whole) }
 }
 
 // Honest noise is this far off about once in 500 million answers.
@@ -1098,6 +1126,43 @@ fn add_east(omar: TestClient, ann: TestClient, first_count: Int) {
   expect lines_of(page) == ["east/basic", "east/plus", "east/max"]
     and page.json_at("next") == "null"
   expect answer_of(ask_in(ann, 1, south)) == Answer { count: first_count, charged: 0, period: 1 }
+}
+
+fn expect_repeat(reply: Reply, of: Answer, leaving_out: Text?) {
+  expect answer_of(reply) == Answer { ..of, charged: 0 }
+  expect leaves_out(reply) == leaving_out
+}
+
+fn outgrow_answers(omar: TestClient, ann: TestClient, fourth: FourthPeriod) {
+  three_plans = `{"plan":["basic","plus","max"]}`
+  bought = ask(ann, three_plans)
+  expect_answer(bought, near: 4, charged: 0.4)
+  expect leaves_out(bought) is none
+  first = answer_of(bought)
+
+  expect add_value(omar, "plan", "ultra").status() == 201
+  expect add_subscribers(omar, [("s8", "north")], plan: "ultra").status() == 204
+  expect_repeat(ask(ann, everyone), first, `{"plan":["ultra"]}`)
+  expect_repeat(ask(ann, three_plans), first, none)
+  refusal = ask(ann, everyone, 1)
+  expect conflict_of(refusal) == "over_budget" and refusal.int_at("best_margin") == 7
+  expect leaves_out(refusal) is none
+
+  expect add_value(omar, "region", "west").status() == 201
+  expect add_value(omar, "plan", "mini").status() == 201
+  start([])
+  expect_repeat(ask(ann, everyone), first, `{"region":["west"],"plan":["ultra","mini"]}`)
+  expect_repeat(ask(ann, three_plans), first, `{"region":["west"]}`)
+  expect_repeat(ask(ann, `{"region":["north","south","east"]}`), first, `{"plan":["ultra","mini"]}`)
+  since_fourth = `{"region":["east","west"],"plan":["ultra","mini"]}`
+  expect_repeat(ask_in(ann, 4, everyone, 12), fourth.everyone, since_fourth)
+  expect_repeat(ask_in(ann, 4, south_basic), fourth.south_basic, none)
+
+  expect set_budget(omar, everyone, "1").int_at("combinations") == 20
+  fresh = ask(ann, everyone, 12)
+  expect_answer(fresh, near: 5, charged: 0.24)
+  expect leaves_out(fresh) is none
+  expect_repeat(ask(ann, everyone, 12), answer_of(fresh), none)
 }
 
 // The release before periods wrote this. Its budgets are 2, the north got a count of 2 at margin 1,
@@ -1136,7 +1201,8 @@ test "a value can be added to data from an earlier release" with scenarios {
     expect add_value(omar, "plan", "max").status() == 201
     start([])
     for (period, count) in [(1, -16), (2, -332)] {
-      expect answer_of(ask_in(omar, period, south, 1_562)) == Answer { count, charged: 0, period }
+      repeat = ask_in(omar, period, south, 1_562)
+      expect_repeat(repeat, Answer { count, charged: 0, period }, max_plan)
       expect budgets_of(omar, "?period={period}") == [1, 1, 0, 1, 1, 0]
       expect spending(omar, "?period={period}") == [0, 0, 0, 0.00192, 0.00192, 0]
     }
