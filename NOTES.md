@@ -1,9 +1,7 @@
 # Notes
 
 ## Open questions
-- Should a question that leaves a category out stay a repeat once that category gains a value in the
-  same period? It does today, because of rule 3, so its count leaves the new value out and the reply
-  doesn't say so. Listing every value, or using another margin, buys a count that includes it.
+None.
 
 ## Rules that must always hold
 Rules 1 to 9 hold within each period.
@@ -12,7 +10,8 @@ Rules 1 to 9 hold within each period.
 2. A question charges each combination that it covers the price of its accuracy, and charges no
    other. A refused question charges nothing. No count is sent unless its charge is saved, and
    nothing is charged without a stored answer.
-3. Repeating a question returns the identical answer for free, and stores nothing.
+3. Repeating a question returns the identical answer for free, and stores nothing. Identical means
+   the same count, margin and period.
 4. Whether a question is refused, and what the refusal says, never depends on the subscribers. This
    doesn't cover a 507 or 503 from a server that's out of room, which is an outage.
 5. A refusal reports the best accuracy that would be answered in the period that was asked about.
@@ -33,11 +32,15 @@ Rules 1 to 9 hold within each period.
     are.
 14. Adding a value changes no budget that was set, and moves no subscriber. By rules 3 and 12, every
     question that had an answer still gets it, in the same words, for free.
+15. A repeat names every value that its group now covers but its count doesn't. That list never
+    depends on the subscribers.
 
 ## Other rules that a user would notice
 - The same group at another margin is a new question, and is charged in full, even if it's wider.
 - A question that names a value never repeats an answer from before that value was added. One that
   could repeat several answers gets the oldest.
+- `leaves_out` lists a value even if it has no subscribers or no budget. A refusal's `best_margin`
+  may be that of a repeat which leaves values out, and only asking at that margin shows it.
 - `GET /budgets` for a closed period lists values that were added later too, with budgets of 0.
 - A value that the category already has gets 200, even if there's no room for another.
 - The officer may raise a budget or the limit, which weakens its protection.

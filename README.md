@@ -65,7 +65,9 @@ moves nobody. It can't be removed or renamed while the categories are in use.
     call $olga PUT /budgets '{"group":{"plan":["max"]},"budget":1}'
 
 **A question that was answered before the launch keeps its answer,** which doesn't count the new
-plan. For one that does, use another margin or list every plan:
+plan. So does any other wording of it, such as `{}` after a question that listed the old plans. The
+reply then has `"leaves_out":{"plan":["max"]}`. For a count that includes the new plan, use another
+margin or list every plan:
 
     call $ann POST /questions '{"group":{"region":["north"],"plan":["basic","plus","max"]},"margin":7}'
 
@@ -96,6 +98,9 @@ with several officers, they all stay until a start creates another.
 - A **repeat** covers the same combinations at the same margin in the same period, whoever asks and
   however it's worded. It gets the first count, even if the subscribers have changed, and `charged`
   is 0. A group is compared as it was when that answer was given, without any values added since.
+- A repeat's **`leaves_out`** lists those values, for each category that the question doesn't name,
+  in the category's order. Its count doesn't cover them. The list grows as values are added, even
+  for a closed period. A category with none is omitted, and so is the field if there are none at all.
 - A **refusal** is a 409. Its `best_margin` is the smallest that would be answered, which may be a
   free repeat, or null if none would. It never offers another period's answer.
 - A **period** has its own budgets, spending and answers. A question is about the current one unless
@@ -165,6 +170,8 @@ ids. Adding them to another combination exposes them to the spending of both.
 - An answer's reply has the saved count and what was charged, which is 0 for a repeat. That a saved
   count exists is checked on every call.
 - A stored answer never changes, and a repeat gets it.
+- `leaves_out` is worked out from the categories, the question and how many values had been added
+  when its answer was given. With any other subscribers it would be the same.
 - A well-formed question about a period that has opened is refused just when it's new, and either
   that period has closed or one of its combinations can't pay. With any other subscribers and any
   other earlier counts, the refusal and the charges would be the same. Outages aren't covered.
@@ -185,7 +192,7 @@ ids. Adding them to another combination exposes them to the spending of both.
   question stays one after a value is added, and that one about another group or a newer value
   isn't. Groups are compared by their SHA-256, so two with the same hash would share an answer.
 - A repeat's count is as old as its first answer. It leaves out values that were added since, even
-  if it asks about everyone.
+  if it asks about everyone. That `leaves_out` names just those values is only tested.
 - For answers that an earlier release gave, the bound on an id's prices rests on that release's ban
   on moves. src/lifetime.stet lists the three parts of that proof.
 - For programmers: only `settle`, in src/question_routes.stet, may ask for a count, but the prover

@@ -17,6 +17,9 @@ pub fn Block.position(self, combination: Combination, at: Int) -> Int {
   @spans[at].from + rest % @spans[at].size
 }
 
+// How many values a category had once this block was made, since every span runs to the newest.
+pub fn Block.value_count(self, at: Int) -> Int { @spans[at].from + @spans[at].size }
+
 // The combination of the values at these positions, or none if it's in another block.
 pub fn Block.combination(self, positions: [Int]) -> Combination? {
   var offset = 0

@@ -259,3 +259,19 @@ fn names_added_value(categories: [Category], block: Block, filter: Filter) -> Bo
   wanted = filter.get(categories[at].name) else return false
   wanted.has(categories[at].values[block.spans[at].from])
 }
+
+// Values in their category's order, under its name. No list is empty.
+pub type LeftOut = Map<Text, List<Name>>
+
+// The values that a filter has come to cover since an edition which had all those that it names.
+pub fn Grid.added_since(self, edition: Edition, filter: Filter) -> LeftOut {
+  var left_out = LeftOut()
+  for at, category in @categories {
+    added = category.values[@blocks[edition].value_count(at)..]
+    if not filter.has(category.name) and not added.is_empty() {
+      left_out[category.name] = copy added
+    }
+  }
+
+  left_out
+}

@@ -2,7 +2,8 @@
 // without relying on how prices or refusals are worked out. Nothing calls them.
 part of state
 
-// An analyst learns nothing about subscribers from a refusal, or from the budgets afterward.
+// An analyst learns nothing about subscribers from a refusal, from which edition's answer a repeat
+// gets, or from the budgets afterward.
 pub fn refusals_reveal_nothing(
   take state: State,
   take others: Subscribers,
@@ -71,7 +72,7 @@ pub fn repeats_reveal_nothing(
   state.subscribers = others
   state.budgets = copy new_budgets
   state.periods = new_periods
-  state.ask(period, group, margin) == :repeated
+  state.ask(period, group, margin) == :repeated(group.edition())
     and stored_count(state.answers, period, group, margin) == count
     and state.budgets.balance(combination) == new_budgets.balance(combination)
 }

@@ -4,7 +4,7 @@ import server/http { Response, SignedIn }
 import server/saved_state { Database }
 import server/verbs { Verbs }
 import ./accuracy { Epsilon, Margin }
-import ./categories { Filter, Group }
+import ./categories { Filter, Grid, Group, LeftOut }
 import ./periods { Period }
 import ./state { Outcome, State, database, saved_count }
 import ./subscribers { Subscribers }
@@ -30,7 +30,7 @@ fn ask(caller: SignedIn<Text>, question: Question) -> Response {
   respond(settle(caller, question), question.margin)
 }
 
-data Settled { period: Period, is_closed: Bool, group: Group, outcome: Outcome }
+data Settled { period: Period, is_closed: Bool, group: Group, outcome: Outcome, left_out: LeftOut }
 
 // Saves the charge and the answer as one change. No other function may ask (see main.stet). The
 // claims inside the change wouldn't cover another one on a new branch, so don't add one. If that
@@ -76,17 +76,31 @@ fn settle(caller: SignedIn<Text>, question: Question) -> Settled {
           is_closed: period < (old state).periods.current,
           group: asked,
           outcome,
+          left_out: left_out_of(outcome, (old state).grid(), question.group),
         }
     }
 
-    group = categories.select(state.grid(), question.group)
+    grid = state.grid()
+    group = categories.select(grid, question.group)
     period = state.periods.select(question.period)
     outcome = state.ask(period, group, question.margin)
-    Settled { period, is_closed: period < state.periods.current, group, outcome }
+    left_out = left_out_of(outcome, grid, question.group)
+    Settled { period, is_closed: period < state.periods.current, group, outcome, left_out }
   })
 }
 
-data Answer is Json { count: Int, margin: Margin, charged: Epsilon, period: Period }
+// The values that the question's group covers, but its count doesn't.
+fn left_out_of(outcome: Outcome, grid: Grid, filter: Filter) -> LeftOut {
+  if outcome is :repeated(given_in) { grid.added_since(given_in, filter) } else { LeftOut() }
+}
+
+data Answer is Json {
+  count: Int,
+  margin: Margin,
+  charged: Epsilon,
+  period: Period,
+  leaves_out: LeftOut?,
+}
 
 data Refusal { error: Text, message: Text, price: Epsilon, best_margin: Margin? }
 Refusal is Json { writes_null = true }
@@ -96,7 +110,7 @@ ClosedRefusal is Json { writes_null = true }
 
 fn respond(settled: Settled, margin: Margin) -> Response {
   // What a client reads is the count that's saved for the question, with the amount that was
-  // charged for it, or else the refusal.
+  // charged for it and the values that it leaves out, or else the refusal.
   claim result.status == if settled.outcome is :refused(_) { 409 } else { 200 }
   claim result.bytes() is some(body) and match settled.outcome {
     :refused(best) if settled.is_closed =>
@@ -111,6 +125,7 @@ fn respond(settled: Settled, margin: Margin) -> Response {
         margin,
         charged: if settled.outcome is :answered { accuracy.price(margin) } else { 0 },
         period,
+        leaves_out: if settled.left_out.is_empty() { none } else { settled.left_out },
       })
   }
 
@@ -136,5 +151,6 @@ fn respond(settled: Settled, margin: Margin) -> Response {
 
   charged: Epsilon = if settled.outcome is :answered { price } else { 0 }
   count = saved_count(settled.period, settled.group, margin)
-  http.json_of(200, Answer { count, margin, charged, period: settled.period })
+  leaves_out: LeftOut? = if settled.left_out.is_empty() { none } else { settled.left_out }
+  http.json_of(200, Answer { count, margin, charged, period: settled.period, leaves_out })
 }

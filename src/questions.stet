@@ -49,7 +49,7 @@ pub fn digest_combinations(combinations: [Combination]) -> Digest {
   codec.hex(sha256.sha256(bytes))
 }
 
-pub type Decision = repeat | charge | refuse(best_margin: Margin?)
+pub type Decision = repeat(given_in: Edition) | charge | refuse(best_margin: Margin?)
 
 // The budgets are the current period's. No other period has anything to spend.
 pub fn decide(
@@ -60,7 +60,7 @@ pub fn decide(
   group: Group,
   margin: Margin,
 ) -> Decision {
-  if stored_count(answers, period, group, margin) is not none { return :repeat }
+  if find_answer(answers, period, group, margin) is some(found) { return :repeat(found.edition) }
   available: Amount = if period == current { budgets.available(group) } else { 0 }
   if accuracy.price(margin) <= available { return :charge }
 
@@ -73,17 +73,31 @@ fn sharper(a: Margin?, b: Margin?) -> Margin? {
   if a is some(first) and b is some(second) { min(first, second) } else { a else b }
 }
 
-// A question may match answers of several editions. It gets the oldest, as it did before there were
-// others.
 pub fn stored_count(answers: Answers, period: Period, group: Group, margin: Margin) -> Int? {
   claim result == answer_to(answers, period, group, margin)
+
+  find_answer(answers, period, group, margin)?.count
+}
+
+data Found { edition: Edition, count: Int }
+
+// A question may match answers of several editions. It gets the oldest, as it did before there were
+// others.
+fn find_answer(answers: Answers, period: Period, group: Group, margin: Margin) -> Found? {
+  claim result?.count == answer_to(answers, period, group, margin)
+  claim if result is some(found) { was_given_in(answers, period, found.edition, group, margin) }
 
   for edition in group.first_edition..=group.edition() {
     invariant answer_from(answers, period, edition, group, margin)
       == answer_to(answers, period, group, margin)
+    invariant every earlier in group.first_edition..edition {
+      answers.row(key_in(period, earlier, group, margin)) is none
+    }
 
     if not has_answers(answers, period, edition) { continue }
-    if answers.get(key_in(period, edition, group, margin)) is some(count) { return count }
+    if answers.get(key_in(period, edition, group, margin)) is some(count) {
+      return Found { edition, count }
+    }
   }
 
   none
@@ -139,6 +153,22 @@ fn sharpest_in(answers: Answers, period: Period, edition: Edition, group: Digest
 // The oldest answer that the question matches.
 pub spec fn answer_to(answers: Answers, period: Period, group: Group, margin: Margin) -> Int? {
   answer_from(answers, period, group.first_edition, group, margin)
+}
+
+// Whether the answer that the question gets is the one from this edition.
+pub spec fn was_given_in(
+  answers: Answers,
+  period: Period,
+  edition: Edition,
+  group: Group,
+  margin: Margin,
+) -> Bool {
+  group.first_edition <= edition <= group.edition()
+    and answers.row(key_in(period, edition, group, margin)) is some(count)
+    and answer_to(answers, period, group, margin) == count
+    and every earlier in group.first_edition..edition {
+      answers.row(key_in(period, earlier, group, margin)) is none
+    }
 }
 
 spec fn answer_from(

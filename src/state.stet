@@ -165,7 +165,7 @@ pub fn State.forget_ties(edit self, closed: Period) {
 // ## Questions
 
 // It has no count, since the State that was asked may be a copy, or its change may be discarded.
-pub type Outcome = answered | repeated | refused(best_margin: Margin?)
+pub type Outcome = answered | repeated(given_in: Edition) | refused(best_margin: Margin?)
 
 // The only way for a count to leave this module, so don't add one that takes a State. It reads
 // what's on the disk, where the rules below have tied every answer to its charge.
@@ -212,7 +212,10 @@ pub fn State.ask(edit self, period: Period, group: Group, margin: Margin) -> Out
   }
 
   // An answer is kept, and is what its question gets from then on.
-  claim (result is :repeated) == ((old self).answer_to(period, group, margin) is not none)
+  claim (result is :repeated(_)) == ((old self).answer_to(period, group, margin) is not none)
+  claim if result is :repeated(edition) {
+    questions.was_given_in(@answers, period, edition, group, margin)
+  }
 
   // These settle whether it's refused and what the refusal says, without naming the subscribers.
   claim (result is :refused(_)) == not (old self).is_affordable(period, group, margin)
@@ -233,7 +236,7 @@ pub fn State.ask(edit self, period: Period, group: Group, margin: Margin) -> Out
   }
 
   match questions.decide(@budgets, @answers, @periods.current, period, group, margin) {
-    :repeat => :repeated
+    :repeat(given_in) => :repeated(given_in)
     :refuse(best_margin) => :refused(best_margin)
     :charge => {
       price = accuracy.price(margin)

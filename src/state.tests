@@ -25,7 +25,7 @@ test "a refusal offers the best margin, whether it's new or was already answered
   count = state.count_for(1, plans(["a"]), 7) else panic("the answer wasn't stored")
   expect state.ask(1, plans(["a", "b"]), 1) == :refused(30)
   expect state.ask(1, plans(["a"]), 1) == :refused(7)
-  expect state.ask(1, plans(["a"]), 7) == :repeated
+  expect state.ask(1, plans(["a"]), 7) == :repeated(0)
   expect state.count_for(1, plans(["a"]), 7) == count
 
   state.set_budget(plans(["a"]), 2)
@@ -53,7 +53,7 @@ test "a question keeps its answer, even once its larger group has one too" {
   state.set_budget(all_four, 1)
   expect state.ask(1, all_four, 5_000) == :answered
   for group in [everyone_in(grid), plans_in(grid, ["a", "b", "c"])] {
-    expect state.ask(1, group, 5_000) == :repeated and state.count_for(1, group, 5_000) == count
+    expect state.ask(1, group, 5_000) == :repeated(0) and state.count_for(1, group, 5_000) == count
   }
 }
 
@@ -111,7 +111,7 @@ fn Model.best_margin(self, mask: Mask) -> Margin? {
 
 fn Model.check(edit self, mask: Mask, margin: Int, outcome: Outcome, stored: Int?) {
   if @answers.get((mask, margin)) is some(count) {
-    expect outcome == :repeated and stored == count
+    expect outcome == :repeated(0) and stored == count
   } else if @allows(mask, margin) {
     expect outcome == :answered
     @answers[(mask, margin)] = stored else panic("the answer wasn't stored")
@@ -186,7 +186,7 @@ fn expect_same_amounts(state: State, models: [Model]) {
 }
 
 // ## A model of added values
-// It has no numbers or editions. It keeps each answer under every wording that fits it at the time.
+// It numbers no combinations. It keeps each answer under every wording that fits it at the time.
 
 // A mask of the wanted values for each of two categories, where 0 leaves the category out.
 type Wanted = Int where 0 <= it <= 7
@@ -207,7 +207,8 @@ type GrowingModel {
   period: Period = 1,
   funded: Set<(Period, Cell)> = Set(),
   spent: Map<(Period, Cell), Int> = Map(),
-  answers: Map<(Period, Wording, Margin), Int> = Map(),
+  // Each count, and how many values had been added when it was given.
+  answers: Map<(Period, Wording, Margin), (Int, Edition)> = Map(),
 }
 
 // They're so wide that two draws would hardly ever agree.
@@ -248,8 +249,8 @@ fn GrowingModel.ask(
   outcome = state.ask(period, worded(state, wording), margin)
   stored = state.count_for(period, worded(state, wording), margin)
   cells = @cells(wording)
-  if @answers.get((period, wording, margin)) is some(count) {
-    expect outcome == :repeated and stored == count
+  if @answers.get((period, wording, margin)) is some((count, edition)) {
+    expect outcome == :repeated(edition) and stored == count
   } else if period == @period and cells.all(cell => @funded.has((period, cell))) {
     expect outcome == :answered
     for cell in cells {
@@ -264,9 +265,10 @@ fn GrowingModel.ask(
 }
 
 fn GrowingModel.keep_answer(edit self, cells: [Cell], margin: Margin, count: Int) {
+  added = @sizes.sum() - 2
   for wording in @wordings() {
     if @cells(wording) == cells {
-      _ = @answers.get_or_insert((@period, wording, margin), count)
+      _ = @answers.get_or_insert((@period, wording, margin), (count, added))
     }
   }
 }
