@@ -838,6 +838,37 @@ test "a start with a new officer locks the old one out, and keeps everything els
   })
 }
 
+fn warns_at_start(name: Str, password: Str) -> Bool {
+  since = scenarios.checkpoint()
+  start(["OFFICER_NAME={name}", "OFFICER_PASSWORD={password}"])
+  since.was_logged("WARNING")
+}
+
+fn promote_ann(officer: TestClient, officer_name: Str, ann: TestClient) {
+  for name in ["ann", "ANN"] {
+    expect warns_at_start(name, "a valid password")
+    expect set_limit(officer, "10").status() == 200 and set_limit(ann, "10").status() == 403
+  }
+
+  expect officer.delete("/analysts/ann").status() == 204
+  warned = warns_at_start("ann", "a new password")
+  login = anonymous().post("/login", "name=ann&password=a+new+password", :form)
+  expect login.status() == 200 and not warned
+  promoted = as_user("ann").with_login(login)
+  expect set_limit(promoted, "10").status() == 200
+  for client in [officer, ann] { expect set_limit(client, "10").status() == 401 }
+
+  expect warns_at_start(officer_name, "{officer_name} password")
+  expect set_limit(promoted, "10").status() == 200 and try_login(officer_name).status() == 401
+}
+
+test "an analyst whose name was tried can become the officer once she's removed" with scenarios {
+  with_server(() => {
+    olga = log_in("olga")
+    promote_ann(olga, "olga", add_analyst(olga, "ann"))
+  })
+}
+
 // Earlier releases added an officer without removing any, as this does with its own two settings.
 fn add_extra_officer() {
   with saved_state.Store = database.open() {
@@ -1057,6 +1088,7 @@ test "categories are corrected, subscribers come and go, the officer is replaced
     fourth = launch_max(omar, ann)
     add_east(omar, ann, first_count)
     outgrow_answers(omar, ann, fourth)
+    promote_ann(omar, "omar", ann)
   })
 }
 
