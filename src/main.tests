@@ -903,9 +903,19 @@ table Person | login: Text {
   ann        | "ann"
 }
 
+// Settings that can't appoint anyone, whoever they name.
+table Flaw        | before_name: Text | password: Text {
+  short_password  | ""                | "x"
+  common_password | ""                | "password1"
+  line_break      | ""                | "a valid password\n"
+  no_password     | ""                | ""
+  invalid_name    | " "               | "a valid password"
+}
+
 type AccountStep =
   | appoint(Person)
-  | appoint_with_short_password(Person)
+  | appoint_in_capitals(Person)
+  | appoint_with(Person, Flaw)
   | hire(Person)
   | fire(Person)
 
@@ -921,6 +931,14 @@ type Accounts {
   sessions: List<Session>,
 }
 
+fn Accounts.new() -> Accounts {
+  Accounts {
+    officer: "olga",
+    officer_names: Set.of(["olga"]),
+    sessions: [Session { name: "olga", client: set_up() }],
+  }
+}
+
 fn Accounts.has(self, name: Str) -> Bool { name == @officer or @analysts.has(name) }
 
 fn Accounts.begin_session(edit self, name: Str) {
@@ -933,18 +951,32 @@ fn Accounts.end_sessions(edit self, name: Str) {
   }
 }
 
+// A server saves when each session was last used as it stops.
+fn rows_besides_sessions() -> List<scenarios.StoredRow> {
+  scenarios.stored_rows().filter(row => not row.table.contains("sessions"))
+}
+
+fn Accounts.start_in_vain(self, name: Str, password: Str) {
+  before = rows_besides_sessions()
+  expect warns_at_start(name, password) == (name.lower_ascii() != @officer)
+  expect rows_besides_sessions() == before
+}
+
+fn Accounts.appoint(edit self, spelling: Str) {
+  name = spelling.lower_ascii()
+  if @has(name) or @officer_names.has(name) { return @start_in_vain(spelling, "{name} password") }
+  expect not warns_at_start(spelling, "{name} password")
+  @end_sessions(@officer)
+  @officer = name
+  @officer_names.add(name)
+  @begin_session(name)
+}
+
 fn Accounts.take_step(edit self, step: AccountStep) {
   match step {
-    :appoint(person) => {
-      start_with_officer(person.login)
-      if @has(person.login) or @officer_names.has(person.login) { return }
-      @end_sessions(@officer)
-      @officer = person.login
-      @officer_names.add(person.login)
-      @begin_session(person.login)
-    }
-    :appoint_with_short_password(person) =>
-      start(["OFFICER_NAME={person.login}", "OFFICER_PASSWORD=x"])
+    :appoint(person) => @appoint(person.login)
+    :appoint_in_capitals(person) => @appoint(person.login.upper_ascii())
+    :appoint_with(person, flaw) => @start_in_vain(flaw.before_name + person.login, flaw.password)
     :hire(person) => {
       if @has(person.login) { return }
       _ = add_analyst(log_in(@officer), person.login)
@@ -965,12 +997,7 @@ test "after any starts, the last officer to be created is the only one" (steps: 
   set_time_limit(5m)
 
   with_server(() => {
-    var accounts = Accounts {
-      officer: "olga",
-      officer_names: Set.of(["olga"]),
-      sessions: [Session { name: "olga", client: set_up() }],
-    }
-
+    var accounts = Accounts()
     for step in steps {
       accounts.take_step(step)
       for session in accounts.sessions {
@@ -983,6 +1010,31 @@ test "after any starts, the last officer to be created is the only one" (steps: 
     for person in Person.all {
       expect try_login(person.login).status() == if accounts.has(person.login) { 200 } else { 401 }
     }
+  })
+}
+
+test "whoever a start fails to appoint, in whatever way, later starts go as if it had never been"
+    with scenarios {
+  set_time_limit(5m)
+
+  person = each(Person.all)
+  histories: List<List<AccountStep>> = [
+    [],
+    [:hire(person)],
+    [:hire(person), :fire(person)],
+    [:appoint(person)],
+    [:appoint(:omar), :appoint(:ann)],
+    [:appoint(:omar), :appoint(:ann), :hire(person)],
+  ]
+  history = histories[each(0..histories.size)]
+  with_server(() => {
+    var accounts = Accounts()
+    for step in history { accounts.take_step(step) }
+    for flaw in Flaw.all { accounts.take_step(:appoint_with(person, flaw)) }
+    accounts.take_step(:appoint_in_capitals(person))
+    accounts.take_step(:appoint(person))
+    accounts.take_step(:fire(person))
+    for other in Person.all { accounts.take_step(:appoint(other)) }
   })
 }
 
@@ -1000,6 +1052,10 @@ test "whatever fails during a start, there's one officer afterward" with scenari
     officer = if is_replaced { log_in("omar") } else { copy olga }
     expect officer.put("/budgets", `{"group":{},"budget":2}`).status() == 200
     expect olga.get("/budgets").status() == if is_replaced { 401 } else { 200 }
+
+    // If it created nobody, it didn't use the name up.
+    start_with_officer("omar")
+    expect set_every_budget(log_in("omar"), 2) == 200 and olga.get("/budgets").status() == 401
   })
 }
 
@@ -1384,9 +1440,7 @@ test "no sequence of requests breaks a rule" (seed: request_search.Seed) with sc
 }
 
 // Sessions are left out, since each member has only a few at a time.
-fn tables_of_stored_rows() -> List<Text> {
-  scenarios.stored_rows().map(row => row.table).filter(name => not name.contains("sessions"))
-}
+fn tables_of_stored_rows() -> List<Text> { rows_besides_sessions().map(row => row.table) }
 
 // Otherwise an analyst could fill the server for free, and see how much room the subscribers take.
 test "an analyst's request leaves nothing stored, except an answer that was paid for"
