@@ -34,6 +34,7 @@ Rules 1 to 9 hold within each period.
     question that had an answer still gets it, in the same words, for free.
 15. A repeat names every value that its group now covers but its count doesn't. That list never
     depends on the subscribers.
+16. A start that creates nobody never changes whom a later start can appoint.
 
 ## Other rules that a user would notice
 - The same group at another margin is a new question, and is charged in full, even if it's wider.
@@ -48,6 +49,7 @@ Rules 1 to 9 hold within each period.
 - Budgets and answers are shared by everyone. Removing an analyst refunds nothing.
 - The officer's questions are charged like anyone's, and no request can remove the officer.
 - A start that creates nobody changes no account, even if there are several officers.
+- A start on data with no accounts exits with a failure if its name or password is invalid.
 - A batch of subscribers is saved whole or not at all. Sending the same record again does nothing.
 - An id is tied if its combination has spent in this period, even if that was before it was added.
 - A group that names an unknown category or value, repeats a value or lists none gets 400.

@@ -82,10 +82,20 @@ Restart with a new `OFFICER_NAME` and its `OFFICER_PASSWORD`. Before it serves a
 creates the new officer, removes every earlier officer's account and ends their sessions. Analysts,
 budgets, spending and answers stay. So remove any analyst whose password the old officer may know.
 
-A start that creates nobody changes no account, and the old officer stays. That's so if the name is
-unset, was ever an officer's or is an analyst's, or if the password is too short. So log in as the
-new officer to be sure. A forgotten password takes a new name too. If an earlier release left you
-with several officers, they all stay until a start creates another.
+**A start that creates nobody still serves, and the old officer stays,** so log in as the new one to
+be sure. It logs a warning, unless the name is unset or is a current officer's. Nobody is created if:
+- The name is unset, was ever an officer's or is an analyst's, in capitals or not.
+- The name is invalid, as when it has over 64 bytes or has a space at either end, like `' omar'`.
+- The password is unset, has under 8 characters or over 4,096 bytes, or is a common one, such as
+  `password1`.
+- The password has a line break or another control character, as one that's read from a file may.
+
+Such a start changes no account, and doesn't use the name up. So to promote an analyst, have the
+officer remove them, and then restart with their name. **Earlier releases did use up an analyst's
+name** if a start tried it. That name can never be an officer's, so choose another.
+
+A forgotten password takes a new name too. If an earlier release left you with several officers, they
+all stay until a start creates another.
 
 ## Questions and budgets
 
@@ -226,6 +236,7 @@ checked against these rules.
 - Refusing a batch that lists an id in two combinations, resetting closed periods' budgets, the
   error codes of refusals, and opening data from earlier releases.
 - That creating an officer locks the earlier ones out, and that a crash can't leave both or neither.
+- That a start which creates nobody uses no name up, and when it warns.
 - That an analyst can add nothing to the store but sessions and answers that were paid for.
 
 **Not covered:**

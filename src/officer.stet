@@ -1,4 +1,6 @@
 // Appointing the privacy officer, which only whoever starts the service can do.
+import settings
+import unicode
 import server/members
 import server/saved_state { Tx }
 import ./state { database, officer_role }
@@ -6,6 +8,21 @@ import ./state { database, officer_role }
 // Creates the officer that the settings name, if the name is new. The earlier officers are removed
 // in that same change, so a crash can't leave both or neither.
 pub fn appoint_from_settings() {
+  // The library would use up a member's name for good, though it creates nobody.
+  if settings.text("OFFICER_NAME") is some(name)
+      and database.members().any_by_name(name) is some(member) {
+    if member.role < officer_role {
+      Log.line(
+        "app: WARNING: OFFICER_NAME is an analyst's, so no officer was created. Remove that analyst first, or give another name"
+      )
+    } else if unicode.trim(name) != name {
+      // Looking a name up ignores the space around it.
+      Log.line("app: WARNING: OFFICER_NAME has space around it, so no officer was created")
+    }
+
+    return
+  }
+
   members.add_admin_from_env_with(
     "OFFICER_NAME",
     "OFFICER_PASSWORD",
