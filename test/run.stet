@@ -1,15 +1,11 @@
-// Runs the largest requests through the built server, with real sockets, files and randomness. It
-// starts in an empty folder, with the program's path in PROGRAM, a free port in PORT, and its
-// address in URL.
+// Runs the largest requests through the built server, with real sockets, files and randomness.
 import exec
 import json { Json }
-import settings
 import web
+import ./support/built { log_in, officer_settings, start, stop }
 
 type Epsilon = Decimal(9)
 
-data Login is Json { name: Text, password: Text }
-data Session is Json { token: Text }
 data Category { name: Text, values: List<Text> }
 data Definition is Json { categories: List<Category> }
 data NewValue is Json { category: Text, value: Text }
@@ -22,31 +18,7 @@ data Answer is Json { count: Int, charged: Epsilon }
 data BudgetLine { budget: Epsilon, spent: Epsilon }
 data BudgetPage is Json { budgets: List<BudgetLine> }
 
-const name: Literal = "olga"
-const password: Literal = "a long password"
 const batch_count = 20
-
-// Starts the server, and waits until it says that it's ready.
-fn start(take variables: List<exec.EnvVar>) -> exec.Child {
-  program = settings.program("PROGRAM") else panic("PROGRAM isn't set")
-  options = exec.Start {
-    output: :pipe,
-    error: :inherit,
-    overrides: exec.any_environment(),
-    settings: variables,
-  }
-
-  :started(server) = exec.start(program, options) else panic("the server didn't start")
-  if Exec.stream(server, :output)?.next() is none { panic("the server didn't start") }
-  server
-}
-
-fn officer_settings() -> List<exec.EnvVar> {
-  [
-    exec.EnvVar { name: "OFFICER_NAME", value: "{name}" },
-    exec.EnvVar { name: "OFFICER_PASSWORD", value: "{password}" },
-  ]
-}
 
 fn longest_name(number: Int) -> Text { number.zero_pad(64) }
 
@@ -71,14 +43,6 @@ fn full_batch(categories: [Category], first_id: Int) -> Batch {
   })
 
   Batch { subscribers }
-}
-
-fn log_in() -> web.Client {
-  url = settings.url("URL") else panic("URL isn't set")
-  var api = web.Client { site: web.site(url) }
-  token = api.post_json<Session>("/login", json.encode(Login { name, password })).token
-  api.auth = web.bearer_from_secret(copy token, url)
-  api
 }
 
 fn main() {
@@ -126,7 +90,7 @@ fn send_largest_requests() {
   charged = answers.sum(answer => answer.charged)
   page = api.get_json<BudgetPage>("/budgets?from=9000&limit=1000")
   if page.budgets.count(line => line.spent == charged) != 1_000 { panic("a charge is lost") }
-  if exec.stop(server, :term, 10s) is not :exited(0) { panic("the server didn't stop cleanly") }
+  stop(server)
 }
 
 // These categories have 10,000 combinations too, but short names, so that loading is quick.
@@ -155,7 +119,7 @@ fn open_period_for_a_million() {
     if page.budgets.count(line => line.spent == 2) != 1_000 { panic("a charge is lost") }
   }
 
-  if exec.stop(server, :term, 10s) is not :exited(0) { panic("the server didn't stop cleanly") }
+  stop(server)
 }
 
 // One combination, which has all the subscribers, grows to 10,000 by the most additions that fit.
@@ -187,5 +151,5 @@ fn add_values_for_a_million() {
   if (answer.count - 1_000_000).abs() > 30 { panic("the answer is wrong") }
   page = api.get_json<BudgetPage>("/budgets?from=9000&limit=1000")
   if page.budgets.count(line => line.spent == 1.2) != 1_000 { panic("a charge is lost") }
-  if exec.stop(server, :term, 10s) is not :exited(0) { panic("the server didn't stop cleanly") }
+  stop(server)
 }
