@@ -3,6 +3,7 @@
 
 import cores
 import error
+import runtime
 import settings
 import system
 import server/auth
@@ -46,6 +47,18 @@ fn respond_to_failure(request: http.Request, failure: error.Error) -> http.Respo
   if response.status < 500 { response } else { response.header("x-request-id", "withheld") }
 }
 
+claim never uses saved_state.Database.open except [open_data]
+
+fn open_data() -> saved_state.OpenStore<State> {
+  // The data is never opened with less memory than a full server needs to let people log in.
+  claim before saved_state.Database<State>.open(_, _) {
+    last runtime.read(:memory_limit) returned limit
+      and not (limit is some(bytes) and bytes < 128 << 20)
+  }
+
+  database.open()
+}
+
 fn main() {
   system.private_file_modes()  // so that this machine's other users can't read what it saves
   host = settings.host("HOST") else "127.0.0.1"
@@ -54,7 +67,7 @@ fn main() {
 
   // Check the settings first, since opening the data may upgrade it, and that can't be undone.
   http_config.validate(host)
-  with saved_state.Store = database.open() {
+  with saved_state.Store = open_data() {
     officer.appoint_from_settings()
     cores.each(config.core_count(port), _ => {
       http.serve(

@@ -11,10 +11,27 @@ data Batch is Json { subscribers: List<Record> }
 
 const categories = `{"categories":[{"name":"region","values":["north"]}]}`
 
-fn main() { fill_the_smallest_server() }
+fn main() {
+  try_limits_around_the_minimum()
+  fill_the_smallest_server()
+}
 
 fn memory(limit: Literal) -> List<exec.EnvVar> {
   [exec.EnvVar { name: "STET_MEMORY", value: "{limit}" }]
+}
+
+// 128M is 134,217,728 bytes, and 0 is no limit.
+fn try_limits_around_the_minimum() {
+  io.make_folders("data")
+  too_small: List<Literal> = ["16M", "64m", "112MB", "127M", "128000000", "131071K", "134217727"]
+  for limit in too_small { expect_refusal(memory(limit) + officer_settings()) }
+
+  enough: List<Literal> = ["134217728", "131072K", "129M", "1G", "0"]
+  for limit in enough {
+    server = start(memory(limit) + officer_settings())
+    _ = log_in()
+    stop(server)
+  }
 }
 
 fn fill_the_smallest_server() {
