@@ -35,6 +35,7 @@ Rules 1 to 9 hold within each period.
 15. A repeat names every value that its group now covers but its count doesn't. That list never
     depends on the subscribers.
 16. A start that creates nobody never changes whom a later start can appoint.
+17. A start with a memory limit below 128M fails, and changes no data.
 
 ## Other rules that a user would notice
 - The same group at another margin is a new question, and is charged in full, even if it's wider.
@@ -62,5 +63,7 @@ Rules 1 to 9 hold within each period.
 - Names of categories and values are compared exactly, including their case.
 - `POST /questions` ignores an `idempotency-key`, so a retry is a repeat like any other. If it names
   no period and another has opened since, it's a new question.
+- `STET_MEMORY=0` means no limit, so it starts. Below 16M, Stet's runtime refuses the value before the
+  service runs, and its message gives 16M as the minimum.
 - A 5xx reply's `x-request-id` is always `withheld`, so find its line in the log by the time.
 - When the disk or memory is full, a new question gets 507 and isn't charged.

@@ -11,6 +11,11 @@ privacy budget only to the groups that each question touches.
 Those two settings create the privacy officer's account. The service listens on `HOST` and `PORT`
 (127.0.0.1:8080), and keeps its data in the folder `DATA` (data/).
 
+**It needs a memory limit of at least 128M,** which is 134,217,728 bytes. The limit is `STET_MEMORY`,
+or else the container's limit or the machine's memory. With less, a full server could refuse every
+login, so it exits with code 2 before it opens its data. Measured by hand, 128M was full at about
+1.2 million subscribers whose random ids had 40 characters, or 0.8 million with 64, and no answers.
+
 The officer sets things up, and then an analyst asks:
 
     call() { curl -s -w '\n' -X "$2" "127.0.0.1:8080$3" -H "Authorization: Bearer $1" --json "$4"; }
@@ -195,6 +200,7 @@ ids. Adding them to another combination exposes them to the spending of both.
   the limit. That an analyst never gets that role is only tested.
 - Once a subscriber's combination has spent anything, no route lets their id into another in that
   period, even after a removal. They can still be removed, and can come back to the same one.
+- The data is never opened while the runtime reports a memory limit below 128M.
 
 **Where the proofs stop:**
 - They end at the store. That what it calls saved is on the disk is only tested.
@@ -237,6 +243,8 @@ checked against these rules.
   error codes of refusals, and opening data from earlier releases.
 - That creating an officer locks the earlier ones out, and that a crash can't leave both or neither.
 - That a start which creates nobody uses no name up, and when it warns.
+- That a server starts with 128M, and that the officer can log in and be replaced once it's full.
+  A container's limit hasn't been tried.
 - That an analyst can add nothing to the store but sessions and answers that were paid for.
 
 **Not covered:**
@@ -248,6 +256,6 @@ checked against these rules.
   ids that are kept after a removal, so an analyst who knows the machine's size could estimate their
   total from when that starts, without paying. Answers take room for good, and a budget of 1 buys
   about 14,000 for each combination, so one analyst can bring it about for every group. Keep well
-  clear of both limits: by hand, about 1.3 million subscribers filled a limit of 64 MB.
+  clear of both limits. "Running it" says how many subscribers fill 128M.
 - The time that a new answer takes isn't hidden, and nor is a failure for taking too long.
 - Restoring an old backup forgets the spending and answers since it was made.

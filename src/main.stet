@@ -47,6 +47,9 @@ fn respond_to_failure(request: http.Request, failure: error.Error) -> http.Respo
   if response.status < 500 { response } else { response.header("x-request-id", "withheld") }
 }
 
+// With much less, the library reserves no room to check passwords once the store is full.
+const min_memory = 128 << 20
+
 claim never uses saved_state.Database.open except [open_data]
 
 fn open_data() -> saved_state.OpenStore<State> {
@@ -54,6 +57,15 @@ fn open_data() -> saved_state.OpenStore<State> {
   claim before saved_state.Database<State>.open(_, _) {
     last runtime.read(:memory_limit) returned limit
       and not (limit is some(bytes) and bytes < 128 << 20)
+  }
+
+  // The runtime's limit is the one in force, whether STET_MEMORY, a container or the machine set
+  // it.
+  if runtime.read(:memory_limit) is some(limit) and limit < min_memory {
+    fail config.exit_error(
+      2,
+      "the memory limit is {limit} bytes, and has to be at least {min_memory >> 20}M. Raise STET_MEMORY, or the container's limit",
+    )
   }
 
   database.open()
