@@ -142,14 +142,18 @@ test "budgets are set for a group, and listed in pages" with scenarios {
 
 // ## Subscribers
 
+fn record(id: Str, region: Str, plan: Str) -> Text {
+  values = json.object().put("region", region).put("plan", plan)
+  json.object().put("id", id).object("values", values).finish()
+}
+
+fn send_batch(officer: TestClient, records: [Text]) -> Reply {
+  officer.post("/subscribers", `{"subscribers":[` + records.join(",") + "]}")
+}
+
 // Each record is an id and a region.
 fn add_subscribers(officer: TestClient, records: [(Text, Text)], plan: Str = "basic") -> Reply {
-  items = records.map(((id, region)) => {
-    values = json.object().put("region", region).put("plan", plan)
-    json.object().put("id", id).object("values", values).finish()
-  })
-
-  officer.post("/subscribers", `{"subscribers":[` + items.join(",") + "]}")
+  send_batch(officer, records.map(((id, region)) => record(id, region, plan)))
 }
 
 test "a batch of subscribers is saved whole or not at all" with scenarios {
@@ -159,7 +163,7 @@ test "a batch of subscribers is saved whole or not at all" with scenarios {
     expect officer.put("/categories", region_and_plan.replace("north", "east")).status() == 409
     expect ask(officer, north).status() == 200
     expect add_subscribers(officer, [("+442", "north"), ("+443", "west")]).text_at("field")
-      == "values.region"
+      == "subscribers[1].values.region"
     expect add_subscribers(officer, [("+442", "north"), ("+441", "south")]).text_at("error")
       == "subscriber_moved"
 
@@ -502,6 +506,17 @@ test "subscribers move until their combination has spent in this period" with sc
     expect conflict_of(add_subscribers(officer, northerners)) == "subscriber_moved"
     expect 450 < ask(officer, south).int_at("count") < 550
     expect ask(officer, north).int_at("count") < 50
+  })
+}
+
+test "a full batch's refusal says which record moved" with scenarios {
+  with_server(() => {
+    officer = set_up()
+    expect add_subscribers(officer, [("s700", "south")]).status() == 204
+    expect ask(officer, south).status() == 200
+    refusal = add_subscribers(officer, List.filled_by(1_000, i => ("s{i}", "north")))
+    expect conflict_of(refusal) == "subscriber_moved"
+    expect refusal.text_at("field") == "subscribers[700].id"
   })
 }
 
@@ -1144,6 +1159,7 @@ test "categories are corrected, subscribers come and go, the officer is replaced
     fourth = launch_max(omar, ann)
     add_east(omar, ann, first_count)
     outgrow_answers(omar, ann, fourth)
+    send_faulty_batches(omar)
     promote_ann(omar, "omar", ann)
   })
 }
@@ -1356,6 +1372,24 @@ fn outgrow_answers(omar: TestClient, ann: TestClient, fourth: FourthPeriod) {
   expect_answer(fresh, near: 5, charged: 0.24)
   expect leaves_out(fresh) is none
   expect_repeat(ask(ann, everyone, 12), answer_of(fresh), none)
+}
+
+fn send_faulty_batches(omar: TestClient) {
+  s9 = record("s9", "north", "basic")
+  batches: List<(List<Text>, Int, Text)> = [
+    ([s9, record("s1", "south", "plus"), record("s4", "north", "basic")], 409, "[1].id"),
+    ([s9, record("s10", "north", "basic"), record("s9", "south", "basic")], 409, "[2].id"),
+    ([s9, record("s10", "nroth", "basic")], 400, "[1].values.region"),
+    ([s9, `{"id":"s10","values":{"region":"north"}}`], 400, "[1].values.plan"),
+  ]
+  for (records, status, place) in batches {
+    refusal = send_batch(omar, records)
+    expect refusal.status() == status and refusal.text_at("field") == "subscribers{place}"
+    expect refusal.text_at("error")
+      == if status == 409 { "subscriber_moved" } else { "bad_request" }
+  }
+
+  expect omar.delete("/subscribers/s9").status() == 404
 }
 
 // The release before periods wrote this. Its budgets are 2, the north got a count of 2 at margin 1,
