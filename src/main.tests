@@ -550,6 +550,63 @@ test "a subscriber whose combination has spent can come back only there" with sc
   })
 }
 
+// ## Which record is at fault
+
+// `counted` is in the north, which has spent, and `removed` was. `free` is in the south.
+type DrawnId = counted | removed | free | new
+
+table Sent    | values: Text                                  | faulty_category: Text {
+  north       | `{"region":"north","plan":"basic"}`           | ""
+  south       | `{"plan":"basic","region":"south"}`           | ""
+  south_plus  | `{"region":"south","plan":"plus"}`            | ""
+  bad_plan    | `{"region":"south","plan":"gold"}`            | "plan"
+  no_region   | `{"plan":"gold"}`                             | "region"
+  unknown_age | `{"region":"nroth","plan":"basic","age":"9"}` | "age"
+}
+
+type DrawnBatch = List<(DrawnId, Sent)> where it.size <= 12
+
+// The position of the first record that's at fault, with the status and field that it gets.
+fn first_fault(batch: [(DrawnId, Sent)]) -> (Int, Int, Text)? {
+  for at, (id, sent) in batch {
+    if sent.faulty_category != "" { return (at, 400, "values.{sent.faulty_category}") }
+    is_torn = batch[..at].any(earlier => earlier.0 == id and earlier.1 != sent)
+    if is_torn or (id is :counted | :removed and sent != :north) { return (at, 409, "id") }
+  }
+
+  none
+}
+
+test "any refused batch names its first fault, and saves nothing" (batch: DrawnBatch)
+    with scenarios {
+  set_time_limit(5m)
+
+  with_server(() => {
+    officer = set_up()
+    _ = add_subscribers(officer, [("counted", "north"), ("removed", "north"), ("free", "south")])
+    expect ask(officer, north).status() == 200
+    expect officer.delete("/subscribers/removed").status() == 204
+
+    // Each refusal drops the record that it names, as the officer would, until the rest is taken.
+    var rest: List<(DrawnId, Sent)> = copy batch
+    before = rows_besides_sessions()
+    while first_fault(rest) is some((at, status, field)) {
+      refusal = send_drawn(officer, rest)
+      expect refusal.status() == status and refusal.text_at("field") == "subscribers[{at}].{field}"
+      expect rows_besides_sessions() == before
+      _ = rest.remove(at)
+    }
+
+    expect send_drawn(officer, rest).status() == 204
+  })
+}
+
+fn send_drawn(officer: TestClient, batch: [(DrawnId, Sent)]) -> Reply {
+  send_batch(officer, batch.map(((id, sent)) => "\{\"id\":\"{id.name}\",\"values\":{sent.values}}"))
+}
+
+// ## Closed periods' ties
+
 fn stored_tie_count() -> Int { scenarios.stored_rows("subscribers.ties").size }
 
 test "whatever fails, a closed period's ties are removed, and the new period's stay"
