@@ -52,6 +52,7 @@ Rules 1 to 9 hold within each period.
 - A start that creates nobody changes no account, even if there are several officers.
 - A start on data with no accounts exits with a failure if its name or password is invalid.
 - A batch of subscribers is saved whole or not at all. Sending the same record again does nothing.
+- Within one record, an unknown category is reported first, then each category in order, then a move.
 - An id is tied if its combination has spent in this period, even if that was before it was added.
 - A group that names an unknown category or value, repeats a value or lists none gets 400.
 - A period outside 1 to 10,000 gets 400 even without categories. `no_categories` and a group's 400

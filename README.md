@@ -157,6 +157,11 @@ has spent anything in this period, since it would expose them to the spending of
 gets 409 `subscriber_moved`, and none of it is saved. So does one that lists an id in two
 combinations.
 
+A refused batch's `field` gives the first record at fault, counting from 0. It's
+`subscribers[700].id` for a move, or for an id's later, conflicting listing. It's
+`subscribers[700].values.region` for an unknown value, or a category that's missing or unknown. The
+whole batch is checked for malformed records, such as a bad id, before any of those.
+
 A removed subscriber is in no new count, and removing them again gets 404.
 - If their combination has spent anything in this period, **their id and that combination are kept
   until it closes,** and until then the id may come back only there. After that it may go anywhere
@@ -239,8 +244,8 @@ checked against these rules.
   kept for the closed one are then deleted.
 - When a value is added or refused, that it's added whole despite races and crashes, that its
   combinations start with no budget or subscriber, and the order in which they're listed.
-- Refusing a batch that lists an id in two combinations, resetting closed periods' budgets, the
-  error codes of refusals, and opening data from earlier releases.
+- Refusing a batch that lists an id in two combinations, which record a refusal names, resetting
+  closed periods' budgets, the error codes of refusals, and opening data from earlier releases.
 - That creating an officer locks the earlier ones out, and that a crash can't leave both or neither.
 - That a start which creates nobody uses no name up, and when it warns.
 - That a server starts with 128M, and that the officer can log in and be replaced once it's full.

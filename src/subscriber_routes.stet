@@ -3,8 +3,8 @@ import error
 import json { Json }
 import server/http { Request, Response, Staff }
 import server/verbs { Verbs }
-import ./categories { Combination, Labels }
-import ./state { database }
+import ./categories { Combination, Grid, Labels }
+import ./state { State, database }
 import ./subscribers { SubscriberId }
 
 pub fn add_routes(edit router: http.Router<Text>) {
@@ -24,20 +24,25 @@ fn add(officer: Staff<Text>, request: Request, batch: Batch) -> Response {
   database.write(request, officer, (state, _) => {
     grid = state.grid()
     var listed = Map<Text, Combination>()
-    for record in batch.subscribers {
-      combination = categories.combination_of(grid, record.values)
-      if listed.get_or_insert(record.id, combination) != combination {
-        fail error.conflict(
-          "A batch can't list an id in two combinations.",
-          code: "subscriber_moved",
-        )
+    for at, record in batch.subscribers {
+      add_record(edit state, grid, edit listed, record) catch e {
+        field = "subscribers[{at}].{error.field_of(e)}"
+        fail error.with_field(e, field)
       }
-
-      state.add_subscriber(record.id, combination)
     }
 
     http.empty(204)
   })
+}
+
+// A failure names its field within the record. `listed` has the batch's earlier records.
+fn add_record(edit state: State, grid: Grid, edit listed: Map<Text, Combination>, record: Record) {
+  combination = categories.combination_of(grid, record.values)
+  if listed.get_or_insert(record.id, combination) != combination {
+    fail subscribers.moved("A batch can't list an id in two combinations.")
+  }
+
+  state.add_subscriber(record.id, combination)
 }
 
 fn remove(officer: Staff<Text>, request: Request, id: Str) -> Response {

@@ -68,13 +68,14 @@ pub fn Subscribers.add(
   if @home_of(id, period) is some(home)
       and home != combination
       and budgets.balance(home).spent > 0 {
-    fail error.conflict(
-      "A subscriber can't leave a combination that has spent in this period.",
-      code: "subscriber_moved",
-    )
+    fail moved("A subscriber can't leave a combination that has spent in this period.")
   }
 
   @records.put(id, combination)
+}
+
+pub fn moved(take reason: error.Sentence) -> error.Error {
+  error.with_field(error.conflict(reason, code: "subscriber_moved"), "id")
 }
 
 // If their combination has spent nothing, none of this period's answers has counted them, so the id
