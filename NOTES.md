@@ -4,7 +4,8 @@
 None.
 
 ## Rules that must always hold
-Rules 1 to 9 hold within each period.
+Rules 1 to 9 hold within each period. Restoring a backup undoes what they have kept since it was made,
+so README.md has steps to take afterward.
 
 1. No combination ever spends more than its budget, and spending is never forgotten.
 2. A question charges each combination that it covers the price of its accuracy, and charges no

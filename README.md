@@ -18,8 +18,9 @@ login, so it exits with code 2 before it opens its data. Measured by hand, 128M 
 
 The officer sets things up, and then an analyst asks:
 
-    call() { curl -s -w '\n' -X "$2" "127.0.0.1:8080$3" -H "Authorization: Bearer $1" --json "$4"; }
-    login() { curl -s 127.0.0.1:8080/login --json "$1" | sed 's/.*"token":"\([^"]*\)".*/\1/'; }
+    port=8080
+    call() { curl -s -w '\n' -X "$2" "127.0.0.1:$port$3" -H "Authorization: Bearer $1" --json "$4"; }
+    login() { curl -s 127.0.0.1:$port/login --json "$1" | sed 's/.*"token":"\([^"]*\)".*/\1/'; }
 
     olga=$(login '{"name":"olga","password":"a long password"}')
     call $olga PUT /categories '{"categories":[{"name":"region","values":["north","south"]},
@@ -44,7 +45,7 @@ and fresh counts of people who haven't moved can be averaged. So first set a lif
 Then, each month:
 
     # 1. See the current period, and how much of the limit the exposure has used.
-    curl -s 127.0.0.1:8080/periods -H "Authorization: Bearer $olga"
+    curl -s 127.0.0.1:$port/periods -H "Authorization: Bearer $olga"
 
     # 2. Close it for good, and open the next. Its budgets are 0, so nobody can spend yet.
     call $olga POST /periods '{"period":2}'
@@ -101,6 +102,64 @@ name** if a start tried it. That name can never be an officer's, so choose anoth
 
 A forgotten password takes a new name too. If an earlier release left you with several officers, they
 all stay until a start creates another.
+
+### Backing up
+
+Stop the service, and copy its data to a folder that doesn't exist yet:
+
+    cp -a data backup
+
+### Restoring a backup
+
+**A restore undoes everything since the backup,** and the service can't tell that it happened.
+- **Spending and answers are forgotten.** Budgets can be spent again, a question can get a second
+  count with new noise, and `exposure` is too low. The backup's period is open again, even if it had
+  closed. Its budgets and limit are back, even if they had been lowered.
+- **Removed analysts and a replaced officer are back,** and their old passwords and tokens work. So
+  do passwords that were changed, and tokens that were logged out.
+- **Removed subscribers are back,** and those who moved are where they were. Ids that were kept after
+  a later removal are forgotten.
+- **Whatever was added is gone:** subscribers, analysts, officers, values and periods.
+
+So keep a record of removals, periods, budgets and the limit somewhere else. Stop the service, and
+take these steps **before analysts can reach it.** They use `call` and `login` from above. Here, ann
+and s1 had been removed, the limit was 5, and only period 1 had been open, with budgets of 1.
+
+    # 1. Set any old data aside, and restore the copy.
+    mv data "data.lost.$(date +%s)"
+    cp -a backup data
+
+    # 2. Appoint a new officer, under a name that no officer or analyst has had. Use a port that no
+    # analyst or proxy can reach. If the last line doesn't list the periods, see the start's warning.
+    port=8081
+    HOST=127.0.0.1 PORT=$port OFFICER_NAME=rita OFFICER_PASSWORD='a third password' tmp/main &
+    curl -s --retry 60 --retry-delay 1 --retry-connrefused 127.0.0.1:$port/healthz
+    rita=$(login '{"name":"rita","password":"a third password"}')
+    call $rita GET /periods
+
+    # 3. Repeat every removal since the backup. Also remove any analyst whose old password or token
+    # mustn't work, and add them again with a new password.
+    call $rita DELETE /analysts/ann
+    call $rita DELETE /subscribers/s1
+
+    # 4. Open the next period. If others had opened since the backup, go on until you're past them.
+    call $rita POST /periods '{"period":2}'
+
+    # 5. Lower the limit by what may have been spent since the backup: 5 - 1 = 4.
+    call $rita PUT /limit '{"limit":4}'
+
+    # 6. Stop it.
+    kill $!; wait $!
+    port=8080
+
+For step 5, start from the last limit that you set, which may not be the backup's. Take off the
+largest budget of each period that has been open since the backup, including the backup's own. If
+that's less than `exposure`, it gets 409 `over_limit`, so set the limit to `exposure`, and nothing more
+can be spent. If you had no limit, take that amount off any that you set, now or later.
+
+Then start it as usual, with `OFFICER_NAME` unset or naming the new officer. The name of an officer
+who came after the backup counts as new again, and would replace her. Add the lost values, analysts
+and subscribers, repeat the moves, and set the budgets last, as in the monthly routine.
 
 ## Questions and budgets
 
@@ -250,6 +309,7 @@ checked against these rules.
 - That a start which creates nobody uses no name up, and when it warns.
 - That a server starts with 128M, and that the officer can log in and be replaced once it's full.
   A container's limit hasn't been tried.
+- The steps for restoring a backup. A test runs this page's commands.
 - That an analyst can add nothing to the store but sessions and answers that were paid for.
 
 **Not covered:**
@@ -263,4 +323,5 @@ checked against these rules.
   about 14,000 for each combination, so one analyst can bring it about for every group. Keep well
   clear of both limits. "Running it" says how many subscribers fill 128M.
 - The time that a new answer takes isn't hidden, and nor is a failure for taking too long.
-- Restoring an old backup forgets the spending and answers since it was made.
+- The service doesn't detect a restore, which undoes spending, answers and removals. "Restoring a
+  backup" says what comes back, and what to do.
