@@ -14,7 +14,7 @@ data Batch is Json { subscribers: List<Record> }
 data NewBudget is Json { group: Map<Text, List<Text>>, budget: Epsilon }
 data Question is Json { group: Map<Text, List<Text>>, margin: Int, period: Int = 1 }
 data NewPeriod is Json { period: Int }
-data Answer is Json { count: Int, charged: Epsilon }
+data Answer is Json { count: Int, charged: Epsilon, leaves_out: Map<Text, List<Text>>? }
 data BudgetLine { budget: Epsilon, spent: Epsilon }
 data BudgetPage is Json { budgets: List<BudgetLine> }
 
@@ -137,14 +137,19 @@ fn add_values_for_a_million() {
   _ = api.request("/budgets", web.Request { method: "PUT", body: :json(budget) })
   everyone = json.encode(Question { group: Map(), margin: 1 })
   first = api.post_json<Answer>("/questions", everyone)
+  var added = Map<Text, List<Text>>()
   for (category, size) in [("c0", 10), ("c1", 1_000)] {
     for i in 1..size {
       _ = api.post("/values", :json(json.encode(NewValue { category, value: longest_name(i) })))
+      added.get_or_insert(category, []).push(longest_name(i))
     }
   }
 
   repeat = api.post_json<Answer>("/questions", everyone)
   if repeat.count != first.count or repeat.charged != 0 { panic("an answer is lost") }
+  if repeat.leaves_out != added {
+    panic("the repeat doesn't name the values that it leaves out")
+  }
 
   _ = api.request("/budgets", web.Request { method: "PUT", body: :json(budget) })
   answer = api.post_json<Answer>("/questions", json.encode(Question { group: Map(), margin: 2 }))
