@@ -4,39 +4,34 @@
 None.
 
 ## Rules that must always hold
-Rules 1 to 9 hold within each period. Restoring a backup undoes what they have kept since it was made,
-so README.md has steps to take afterward.
+Restoring a backup undoes what these have kept since it was made, so README.md has steps to take
+afterward.
 
-1. No combination ever spends more than its budget, and spending is never forgotten.
+1. No combination ever spends more than its budget for a period, and spending is never forgotten.
 2. A question charges each combination that it covers the price of its accuracy, and charges no
    other. A refused question charges nothing. No count is sent unless its charge is saved, and
    nothing is charged without a stored answer.
-3. Repeating a question returns the identical answer for free, and stores nothing. Identical means
-   the same count, margin and period.
-4. Whether a question is refused, and what the refusal says, never depends on the subscribers. This
-   doesn't cover a 507 or 503 from a server that's out of room, which is an outage.
+3. Repeating a question returns the same count, margin and period for free, and stores nothing, even
+   after its period has closed or a value has been added. The reply names every value that the group
+   now covers but the count doesn't.
+4. Whether a question is refused, what the refusal says and which values a repeat leaves out never
+   depend on the subscribers. This doesn't cover a 507 or 503 from a server that's out of room, which
+   is an outage.
 5. A refusal reports the best accuracy that would be answered in the period that was asked about.
 6. A sharper answer costs more, and every answer has as much noise as its price calls for.
-7. Only the privacy officer changes categories, budgets, subscribers, the period and the limit.
-   Analysts learn about subscribers only through noisy counts.
-8. A replaced officer can do nothing, and a start never leaves a service that had an officer
-   without one.
-9. No subscriber id is counted in one period's paid answers under two different combinations, unless
-   it was removed before the service began to keep removed ids.
-10. However a subscriber id moves, leaves or returns, the prices of all the answers that counted it
-    add up to at most `exposure`, with the same exception.
-11. The closed periods' `most_spent` plus the largest current budget never exceeds the limit, so nor
-    does `exposure`. A limit is never unset.
-12. A period closes for good. Its answers and spending never change, and its repeats stay identical
-    and free.
-13. Only the officer adds a value, and it's added whole or not at all, however many subscribers there
-    are.
-14. Adding a value changes no budget that was set, and moves no subscriber. By rules 3 and 12, every
-    question that had an answer still gets it, in the same words, for free.
-15. A repeat names every value that its group now covers but its count doesn't. That list never
-    depends on the subscribers.
-16. A start that creates nobody never changes whom a later start can appoint.
-17. A start with a memory limit below 128M fails, and changes no data.
+7. Only the privacy officer changes categories and their values, budgets, subscribers, the period and
+   the limit. Analysts learn about subscribers only through noisy counts.
+8. However a subscriber id moves, leaves or returns, one period's paid answers count it under just
+   one combination, and the prices of all the answers that counted it add up to at most `exposure`.
+   This doesn't cover an id that was removed before the service began to keep removed ids.
+9. The closed periods' `most_spent` plus the largest current budget never exceeds the limit, so nor
+   does `exposure`. A limit is never unset.
+10. A period closes for good. Its answers and spending never change.
+11. A value is added whole or not at all, however many subscribers there are. Adding it changes no
+    budget that was set, and moves no subscriber.
+12. A replaced officer can do nothing, and a start never leaves a service that had an officer without
+    one. A start that creates nobody changes neither an account nor whom a later start can appoint.
+13. A start with a memory limit below 128M fails, and changes no data.
 
 ## Other rules that a user would notice
 - The same group at another margin is a new question, and is charged in full, even if it's wider.
@@ -50,7 +45,6 @@ so README.md has steps to take afterward.
 - There's no fixed limit on the number of subscribers or answers.
 - Budgets and answers are shared by everyone. Removing an analyst refunds nothing.
 - The officer's questions are charged like anyone's, and no request can remove the officer.
-- A start that creates nobody changes no account, even if there are several officers.
 - A start on data with no accounts exits with a failure if its name or password is invalid.
 - A batch of subscribers is saved whole or not at all. Sending the same record again does nothing.
 - Within one record, an unknown category is reported first, then each category in order, then a move.
