@@ -8,24 +8,17 @@ import server/scenarios {
 }
 import server/two_worlds
 import ./accuracy { Epsilon }
+import ./scenes/helpers {
+  Answer, add_analyst, add_subscribers, add_value, answer_of, ask, ask_in, basic, budgets_of,
+  conflict_of, everyone, expect_answer, expect_repeat, exposure_of, leaves_out, log_in, max_plan,
+  north, open_period, record, region_and_plan, rows_besides_sessions, send_batch, set_budget,
+  set_every_budget, set_limit, set_up, south, spending, start_with_officer, stored_tie_count,
+  try_login, warns_at_start,
+}
 
 const officer_settings: List<Text> = ["OFFICER_NAME=olga", "OFFICER_PASSWORD=olga password"]
 
-const region_and_plan = `{"categories":[{"name":"region","values":["north","south"]},{"name":"plan","values":["basic","plus"]}]}`
-
 fn with_server(scene: fn()) { scenarios.run(main, settings: officer_settings, scene) }
-
-fn try_login(name: Str) -> Reply {
-  anonymous().post("/login", "name={name}&password={name}+password", :form)
-}
-
-fn log_in(name: Str) -> TestClient { as_user(name).with_login(try_login(name)) }
-
-fn add_analyst(officer: TestClient, name: Str) -> TestClient {
-  login = json.object().put("name", name).put("password", "{name} password").finish()
-  expect officer.post("/analysts", login).status() == 201
-  log_in(name)
-}
 
 // ## Accounts
 
@@ -114,14 +107,6 @@ test "categories can be replaced only until they're in use" with scenarios {
 
 // ## Budgets
 
-fn budgets_of(client: TestClient, query: Str = "") -> List<Epsilon> {
-  page = client.get("/budgets{query}")
-  List.filled_by(
-    page.int_at("budgets.size"),
-    at => json.decode<Epsilon>(page.json_at("budgets.{at}.budget")),
-  )
-}
-
 test "budgets are set for a group, and listed in pages" with scenarios {
   with_server(() => {
     officer = log_in("olga")
@@ -142,20 +127,6 @@ test "budgets are set for a group, and listed in pages" with scenarios {
 
 // ## Subscribers
 
-fn record(id: Str, region: Str, plan: Str) -> Text {
-  values = json.object().put("region", region).put("plan", plan)
-  json.object().put("id", id).object("values", values).finish()
-}
-
-fn send_batch(officer: TestClient, records: [Text]) -> Reply {
-  officer.post("/subscribers", `{"subscribers":[` + records.join(",") + "]}")
-}
-
-// Each record is an id and a region.
-fn add_subscribers(officer: TestClient, records: [(Text, Text)], plan: Str = "basic") -> Reply {
-  send_batch(officer, records.map(((id, region)) => record(id, region, plan)))
-}
-
 test "a batch of subscribers is saved whole or not at all" with scenarios {
   with_server(() => {
     officer = set_up()
@@ -173,33 +144,6 @@ test "a batch of subscribers is saved whole or not at all" with scenarios {
 }
 
 // ## Questions
-
-const everyone = `{}`
-const north = `{"region":["north"]}`
-const south = `{"region":["south"]}`
-const basic = `{"plan":["basic"]}`
-
-// Gives each combination of region and plan a budget of 1, and returns the officer.
-fn set_up() -> TestClient {
-  officer = log_in("olga")
-  expect officer.put("/categories", region_and_plan).status() == 200
-  expect officer.put("/budgets", `{"group":{},"budget":1}`).status() == 200
-  officer
-}
-
-// A margin of 7 costs 0.4.
-fn ask(analyst: TestClient, group: Str, margin: Int = 7) -> Reply {
-  analyst.post("/questions", "\{\"group\":{group},\"margin\":{margin}}")
-}
-
-// What each combination has spent, such as north basic, north plus, south basic and south plus.
-fn spending(client: TestClient, query: Str = "") -> List<Epsilon> {
-  page = client.get("/budgets{query}")
-  List.filled_by(
-    page.int_at("budgets.size"),
-    at => json.decode<Epsilon>(page.json_at("budgets.{at}.spent")),
-  )
-}
 
 test "an answer is near the true count, and charges only the group" with scenarios {
   with_server(() => {
@@ -304,15 +248,6 @@ test "whatever fails, a question that's asked twice at once has one answer and o
 
 // ## Periods
 
-fn ask_in(analyst: TestClient, period: Int, group: Str, margin: Int = 7) -> Reply {
-  analyst.post("/questions", "\{\"group\":{group},\"margin\":{margin},\"period\":{period}}")
-}
-
-fn conflict_of(reply: Reply) -> Text {
-  expect reply.status() == 409
-  reply.text_at("error")
-}
-
 test "a question may name a period that has opened, and its answer gives it" with scenarios {
   with_server(() => {
     officer = set_up()
@@ -327,10 +262,6 @@ test "a question may name a period that has opened, and its answer gives it" wit
     expect answer.int_at("period") == 1
     expect ask_in(officer, 1, north).body == answer.body.replace("0.400000000", "0.000000000")
   })
-}
-
-fn open_period(officer: TestClient, period: Int) -> Reply {
-  officer.post("/periods", "\{\"period\":{period}}")
 }
 
 test "periods open one after another, once there are categories" with scenarios {
@@ -414,14 +345,6 @@ test "whatever fails, questions that race with a new period are each charged in 
 }
 
 // ## The lifetime limit
-
-fn set_limit(officer: TestClient, limit: Str) -> Reply {
-  officer.put("/limit", "\{\"limit\":{limit}}")
-}
-
-fn set_budget(officer: TestClient, group: Str, budget: Str) -> Reply {
-  officer.put("/budgets", "\{\"group\":{group},\"budget\":{budget}}")
-}
 
 test "the limit takes a budget's amounts, needs no categories, and can't be unset" with scenarios {
   with_server(() => {
@@ -607,8 +530,6 @@ fn send_drawn(officer: TestClient, batch: [(DrawnId, Sent)]) -> Reply {
 
 // ## Closed periods' ties
 
-fn stored_tie_count() -> Int { scenarios.stored_rows("subscribers.ties").size }
-
 test "whatever fails, a closed period's ties are removed, and the new period's stay"
     with scenarios {
   set_time_limit(5m)
@@ -633,12 +554,6 @@ test "whatever fails, a closed period's ties are removed, and the new period's s
 }
 
 // ## Adding a value
-
-const max_plan = `{"plan":["max"]}`
-
-fn add_value(officer: TestClient, category: Str, value: Str) -> Reply {
-  officer.post("/values", json.object().put("category", category).put("value", value).finish())
-}
 
 test "a bad name gets 400, even without categories" with scenarios {
   with_server(() => {
@@ -731,11 +646,6 @@ test "a new value moves nobody, and frees no id that was tied" with scenarios {
     expect ask(officer, max_plan).int_at("count") < 50
     expect 450 < ask(officer, `{"region":["south"],"plan":["basic"]}`).int_at("count") < 550
   })
-}
-
-// The reply's `leaves_out` as JSON, or none if it has no such field.
-fn leaves_out(reply: Reply) -> Text? {
-  if reply.contains("leaves_out") { reply.json_at("leaves_out") } else { none }
 }
 
 test "a count of everyone says that it leaves a new plan out" with scenarios {
@@ -888,10 +798,6 @@ test "every reply names just the values that its group covers and its count does
 
 // ## Replacing the officer
 
-fn start_with_officer(name: Str) {
-  start(["OFFICER_NAME={name}", "OFFICER_PASSWORD={name} password"])
-}
-
 test "a start with a new officer locks the old one out, and keeps everything else" with scenarios {
   with_server(() => {
     olga = set_up()
@@ -908,12 +814,6 @@ test "a start with a new officer locks the old one out, and keeps everything els
     expect ask(ann, north).int_at("count") == count
     expect log_in("omar").put("/budgets", `{"group":{},"budget":3}`).status() == 200
   })
-}
-
-fn warns_at_start(name: Str, password: Str) -> Bool {
-  since = scenarios.checkpoint()
-  start(["OFFICER_NAME={name}", "OFFICER_PASSWORD={password}"])
-  since.was_logged("WARNING")
 }
 
 fn promote_ann(officer: TestClient, officer_name: Str, ann: TestClient) {
@@ -1021,11 +921,6 @@ fn Accounts.end_sessions(edit self, name: Str) {
   for edit session in @sessions {
     if session.name == name { session.has_ended = true }
   }
-}
-
-// A server saves when each session was last used as it stops.
-fn rows_besides_sessions() -> List<scenarios.StoredRow> {
-  scenarios.stored_rows().filter(row => not row.table.contains("sessions"))
 }
 
 fn Accounts.start_in_vain(self, name: Str, password: Str) {
@@ -1181,10 +1076,6 @@ fn History.take_step(edit self, step: LostStep) {
   }
 }
 
-fn exposure_of(client: TestClient) -> Epsilon {
-  json.decode<Epsilon>(client.get("/periods").json_at("exposure"))
-}
-
 test "after README.md's steps, a restore revives nobody, and the limit still bounds what's spent" (
   steps: LostSteps,
 ) with scenarios {
@@ -1229,10 +1120,6 @@ test "after README.md's steps, a restore revives nobody, and the limit still bou
 }
 
 // ## A service's life
-
-fn set_every_budget(officer: TestClient, budget: Int) -> Int {
-  officer.put("/budgets", "\{\"group\":\{},\"budget\":{budget}}").status()
-}
 
 test "categories are corrected, subscribers come and go, the officer is replaced, and periods pass"
     with scenarios {
@@ -1317,10 +1204,6 @@ test "categories are corrected, subscribers come and go, the officer is replaced
     promote_ann(omar, "omar", ann)
   })
 }
-
-data Answer is json.Json { count: Int, charged: Epsilon, period: Int }
-
-fn answer_of(reply: Reply) -> Answer { json.decode<Answer>(reply.body) }
 
 // Returns the south's count at margin 7.
 fn finish_first_period(omar: TestClient, ann: TestClient) -> Int {
@@ -1474,12 +1357,6 @@ fn launch_max(omar: TestClient, ann: TestClient) -> FourthPeriod {
   FourthPeriod { south_basic: answer_of(narrow), everyone: answer_of(whole) }
 }
 
-// Honest noise is this far off about once in 500 million answers.
-fn expect_answer(reply: Reply, near: Int, charged: Epsilon) {
-  answer = answer_of(reply)
-  expect answer.charged == charged and charged * (answer.count - near).abs() < 20
-}
-
 fn add_east(omar: TestClient, ann: TestClient, first_count: Int) {
   expect open_period(omar, 5).status() == 201 and add_value(omar, "region", "east").status() == 201
   start([])
@@ -1489,11 +1366,6 @@ fn add_east(omar: TestClient, ann: TestClient, first_count: Int) {
   expect lines_of(page) == ["east/basic", "east/plus", "east/max"]
     and page.json_at("next") == "null"
   expect answer_of(ask_in(ann, 1, south)) == Answer { count: first_count, charged: 0, period: 1 }
-}
-
-fn expect_repeat(reply: Reply, of: Answer, leaving_out: Text?) {
-  expect answer_of(reply) == Answer { ..of, charged: 0 }
-  expect leaves_out(reply) == leaving_out
 }
 
 fn outgrow_answers(omar: TestClient, ann: TestClient, fourth: FourthPeriod) {
