@@ -9,11 +9,11 @@ import server/scenarios {
 import server/two_worlds
 import ./accuracy { Epsilon }
 import ./scenes/helpers {
-  Answer, add_analyst, add_subscribers, add_value, answer_of, ask, ask_in, basic, budgets_of,
-  conflict_of, everyone, expect_answer, expect_repeat, exposure_of, leaves_out, log_in, max_plan,
-  north, open_period, record, region_and_plan, rows_besides_sessions, send_batch, set_budget,
-  set_every_budget, set_limit, set_up, south, spending, start_with_officer, stored_tie_count,
-  try_login, warns_at_start,
+  Answer, ValueLists, add_analyst, add_subscribers, add_value, amounts, answer_of, ask, basic,
+  conflict_of, everyone, expect_answer, expect_refusal, expect_repeat, exposure_of, log_in,
+  max_plan, north, open_period, record, region_and_plan, rows_besides_sessions, send_batch,
+  set_budget, set_limit, set_up, south, start_with_officer, stored_tie_count, try_login,
+  warns_at_start, wide_margin, wide_price,
 }
 
 const officer_settings: List<Text> = ["OFFICER_NAME=olga", "OFFICER_PASSWORD=olga password"]
@@ -41,8 +41,8 @@ test "an analyst can replace the password that the officer chose" with scenarios
     ann = add_analyst(log_in("olga"), "ann")
     change = `{"old_password":"ann password","new_password":"only ann knows"}`
     expect ann.post("/password", change).status() == 200
-    expect anonymous().post("/login", "name=ann&password=ann+password", :form).status() == 401
-    expect anonymous().post("/login", "name=ann&password=only+ann+knows", :form).status() == 200
+    expect try_login("ann").status() == 401
+    expect try_login("ann", "only ann knows").status() == 200
   })
 }
 
@@ -90,14 +90,14 @@ test "categories can be replaced only until they're in use" with scenarios {
     officer = log_in("olga")
     just_age = `{"categories":[{"name":"age","values":["young","old"]}]}`
     expect officer.put("/categories", just_age).status() == 200
-    expect officer.put("/budgets", "\{\"group\":\{},\"budget\":{budget}}").status() == 200
+    expect set_budget(officer, everyone, "{budget}").status() == 200
     expect ask(officer, everyone, 1).status() == 409
     expect officer.put("/categories", region_and_plan).status() == 200
-    expect budgets_of(officer) == [0, 0, 0, 0]
+    expect amounts(officer, :budget) == [0, 0, 0, 0]
 
-    expect officer.put("/budgets", `{"group":{},"budget":1}`).status() == 200
+    expect set_budget(officer, everyone, "1").status() == 200
     expect officer.put("/categories", region_and_plan).status() == 200
-    expect budgets_of(officer) == [1, 1, 1, 1]
+    expect amounts(officer, :budget) == [1, 1, 1, 1]
 
     expect ask(officer, north).status() == 200
     expect officer.put("/categories", just_age).text_at("error") == "categories_in_use"
@@ -111,9 +111,9 @@ test "budgets are set for a group, and listed in pages" with scenarios {
   with_server(() => {
     officer = log_in("olga")
     _ = officer.put("/categories", region_and_plan)
-    expect officer.put("/budgets", `{"group":{},"budget":-1}`).status() == 400
-    expect officer.put("/budgets", `{"group":{},"budget":0.0000000009}`).status() == 400
-    set = officer.put("/budgets", `{"group":{"plan":["plus"]},"budget":1.5}`)
+    expect set_budget(officer, everyone, "-1").status() == 400
+    expect set_budget(officer, everyone, "0.0000000009").status() == 400
+    set = set_budget(officer, `{"plan":["plus"]}`, "1.5")
     expect set.int_at("combinations") == 2
 
     first = officer.get("/budgets?limit=3")
@@ -153,12 +153,10 @@ test "an answer is near the true count, and charges only the group" with scenari
       List.filled_by(500, i => ("s{i}", if i < 300 { "north" } else { "south" })),
     )
     ann = add_analyst(officer, "ann")
-    answer = ask(ann, north)
-    expect 250 < answer.int_at("count") < 350
-    expect answer.json_at("charged") == "0.400000000"
-    expect spending(ann) == [0.4, 0.4, 0, 0]
-    expect 450 < ask(ann, basic).int_at("count") < 550
-    expect spending(ann) == [0.8, 0.4, 0.4, 0]
+    expect_answer(ask(ann, north), near: 300, charged: 0.4)
+    expect amounts(ann, :spent) == [0.4, 0.4, 0, 0]
+    expect_answer(ask(ann, basic), near: 500, charged: 0.4)
+    expect amounts(ann, :spent) == [0.8, 0.4, 0.4, 0]
     expect ann.get("/budgets").json_at("budgets.0")
       == `{"values":{"region":"north","plan":"basic"},"budget":1.000000000,"spent":0.800000000,"remaining":0.200000000}`
   })
@@ -172,11 +170,11 @@ test "a refusal is free, and names the best margin that's then answered" with sc
     expect ask(officer, north, 2).status() == 409
     for margin in [-1, 0, 50_001] { expect ask(officer, north, margin).status() == 400 }
     expect ask(officer, `{"regoin":["north"]}`).text_at("field") == "group.regoin"
-    expect spending(officer) == [0, 0, 0, 0]
+    expect amounts(officer, :spent) == [0, 0, 0, 0]
     expect ask(officer, north, 3).status() == 200
 
-    _ = officer.put("/budgets", `{"group":{"region":["south"]},"budget":0}`)
-    expect ask(officer, everyone).json_at("best_margin") == "null"
+    _ = set_budget(officer, south, "0")
+    expect_refusal(ask(officer, everyone), "over_budget", best_margin: none)
   })
 }
 
@@ -184,35 +182,30 @@ test "a repeat is identical and free, whoever asks, in any words, whatever has h
     with scenarios {
   with_server(() => {
     officer = set_up()
-    count = ask(add_analyst(officer, "ann"), north, 5_000).int_at("count")
-    spent = spending(officer)
+    first = answer_of(ask(add_analyst(officer, "ann"), north, 5_000))
+    spent = amounts(officer, :spent)
 
     _ = add_subscribers(officer, [("s1", "north")])
-    expect officer.put("/budgets", "\{\"group\":\{},\"budget\":{spent[0]}}").status() == 200
+    expect set_budget(officer, everyone, "{spent[0]}").status() == 200
     power_loss()
     start([])
     set_disk_fault(:full)
     expect ask(officer, south, 5_000).status() == 507
 
-    repeat = ask(officer, `{"plan":["plus","basic"],"region":["north"]}`, 5_000)
-    expect repeat.int_at("count") == count
-    expect repeat.json_at("charged") == "0.000000000"
-    expect spending(officer) == spent
+    expect_repeat(ask(officer, `{"plan":["plus","basic"],"region":["north"]}`, 5_000), first)
+    expect amounts(officer, :spent) == spent
   })
 }
 
 test "a repeat with an idempotency key is free too, and needs no room" with scenarios {
   with_server(() => {
     ann = add_analyst(set_up(), "ann")
-    count = ask(ann.with_header("idempotency-key", "first"), north).int_at("count")
+    first = answer_of(ask(ann.with_header("idempotency-key", "first"), north))
 
     set_disk_fault(:full)
     expect ask(ann, south).status() == 507
     for key in ["second", "first"] {
-      repeat = ask(ann.with_header("idempotency-key", key), north)
-      expect repeat.status() == 200
-      expect repeat.int_at("count") == count
-      expect repeat.json_at("charged") == "0.000000000"
+      expect_repeat(ask(ann.with_header("idempotency-key", key), north), first)
     }
   })
 }
@@ -225,7 +218,7 @@ test "analysts who ask at once can't overspend" with scenarios {
     statuses =
       simulate(only: [], () => tasks.map_index(3, i => ask(analysts[i], groups[i]).status()))
     expect statuses.sorted() == [200, 200, 409]
-    expect spending(officer)[0] == 0.8
+    expect amounts(officer, :spent)[0] == 0.8
   })
 }
 
@@ -234,15 +227,15 @@ test "whatever fails, a question that's asked twice at once has one answer and o
   with_server(() => {
     officer = set_up()
     groups = [north, north, south]
-    margin = 1_562  // It's so wide that two draws would hardly ever agree.
-    replies = simulate(() => tasks.map_index(3, i => ask(officer, groups[i], margin)))
+    replies = simulate(() => tasks.map_index(3, i => ask(officer, groups[i], wide_margin)))
 
     for i, reply in replies {
-      count = ask(officer, groups[i], margin).int_at("count")
-      if reply.end is :status(200) { expect reply.int_at("count") == count }
+      again = ask(officer, groups[i], wide_margin)
+      expect again.status() == 200
+      if reply.end is :status(200) { expect_repeat(again, answer_of(reply)) }
     }
 
-    expect spending(officer) == [0.00192; 4]
+    expect amounts(officer, :spent) == [wide_price; 4]
   })
 }
 
@@ -251,16 +244,16 @@ test "whatever fails, a question that's asked twice at once has one answer and o
 test "a question may name a period that has opened, and its answer gives it" with scenarios {
   with_server(() => {
     officer = set_up()
-    for period in [-1, 0, 10_001] { expect ask_in(officer, period, north).status() == 400 }
+    for period in [-1, 0, 10_001] { expect ask(officer, north, period: period).status() == 400 }
     for period in [2, 10_000] {
-      expect conflict_of(ask_in(officer, period, north)) == "wrong_period"
+      expect conflict_of(ask(officer, north, period: period)) == "wrong_period"
     }
 
-    expect spending(officer) == [0; 4]
+    expect amounts(officer, :spent) == [0; 4]
 
-    answer = ask(officer, north)
-    expect answer.int_at("period") == 1
-    expect ask_in(officer, 1, north).body == answer.body.replace("0.400000000", "0.000000000")
+    answer = answer_of(ask(officer, north))
+    expect answer.charged == 0.4 and answer.period == 1
+    expect_repeat(ask(officer, north, period: 1), answer)
   })
 }
 
@@ -281,7 +274,7 @@ test "periods open one after another, once there are categories" with scenarios 
       expect officer.get("/budgets?period={period}").status() == 400
     }
 
-    expect budgets_of(officer) == [1; 4]
+    expect amounts(officer, :budget) == [1; 4]
 
     for status in [201, 200] {
       opened = open_period(officer, 2)
@@ -289,29 +282,30 @@ test "periods open one after another, once there are categories" with scenarios 
     }
 
     expect conflict_of(open_period(officer, 1)) == "wrong_period"
-    expect budgets_of(officer) == [0; 4] and budgets_of(officer, "?period=1") == [1; 4]
+    expect amounts(officer, :budget) == [0; 4] and amounts(officer, :budget, period: 1) == [1; 4]
   })
 }
 
 test "a closed period answers only repeats, and a new one counts afresh" with scenarios {
   with_server(() => {
     officer = set_up()
-    first = ask(officer, north)
+    first = answer_of(ask(officer, north))
+    expect first.charged == 0.4
     _ = open_period(officer, 2)
     _ = add_subscribers(officer, List.filled_by(500, i => ("s{i}", "north")))
-    expect ask(officer, north).json_at("best_margin") == "null"
+    expect_refusal(ask(officer, north), "over_budget", best_margin: none)
 
-    expect set_every_budget(officer, 5) == 200
-    expect 450 < ask(officer, north).int_at("count") < 550
+    expect set_budget(officer, everyone, "5").status() == 200
+    expect_answer(ask(officer, north), near: 500, charged: 0.4)
     expect ask(officer, north, 1).status() == 200
-    expect ask_in(officer, 1, north, 1).body
+    expect ask(officer, north, 1, period: 1).body
       == `{"error":"period_closed","message":"That period answers only repeats.","best_margin":7}`
 
     set_disk_fault(:full)
     expect ask(officer, south).status() == 507
-    expect ask_in(officer, 1, north).body == first.body.replace("0.400000000", "0.000000000")
-    expect spending(officer, "?period=1") == [0.4, 0.4, 0, 0]
-    expect spending(officer) == [2.4, 2.4, 0, 0]
+    expect_repeat(ask(officer, north, period: 1), first)
+    expect amounts(officer, :spent, period: 1) == [0.4, 0.4, 0, 0]
+    expect amounts(officer, :spent) == [2.4, 2.4, 0, 0]
   })
 }
 
@@ -322,24 +316,25 @@ test "whatever fails, questions that race with a new period are each charged in 
   with_server(() => {
     officer = set_up()
     groups = [north, south]
-    margin = 1_562  // It's so wide that two draws would hardly ever agree.
     replies = simulate(() => tasks.map_index(4, i => {
-      if i < 2 { ask(officer, groups[i], margin) } else { open_period(officer, 2) }
+      if i < 2 { ask(officer, groups[i], wide_margin) } else { open_period(officer, 2) }
     }))
 
     created = replies.count(reply => reply.end is :status(201))
     retry = open_period(officer, 2).status()
     expect (created, retry) is (0, 200) | (0, 201) | (1, 200)
-    expect budgets_of(officer) == [0; 4] and budgets_of(officer, "?period=1") == [1; 4]
+    expect amounts(officer, :budget) == [0; 4] and amounts(officer, :budget, period: 1) == [1; 4]
 
     for i, group in groups {
-      repeat = ask_in(officer, 1, group, margin)
+      repeat = ask(officer, group, wide_margin, period: 1)
       if replies[i].end is :status(200) {
-        expect repeat.body == replies[i].body.replace("0.001920000", "0.000000000")
+        first = answer_of(replies[i])
+        expect first.charged == wide_price
+        expect_repeat(repeat, first)
       }
 
-      charged: Epsilon = if repeat.status() == 200 { 0.00192 } else { 0 }
-      expect spending(officer, "?period=1")[2 * i] == charged
+      charged: Epsilon = if repeat.status() == 200 { wide_price } else { 0 }
+      expect amounts(officer, :spent, period: 1)[2 * i] == charged
     }
   })
 }
@@ -370,7 +365,7 @@ test "a combination that never spent is limited by what the others did" with sce
     expect conflict_of(set_limit(officer, "0.399999999")) == "over_limit"
     expect set_limit(officer, "1").status() == 200
     expect conflict_of(set_budget(officer, south, "0.600000001")) == "over_limit"
-    expect budgets_of(officer) == [0; 4]
+    expect amounts(officer, :budget) == [0; 4]
     expect set_budget(officer, south, "0.6").status() == 200
     expect ask(officer, south, 12).status() == 200
     expect officer.get("/periods").body
@@ -382,7 +377,11 @@ test "of a budget and a limit that clash and are set at once, just one is taken"
   with_server(() => {
     officer = set_up()
     statuses = simulate(only: [], () => tasks.map_index(2, i => {
-      if i == 0 { set_every_budget(officer, 3) } else { set_limit(officer, "2").status() }
+      if i == 0 {
+        set_budget(officer, everyone, "3").status()
+      } else {
+        set_limit(officer, "2").status()
+      }
     }))
 
     expect statuses.sorted() == [200, 409]
@@ -393,16 +392,18 @@ test "new categories reset every period's budgets, until any period has an answe
   with_server(() => {
     officer = set_up()
     _ = open_period(officer, 2)
-    expect set_every_budget(officer, 2) == 200 and set_limit(officer, "3").status() == 200
+    expect set_budget(officer, everyone, "2").status() == 200
+      and set_limit(officer, "3").status() == 200
     periods = officer.get("/periods").body
     expect officer.put("/categories", region_and_plan).status() == 200
-    expect budgets_of(officer, "?period=1") == [1; 4]
+    expect amounts(officer, :budget, period: 1) == [1; 4]
 
     expect officer.put("/categories", region_and_plan.replace("south", "east")).status() == 200
-    for period in [1, 2] { expect budgets_of(officer, "?period={period}") == [0; 4] }
+    for period in [1, 2] { expect amounts(officer, :budget, period) == [0; 4] }
     expect officer.get("/periods").body == periods
 
-    expect set_every_budget(officer, 1) == 200 and ask(officer, north).status() == 200
+    expect set_budget(officer, everyone, "1").status() == 200
+      and ask(officer, north).status() == 200
     expect open_period(officer, 3).status() == 201
     expect conflict_of(officer.put("/categories", region_and_plan)) == "categories_in_use"
   })
@@ -421,13 +422,13 @@ test "subscribers move until their combination has spent in this period" with sc
     expect conflict_of(add_subscribers(officer, southerners)) == "subscriber_moved"
 
     _ = open_period(officer, 2)
-    expect set_every_budget(officer, 1) == 200
+    expect set_budget(officer, everyone, "1").status() == 200
 
     // What they're joining may have spent.
     expect ask(officer, south, 8).int_at("count") < 50
     expect add_subscribers(officer, southerners).status() == 204
     expect conflict_of(add_subscribers(officer, northerners)) == "subscriber_moved"
-    expect 450 < ask(officer, south).int_at("count") < 550
+    expect_answer(ask(officer, south), near: 500, charged: 0.4)
     expect ask(officer, north).int_at("count") < 50
   })
 }
@@ -465,7 +466,7 @@ test "a subscriber whose combination has spent can come back only there" with sc
     power_loss()
     start([])
     moved = add_subscribers(officer, [("s3", "south"), ("s1", "south")])
-    expect moved.status() == 409 and moved.text_at("error") == "subscriber_moved"
+    expect conflict_of(moved) == "subscriber_moved"
     expect officer.delete("/subscribers/s3").status() == 404
 
     // The south had spent nothing, so s2 was forgotten.
@@ -543,7 +544,7 @@ test "whatever fails, a closed period's ties are removed, and the new period's s
 
     _ = simulate(() => open_period(officer, 2))
     _ = open_period(officer, 2)
-    expect set_every_budget(officer, 1) == 200
+    expect set_budget(officer, everyone, "1").status() == 200
     expect ask(officer, north).int_at("period") == 2
     expect officer.delete("/subscribers/s2").status() == 204
 
@@ -597,33 +598,35 @@ test "values are added up to the limits, and go when the categories are replaced
 test "a new value leaves every period's budgets, spending and repeats as they were" with scenarios {
   with_server(() => {
     officer = set_up()
-    margin = 1_562  // It's so wide that two draws would hardly ever agree.
-    closed = answer_of(ask(officer, south, margin))
+    closed = answer_of(ask(officer, south, wide_margin))
     _ = open_period(officer, 2)
-    expect set_every_budget(officer, 2) == 200
-    current = answer_of(ask(officer, south, margin))
+    expect set_budget(officer, everyone, "2").status() == 200
+    current = answer_of(ask(officer, south, wide_margin))
 
     expect add_value(officer, "plan", "max").status() == 201
     power_loss()
     start([])
     expect set_budget(officer, max_plan, "0.3").status() == 200
     for answer in [closed, current] {
-      expect answer_of(ask_in(officer, answer.period, south, margin))
-        == Answer { ..answer, charged: 0 }
-      expect spending(officer, "?period={answer.period}") == [0, 0, 0, 0.00192, 0.00192, 0]
+      expect_repeat(
+        ask(officer, south, wide_margin, period: answer.period),
+        answer,
+        leaving_out: max_plan,
+      )
+      expect amounts(officer, :spent, period: answer.period) == [0, 0, 0, wide_price, wide_price, 0]
     }
 
-    expect budgets_of(officer, "?period=1") == [1, 1, 0, 1, 1, 0]
-    expect budgets_of(officer) == [2, 2, 0.3, 2, 2, 0.3]
+    expect amounts(officer, :budget, period: 1) == [1, 1, 0, 1, 1, 0]
+    expect amounts(officer, :budget) == [2, 2, 0.3, 2, 2, 0.3]
 
     // Naming the value makes it another question.
     listed = `{"region":["south"],"plan":["basic","plus","max"]}`
-    for (group, best) in [(south, "1562"), (listed, "null"), (max_plan, "null")] {
-      refusal = ask_in(officer, 1, group)
-      expect conflict_of(refusal) == "period_closed" and refusal.json_at("best_margin") == best
+    expect_refusal(ask(officer, south, period: 1), "period_closed", best_margin: wide_margin)
+    for group in [listed, max_plan] {
+      expect_refusal(ask(officer, group, period: 1), "period_closed", best_margin: none)
     }
 
-    expect answer_of(ask(officer, listed, margin)).charged == 0.00192
+    expect answer_of(ask(officer, listed, wide_margin)).charged == wide_price
   })
 }
 
@@ -642,9 +645,9 @@ test "a new value moves nobody, and frees no id that was tied" with scenarios {
       expect add_subscribers(officer, [(id, "south")]).status() == 204
     }
 
-    expect set_every_budget(officer, 1) == 200
+    expect set_budget(officer, everyone, "1").status() == 200
     expect ask(officer, max_plan).int_at("count") < 50
-    expect 450 < ask(officer, `{"region":["south"],"plan":["basic"]}`).int_at("count") < 550
+    expect_answer(ask(officer, `{"region":["south"],"plan":["basic"]}`), near: 500, charged: 0.4)
   })
 }
 
@@ -657,9 +660,7 @@ test "a count of everyone says that it leaves a new plan out" with scenarios {
     _ = add_subscribers(officer, List.filled_by(1_000, i => ("m{i}", "north")), plan: "max")
     expect set_budget(officer, max_plan, "1").status() == 200
 
-    repeat = ask(officer, everyone)
-    expect answer_of(repeat) == Answer { ..answer_of(first), charged: 0 }
-    expect leaves_out(repeat) == max_plan
+    expect_repeat(ask(officer, everyone), answer_of(first), leaving_out: max_plan)
   })
 }
 
@@ -669,9 +670,8 @@ test "whatever fails, values that race with a question are added whole, and it's
 
   with_server(() => {
     officer = set_up()
-    margin = 1_562
     replies = simulate(() => tasks.map_index(4, i => match i {
-      0 => ask(officer, south, margin)
+      0 => ask(officer, south, wide_margin)
       1 => add_value(officer, "region", "east")
       else => add_value(officer, "plan", "max")
     }))
@@ -679,15 +679,15 @@ test "whatever fails, values that race with a question are added whole, and it's
     created = replies[2..].count(reply => reply.end is :status(201))
     expect (created, add_value(officer, "plan", "max").status()) is (0, 200) | (0, 201) | (1, 200)
     _ = add_value(officer, "region", "east")
-    expect budgets_of(officer) == [1, 1, 0, 1, 1, 0, 0, 0, 0]
+    expect amounts(officer, :budget) == [1, 1, 0, 1, 1, 0, 0, 0, 0]
 
-    repeat = ask(officer, south, margin)
+    repeat = ask(officer, south, wide_margin)
     if replies[0].end is :status(200) {
-      expect answer_of(repeat) == Answer { ..answer_of(replies[0]), charged: 0 }
+      expect_repeat(repeat, answer_of(replies[0]), leaving_out: max_plan)
     }
 
-    charged: Epsilon = if repeat.status() == 200 { 0.00192 } else { 0 }
-    expect spending(officer) == [0, 0, 0, charged, charged, 0, 0, 0, 0]
+    charged: Epsilon = if repeat.status() == 200 { wide_price } else { 0 }
+    expect amounts(officer, :spent) == [0, 0, 0, charged, charged, 0, 0, 0, 0]
   })
 }
 
@@ -699,10 +699,7 @@ type Naming = unnamed | every_value | oldest | newest
 type GrowthStep = add_region | add_plan | open_period | ask(region: Naming, plan: Naming)
 type GrowthSteps = List<GrowthStep> where it.size <= 10
 
-// Some values of each category, in order.
-type ValueLists = Map<Text, List<Text>>
-
-type Purchase { answer: Answer, counted: ValueLists }
+type Purchase { count: Int, period: Int, counted: ValueLists }
 
 // It doesn't know which questions are repeats, only what each count covered when it was paid for.
 type Growth { officer: TestClient, values: ValueLists, purchases: List<Purchase> = [] }
@@ -734,9 +731,9 @@ fn Growth.group(self, region: Naming, plan: Naming) -> ValueLists {
 }
 
 fn Growth.ask(edit self, period: Int, group: ValueLists) {
-  reply = ask_in(@officer, period, json.encode(group), 50_000)
+  reply = ask(@officer, json.encode(group), 50_000, period)
   if reply.status() == 409 {
-    expect leaves_out(reply) is none
+    expect not reply.contains("leaves_out")
     return
   }
 
@@ -744,14 +741,16 @@ fn Growth.ask(edit self, period: Int, group: ValueLists) {
   var covered = ValueLists()
   for category, values in @values { covered[category] = group.get(category) else values }
   if answer.charged > 0 {
-    @purchases.push(Purchase { answer: Answer { ..answer, charged: 0 }, counted: copy covered })
+    @purchases.push(Purchase { count: answer.count, period: answer.period, counted: copy covered })
   }
 
   // Two purchases can have the same count by chance.
-  sources = @purchases.filter(purchase => purchase.answer == Answer { ..answer, charged: 0 })
-  expect sources.map(source => uncounted(covered, source.counted)).has(leaves_out(reply))
+  sources = @purchases.filter(paid => paid.count == answer.count and paid.period == answer.period)
+  leaves_out = answer.leaves_out.map(lists => json.encode(lists))
+  expect sources.map(source => uncounted(covered, source.counted)).has(leaves_out)
 }
 
+// Returns JSON, since comparing Maps would ignore their order.
 fn uncounted(covered: ValueLists, counted: ValueLists) -> Text? {
   var missing = ValueLists()
   for category, values in covered {
@@ -782,7 +781,7 @@ test "every reply names just the values that its group covers and its count does
           expect open_period(growth.officer, period).status() == 201
         }
         :ask(region, plan) => {
-          expect set_every_budget(growth.officer, 1) == 200
+          expect set_budget(growth.officer, everyone, "1").status() == 200
           growth.ask(period, growth.group(region, plan))
           asked.push(growth.group(region, plan))
         }
@@ -802,17 +801,17 @@ test "a start with a new officer locks the old one out, and keeps everything els
   with_server(() => {
     olga = set_up()
     ann = add_analyst(olga, "ann")
-    count = ask(ann, north).int_at("count")
+    first = answer_of(ask(ann, north))
     budgets = ann.get("/budgets").body
 
     start_with_officer("omar")
-    expect olga.put("/budgets", `{"group":{},"budget":100}`).status() == 401
+    expect set_budget(olga, everyone, "100").status() == 401
     expect ask(olga, south).status() == 401
     expect try_login("olga").status() == 401
 
     expect ann.get("/budgets").body == budgets
-    expect ask(ann, north).int_at("count") == count
-    expect log_in("omar").put("/budgets", `{"group":{},"budget":3}`).status() == 200
+    expect_repeat(ask(ann, north), first)
+    expect set_budget(log_in("omar"), everyone, "3").status() == 200
   })
 }
 
@@ -824,7 +823,7 @@ fn promote_ann(officer: TestClient, officer_name: Str, ann: TestClient) {
 
   expect officer.delete("/analysts/ann").status() == 204
   warned = warns_at_start("ann", "a new password")
-  login = anonymous().post("/login", "name=ann&password=a+new+password", :form)
+  login = try_login("ann", "a new password")
   expect login.status() == 200 and not warned
   promoted = as_user("ann").with_login(login)
   expect set_limit(promoted, "10").status() == 200
@@ -859,11 +858,11 @@ test "several officers from an earlier release all stay, until a start creates a
     olga = set_up()
     start(["EXTRA_NAME=omar", "EXTRA_PASSWORD=omar password", "OFFICER_NAME=omar"])
     earlier = [olga, log_in("omar")]
-    for client in earlier { expect set_every_budget(client, 2) == 200 }
+    for client in earlier { expect set_budget(client, everyone, "2").status() == 200 }
 
     start_with_officer("pat")
-    for client in earlier { expect set_every_budget(client, 2) == 401 }
-    expect set_every_budget(log_in("pat"), 2) == 200
+    for client in earlier { expect set_budget(client, everyone, "2").status() == 401 }
+    expect set_budget(log_in("pat"), everyone, "2").status() == 200
   })
 }
 
@@ -969,7 +968,7 @@ test "after any starts, the last officer to be created is the only one" (steps: 
       accounts.take_step(step)
       for session in accounts.sessions {
         if_live = if session.name == accounts.officer { 200 } else { 403 }
-        expect session.client.put("/budgets", `{"group":{},"budget":1}`).status()
+        expect set_budget(session.client, everyone, "1").status()
           == if session.has_ended { 401 } else { if_live }
       }
     }
@@ -1017,12 +1016,13 @@ test "whatever fails during a start, there's one officer afterward" with scenari
     start(["OFFICER_NAME="])
     is_replaced = try_login("omar").status() == 200
     officer = if is_replaced { log_in("omar") } else { copy olga }
-    expect officer.put("/budgets", `{"group":{},"budget":2}`).status() == 200
+    expect set_budget(officer, everyone, "2").status() == 200
     expect olga.get("/budgets").status() == if is_replaced { 401 } else { 200 }
 
     // If it created nobody, it didn't use the name up.
     start_with_officer("omar")
-    expect set_every_budget(log_in("omar"), 2) == 200 and olga.get("/budgets").status() == 401
+    expect set_budget(log_in("omar"), everyone, "2").status() == 200
+      and olga.get("/budgets").status() == 401
   })
 }
 
@@ -1064,7 +1064,7 @@ fn History.take_step(edit self, step: LostStep) {
       reply = ask(@officer(), everyone, margin)
       if reply.status() == 200 { @charged += answer_of(reply).charged }
     }
-    :set_budget(budget) => if set_every_budget(@officer(), budget) == 200 {
+    :set_budget(budget) => if set_budget(@officer(), everyone, "{budget}").status() == 200 {
       @budgets[@period] = max(@budgets.get(@period) else 0, budget)
     }
     :open_period => {
@@ -1111,7 +1111,7 @@ test "after README.md's steps, a restore revives nobody, and the limit still bou
 
     // No period that analysts have seen sells anything again, and the new one can't overspend.
     for period in 1..=history.period {
-      expect conflict_of(ask_in(officer, period, everyone, 50_000)) == "period_closed"
+      expect conflict_of(ask(officer, everyone, 50_000, period)) == "period_closed"
     }
 
     room = Epsilon(history.limit) - history.charged
@@ -1130,12 +1130,12 @@ test "categories are corrected, subscribers come and go, the officer is replaced
     // A budget doesn't fix the categories.
     misspelled = `{"categories":[{"name":"region","values":["north","suoth"]}]}`
     expect olga.put("/categories", misspelled).status() == 200
-    expect set_every_budget(olga, 1) == 200
+    expect set_budget(olga, everyone, "1").status() == 200
     expect olga.put("/categories", region_and_plan).status() == 200
-    expect budgets_of(olga) == [0; 4]
-    expect set_every_budget(olga, 2) == 200
+    expect amounts(olga, :budget) == [0; 4]
+    expect set_budget(olga, everyone, "2").status() == 200
     expect olga.put("/categories", region_and_plan).status() == 200
-    expect budgets_of(olga) == [2; 4]
+    expect amounts(olga, :budget) == [2; 4]
 
     // Nothing has been spent, so a loading mistake can be corrected.
     expect add_subscribers(olga, [("s1", "north"), ("s2", "north")], plan: "plus").status() == 204
@@ -1143,15 +1143,12 @@ test "categories are corrected, subscribers come and go, the officer is replaced
     expect add_subscribers(olga, [("s2", "south")], plan: "plus").status() == 204
 
     // Once the north has spent, s1 can come back only there.
-    answer = ask(ann, north, 1)
-    expect answer.json_at("charged") == "2.000000000"
+    answer = answer_of(ask(ann, north, 1))
+    expect answer.charged == 2
     for status in [204, 404] { expect olga.delete("/subscribers/s1").status() == status }
     start([])
-    moved = olga.post(
-      "/subscribers",
-      `{"subscribers":[{"id":"s3","values":{"region":"south","plan":"basic"}},{"id":"s1","values":{"region":"south","plan":"plus"}}]}`,
-    )
-    expect moved.status() == 409 and moved.text_at("error") == "subscriber_moved"
+    moved = send_batch(olga, [record("s3", "south", "basic"), record("s1", "south", "plus")])
+    expect conflict_of(moved) == "subscriber_moved"
     expect olga.delete("/subscribers/s3").status() == 404
     expect add_subscribers(olga, [("s1", "north")], plan: "plus").status() == 204
 
@@ -1162,23 +1159,20 @@ test "categories are corrected, subscribers come and go, the officer is replaced
     // An answer fixes the categories, even with no subscribers.
     for id in ["s1", "s2"] { expect olga.delete("/subscribers/{id}").status() == 204 }
     in_use = olga.put("/categories", misspelled)
-    expect in_use.status() == 409 and in_use.text_at("error") == "categories_in_use"
+    expect conflict_of(in_use) == "categories_in_use"
 
-    wide = List.filled_by(3, _ => ask(ann, south, 4_321))
-    expect wide.map(reply => reply.json_at("charged"))
-      == ["0.000694204", "0.000000000", "0.000000000"]
-    expect wide.all(reply => reply.int_at("count") == wide[0].int_at("count"))
-    expect spending(ann) == [2, 2, 0.000694204, 0.000694204]
+    wide = answer_of(ask(ann, south, 4_321))
+    expect wide.charged == 0.000694204
+    for _ in 0..2 { expect_repeat(ask(ann, south, 4_321), wide) }
+    expect amounts(ann, :spent) == [2, 2, 0.000694204, 0.000694204]
 
     start_with_officer("omar")
-    expect set_every_budget(olga, 100) == 401
+    expect set_budget(olga, everyone, "100").status() == 401
     expect ask(olga, south).status() == 401
     expect try_login("olga").status() == 401
     omar = log_in("omar")
-    expect set_every_budget(omar, 3) == 200
-    repeat = ask(ann, north, 1)
-    expect repeat.int_at("count") == answer.int_at("count")
-    expect repeat.json_at("charged") == "0.000000000"
+    expect set_budget(omar, everyone, "3").status() == 200
+    expect_repeat(ask(ann, north, 1), answer)
 
     // None of these creates anyone. A scene can only empty a setting, so test/run.stet unsets them.
     for (name, password) in [
@@ -1187,27 +1181,27 @@ test "categories are corrected, subscribers come and go, the officer is replaced
       ("", ""),
       ("pat", "x"),
     ] {
-      start(["OFFICER_NAME={name}", "OFFICER_PASSWORD={password}"])
-      expect set_every_budget(omar, 3) == 200
-      expect set_every_budget(ann, 3) == 403
+      start_with_officer(name, password)
+      expect set_budget(omar, everyone, "3").status() == 200
+      expect set_budget(ann, everyone, "3").status() == 403
       expect try_login("olga").status() == 401
-      expect anonymous().post("/login", "name=pat&password=x", :form).status() == 401
+      expect try_login("pat", "x").status() == 401
     }
 
-    first_count = finish_first_period(omar, ann)
-    second_count = run_second_period(omar, ann, first_count)
-    run_third_period(omar, ann, [first_count, second_count])
+    first = finish_first_period(omar, ann)
+    second = run_second_period(omar, ann, first)
+    run_third_period(omar, ann, [first, second])
     fourth = launch_max(omar, ann)
-    add_east(omar, ann, first_count)
+    add_east(omar, ann, first)
     outgrow_answers(omar, ann, fourth)
     send_faulty_batches(omar)
     promote_ann(omar, "omar", ann)
   })
 }
 
-// Returns the south's count at margin 7.
-fn finish_first_period(omar: TestClient, ann: TestClient) -> Int {
-  expect set_every_budget(omar, 3) == 200
+// Returns the south's answer at margin 7.
+fn finish_first_period(omar: TestClient, ann: TestClient) -> Answer {
+  expect set_budget(omar, everyone, "3").status() == 200
   expect add_subscribers(omar, [("s4", "north")]).status() == 204
   answer = answer_of(ask(ann, south))
   expect answer.charged == 0.4 and answer.period == 1
@@ -1221,48 +1215,36 @@ fn finish_first_period(omar: TestClient, ann: TestClient) -> Int {
   expect open_period(omar, 0).status() == 400
   expect conflict_of(open_period(omar, 3)) == "wrong_period"
   expect open_period(omar, 2).status() == 201
-  expect budgets_of(ann) == [0; 4] and spending(ann) == [0; 4]
-  expect budgets_of(ann, "?period=1") == [3; 4]
-  expect spending(ann, "?period=1") == [2, 2, 0.400694204, 0.400694204]
-  refusal = ask(ann, north, 1)
-  expect conflict_of(refusal) == "over_budget" and refusal.json_at("best_margin") == "null"
-  answer.count
+  expect amounts(ann, :budget) == [0; 4] and amounts(ann, :spent) == [0; 4]
+  expect amounts(ann, :budget, period: 1) == [3; 4]
+  expect amounts(ann, :spent, period: 1) == [2, 2, 0.400694204, 0.400694204]
+  expect_refusal(ask(ann, north, 1), "over_budget", best_margin: none)
+  answer
 }
 
-// Returns the south's count at margin 7.
-fn run_second_period(omar: TestClient, ann: TestClient, first_count: Int) -> Int {
-  moved = omar.post(
-    "/subscribers",
-    `{"subscribers":[{"id":"s1","values":{"region":"south","plan":"plus"}},{"id":"s4","values":{"region":"south","plan":"basic"}}]}`,
-  )
+// Returns the south's answer at margin 7.
+fn run_second_period(omar: TestClient, ann: TestClient, first: Answer) -> Answer {
+  moved = send_batch(omar, [record("s1", "south", "plus"), record("s4", "south", "basic")])
   expect moved.status() == 204
-  torn = omar.post(
-    "/subscribers",
-    `{"subscribers":[{"id":"s5","values":{"region":"north","plan":"basic"}},{"id":"s5","values":{"region":"north","plan":"plus"}}]}`,
-  )
+  torn = send_batch(omar, [record("s5", "north", "basic"), record("s5", "north", "plus")])
   expect conflict_of(torn) == "subscriber_moved"
   expect conflict_of(set_budget(omar, everyone, "3.000000001")) == "over_limit"
-  expect set_every_budget(omar, 3) == 200
+  expect set_budget(omar, everyone, "3").status() == 200
 
   // Each period has its own answers, and opening this one again changes nothing.
   answer = answer_of(ask(ann, south))
   expect answer.charged == 0.4 and answer.period == 2 and (answer.count - 2).abs() < 50
   expect open_period(omar, 2).status() == 200
-  expect budgets_of(ann) == [3; 4] and spending(ann) == [0, 0, 0.4, 0.4]
-  expect answer_of(ask_in(ann, 2, south)) == Answer { ..answer, charged: 0 }
-  expect answer_of(ask_in(ann, 1, south)) == Answer { count: first_count, charged: 0, period: 1 }
-  expect conflict_of(ask_in(ann, 3, south)) == "wrong_period"
-  for (group, margin, best) in [(south, 20, "7"), (everyone, 7, "null")] {
-    refusal = ask_in(ann, 1, group, margin)
-    expect conflict_of(refusal) == "period_closed" and refusal.json_at("best_margin") == best
-  }
+  expect amounts(ann, :budget) == [3; 4] and amounts(ann, :spent) == [0, 0, 0.4, 0.4]
+  expect_repeat(ask(ann, south, period: 2), answer)
+  expect_repeat(ask(ann, south, period: 1), first)
+  expect conflict_of(ask(ann, south, period: 3)) == "wrong_period"
+  expect_refusal(ask(ann, south, 20, period: 1), "period_closed", best_margin: 7)
+  expect_refusal(ask(ann, everyone, period: 1), "period_closed", best_margin: none)
 
   // Only the south has spent in this period, so only it can't be left.
   expect add_subscribers(omar, [("s5", "north")]).status() == 204
-  leaving = omar.post(
-    "/subscribers",
-    `{"subscribers":[{"id":"s6","values":{"region":"north","plan":"plus"}},{"id":"s4","values":{"region":"north","plan":"basic"}}]}`,
-  )
+  leaving = send_batch(omar, [record("s6", "north", "plus"), record("s4", "north", "basic")])
   expect conflict_of(leaving) == "subscriber_moved"
   expect omar.delete("/subscribers/s6").status() == 404
   expect add_subscribers(omar, [("s5", "south")]).status() == 204
@@ -1277,10 +1259,10 @@ fn run_second_period(omar: TestClient, ann: TestClient, first_count: Int) -> Int
   expect conflict_of(set_limit(omar, "4.8")) == "over_limit"
   expect set_budget(omar, everyone, "2.4").status() == 200
   for limit in ["4.4", "4.8"] { expect set_limit(omar, limit).status() == 200 }
-  answer.count
+  answer
 }
 
-fn run_third_period(omar: TestClient, ann: TestClient, earlier_counts: [Int]) {
+fn run_third_period(omar: TestClient, ann: TestClient, earlier: [Answer]) {
   expect open_period(omar, 3).status() == 201
   start([])
   expect conflict_of(open_period(omar, 2)) == "wrong_period"
@@ -1288,15 +1270,11 @@ fn run_third_period(omar: TestClient, ann: TestClient, earlier_counts: [Int]) {
   expect conflict_of(set_budget(omar, everyone, "0.5")) == "over_limit"
   expect set_budget(omar, everyone, "0.4").status() == 200
 
-  refusal = ask(ann, everyone, 6)
-  expect conflict_of(refusal) == "over_budget" and refusal.int_at("best_margin") == 7
+  expect_refusal(ask(ann, everyone, 6), "over_budget", best_margin: 7)
   answer = answer_of(ask(ann, everyone))
   expect answer.charged == 0.4 and answer.period == 3
   expect ann.get("/periods").json_at("exposure") == "4.800000000"
-  for at, count in earlier_counts {
-    period = at + 1
-    expect answer_of(ask_in(ann, period, south)) == Answer { count, charged: 0, period }
-  }
+  for given in earlier { expect_repeat(ask(ann, south, period: given.period), given) }
 }
 
 // The values of each line, as in "north/basic".
@@ -1324,7 +1302,7 @@ fn launch_max(omar: TestClient, ann: TestClient) -> FourthPeriod {
 
   expect lines_of(ann.get("/budgets"))
     == ["north/basic", "north/plus", "north/max", "south/basic", "south/plus", "south/max"]
-  expect budgets_of(ann) == [1, 1, 0, 2, 2, 0]
+  expect amounts(ann, :budget) == [1, 1, 0, 2, 2, 0]
 
   expect add_value(omar, "age", "young").status() == 400
   for size in [0, 65] {
@@ -1333,16 +1311,12 @@ fn launch_max(omar: TestClient, ann: TestClient) -> FourthPeriod {
 
   expect conflict_of(omar.put("/categories", region_and_plan)) == "categories_in_use"
   expect omar.put("/categories", with_max()).status() == 200
-  expect budgets_of(ann) == [1, 1, 0, 2, 2, 0]
+  expect amounts(ann, :budget) == [1, 1, 0, 2, 2, 0]
 
   // The value can be used at once, but has nothing to spend.
-  loaded = omar.post(
-    "/subscribers",
-    `{"subscribers":[{"id":"s7","values":{"region":"north","plan":"max"}},{"id":"s5","values":{"region":"south","plan":"max"}}]}`,
-  )
+  loaded = send_batch(omar, [record("s7", "north", "max"), record("s5", "south", "max")])
   expect loaded.status() == 204
-  refusal = ask(ann, max_plan)
-  expect conflict_of(refusal) == "over_budget" and refusal.json_at("best_margin") == "null"
+  expect_refusal(ask(ann, max_plan), "over_budget", best_margin: none)
   narrow = ask(ann, south_basic)
   expect_answer(narrow, near: 1, charged: 0.4)
 
@@ -1352,12 +1326,12 @@ fn launch_max(omar: TestClient, ann: TestClient) -> FourthPeriod {
   expect conflict_of(add_subscribers(omar, [("s7", "north")])) == "subscriber_moved"
   whole = ask(ann, everyone, 12)
   expect_answer(whole, near: 4, charged: 0.24)
-  expect spending(ann) == [0.24, 0.24, 0.64, 0.64, 0.24, 0.64]
+  expect amounts(ann, :spent) == [0.24, 0.24, 0.64, 0.64, 0.24, 0.64]
   expect ann.get("/periods").json_at("exposure") == "5.440000000"
   FourthPeriod { south_basic: answer_of(narrow), everyone: answer_of(whole) }
 }
 
-fn add_east(omar: TestClient, ann: TestClient, first_count: Int) {
+fn add_east(omar: TestClient, ann: TestClient, first: Answer) {
   expect open_period(omar, 5).status() == 201 and add_value(omar, "region", "east").status() == 201
   start([])
   expect ann.get("/categories").body == with_max().replace(`"south"`, `"south","east"`)
@@ -1365,23 +1339,20 @@ fn add_east(omar: TestClient, ann: TestClient, first_count: Int) {
   page = ann.get("/budgets?from=6")
   expect lines_of(page) == ["east/basic", "east/plus", "east/max"]
     and page.json_at("next") == "null"
-  expect answer_of(ask_in(ann, 1, south)) == Answer { count: first_count, charged: 0, period: 1 }
+  expect_repeat(ask(ann, south, period: 1), first, leaving_out: max_plan)
 }
 
 fn outgrow_answers(omar: TestClient, ann: TestClient, fourth: FourthPeriod) {
   three_plans = `{"plan":["basic","plus","max"]}`
   bought = ask(ann, three_plans)
   expect_answer(bought, near: 4, charged: 0.4)
-  expect leaves_out(bought) is none
   first = answer_of(bought)
 
   expect add_value(omar, "plan", "ultra").status() == 201
   expect add_subscribers(omar, [("s8", "north")], plan: "ultra").status() == 204
   expect_repeat(ask(ann, everyone), first, `{"plan":["ultra"]}`)
-  expect_repeat(ask(ann, three_plans), first, none)
-  refusal = ask(ann, everyone, 1)
-  expect conflict_of(refusal) == "over_budget" and refusal.int_at("best_margin") == 7
-  expect leaves_out(refusal) is none
+  expect_repeat(ask(ann, three_plans), first)
+  expect_refusal(ask(ann, everyone, 1), "over_budget", best_margin: 7)
 
   expect add_value(omar, "region", "west").status() == 201
   expect add_value(omar, "plan", "mini").status() == 201
@@ -1390,14 +1361,13 @@ fn outgrow_answers(omar: TestClient, ann: TestClient, fourth: FourthPeriod) {
   expect_repeat(ask(ann, three_plans), first, `{"region":["west"]}`)
   expect_repeat(ask(ann, `{"region":["north","south","east"]}`), first, `{"plan":["ultra","mini"]}`)
   since_fourth = `{"region":["east","west"],"plan":["ultra","mini"]}`
-  expect_repeat(ask_in(ann, 4, everyone, 12), fourth.everyone, since_fourth)
-  expect_repeat(ask_in(ann, 4, south_basic), fourth.south_basic, none)
+  expect_repeat(ask(ann, everyone, 12, period: 4), fourth.everyone, since_fourth)
+  expect_repeat(ask(ann, south_basic, period: 4), fourth.south_basic)
 
   expect set_budget(omar, everyone, "1").int_at("combinations") == 20
   fresh = ask(ann, everyone, 12)
   expect_answer(fresh, near: 5, charged: 0.24)
-  expect leaves_out(fresh) is none
-  expect_repeat(ask(ann, everyone, 12), answer_of(fresh), none)
+  expect_repeat(ask(ann, everyone, 12), answer_of(fresh))
 }
 
 fn send_faulty_batches(omar: TestClient) {
@@ -1436,8 +1406,9 @@ test "data from before there were periods belongs to the first" with scenarios {
     expect open_period(omar, 2).status() == 201
     start([])
     expect add_subscribers(omar, [("s1", "south"), ("s2", "south")], plan: "plus").status() == 204
-    expect answer_of(ask_in(omar, 1, north, 1)) == Answer { count: 2, charged: 0, period: 1 }
-    expect spending(omar, "?period=1") == [2, 2, 0, 0]
+    saved = Answer { count: 2, margin: 1, charged: 2, period: 1 }
+    expect_repeat(ask(omar, north, 1, period: 1), saved)
+    expect amounts(omar, :spent, period: 1) == [2, 2, 0, 0]
     expect stored_tie_count() == 0
   })
 }
@@ -1454,10 +1425,10 @@ test "a value can be added to data from an earlier release" with scenarios {
     expect add_value(omar, "plan", "max").status() == 201
     start([])
     for (period, count) in [(1, -16), (2, -332)] {
-      repeat = ask_in(omar, period, south, 1_562)
-      expect_repeat(repeat, Answer { count, charged: 0, period }, max_plan)
-      expect budgets_of(omar, "?period={period}") == [1, 1, 0, 1, 1, 0]
-      expect spending(omar, "?period={period}") == [0, 0, 0, 0.00192, 0.00192, 0]
+      saved = Answer { count, margin: wide_margin, charged: wide_price, period }
+      expect_repeat(ask(omar, south, wide_margin, period), saved, leaving_out: max_plan)
+      expect amounts(omar, :budget, period) == [1, 1, 0, 1, 1, 0]
+      expect amounts(omar, :spent, period) == [0, 0, 0, wide_price, wide_price, 0]
     }
 
     expect conflict_of(add_subscribers(omar, [("s1", "north")], plan: "max")) == "subscriber_moved"
@@ -1476,7 +1447,7 @@ fn set_up_people(name: Str) -> Customer {
   _ = set_limit(officer, "5")
   _ = add_value(officer, "plan", "plus")
   group = `{"region":["north","south"],"plan":["basic","plus"]}`
-  _ = officer.put("/budgets", "\{\"group\":{group},\"budget\":1}")
+  _ = set_budget(officer, group, "1")
   _ = ask(analyst, group)
   change =
     json.object().put("old_password", "{name}-new password").put("new_password", "a better one")
@@ -1529,7 +1500,7 @@ test "an analyst who can't pay can't tell whether someone is a subscriber" with 
     officer = set_up()
     ann = add_analyst(officer, "ann")
     expect ask(officer, north, 12).status() == 200
-    _ = officer.put("/budgets", `{"group":{"region":["north"]},"budget":0.24}`)
+    _ = set_budget(officer, north, "0.24")
     _ = worlds.secretly(
       owner: officer,
       outsiders: [ann, anonymous()],
@@ -1561,20 +1532,22 @@ test "after paid answers, refusals and budgets are the same whoever the subscrib
     // Counts that cover the north are meant to differ, so Ann only gets one of the south.
     expect ask(officer, north).status() == 200
     expect ask(officer, basic).status() == 200
-    expect ask(ann, south, 12).json_at("charged") == "0.240000000"
-    expect spending(ann) == [0.8, 0.4, 0.64, 0.24]
+    expect answer_of(ask(ann, south, 12)).charged == 0.24
+    expect amounts(ann, :spent) == [0.8, 0.4, 0.64, 0.24]
 
     // The best margin is one that someone has paid for, or else what's left would buy.
     for (group, best) in [(north, 7), (basic, 7), (south, 8), (everyone, 15)] {
-      for margin in [1, best - 1] { expect ask(ann, group, margin).int_at("best_margin") == best }
+      for margin in [1, best - 1] {
+        expect_refusal(ask(ann, group, margin), "over_budget", best_margin: best)
+      }
     }
 
     // This leaves north basic with nothing.
     expect ask(officer, north, 37).status() == 200
-    expect officer.put("/budgets", "\{\"group\":{north},\"budget\":0.88}").status() == 200
-    expect ask(ann, everyone, 50_000).json_at("best_margin") == "null"
-    expect ask(ann, north, 50_000).int_at("best_margin") == 7
-    expect spending(ann) == [0.88, 0.48, 0.64, 0.24]
+    expect set_budget(officer, north, "0.88").status() == 200
+    expect_refusal(ask(ann, everyone, 50_000), "over_budget", best_margin: none)
+    expect_refusal(ask(ann, north, 50_000), "over_budget", best_margin: 7)
+    expect amounts(ann, :spent) == [0.88, 0.48, 0.64, 0.24]
     worlds.also_get(["/budgets?limit=1", "/budgets?from=1&limit=2"])
   })
 }
@@ -1589,7 +1562,7 @@ test "a full disk stops only new answers, and its replies say nothing more about
       ("s1", "north"),
     ]))
 
-    count = ask(ann, south).int_at("count")
+    first = answer_of(ask(ann, south))
     refusal = ask(ann, everyone, 1)
     expect refusal.int_at("best_margin") == 5
 
@@ -1600,13 +1573,13 @@ test "a full disk stops only new answers, and its replies say nothing more about
     }
 
     expect ask(ann, everyone, 1).body == refusal.body
-    expect ask(ann, south).int_at("count") == count
-    expect spending(ann) == [0, 0, 0.4, 0.4]
+    expect_repeat(ask(ann, south), first)
+    expect amounts(ann, :spent) == [0, 0, 0.4, 0.4]
 
     // The count that couldn't be saved wasn't kept as a free repeat.
     set_disk_fault(:ok)
-    expect ask(officer, north).json_at("charged") == "0.400000000"
-    expect spending(ann) == [0.4; 4]
+    expect answer_of(ask(officer, north)).charged == 0.4
+    expect amounts(ann, :spent) == [0.4; 4]
   })
 }
 

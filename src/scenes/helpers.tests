@@ -6,24 +6,27 @@ import ../accuracy { Epsilon }
 
 // ## Accounts
 
-pub fn start_with_officer(name: Str) {
-  start(["OFFICER_NAME={name}", "OFFICER_PASSWORD={name} password"])
+fn usual_password(name: Str) -> Text { "{name} password" }
+
+pub fn start_with_officer(name: Str, password: Text? = none) {
+  start(["OFFICER_NAME={name}", "OFFICER_PASSWORD={password else usual_password(name)}"])
 }
 
 pub fn warns_at_start(name: Str, password: Str) -> Bool {
   since = scenarios.checkpoint()
-  start(["OFFICER_NAME={name}", "OFFICER_PASSWORD={password}"])
+  start_with_officer(name, password)
   since.was_logged("WARNING")
 }
 
-pub fn try_login(name: Str) -> Reply {
-  anonymous().post("/login", "name={name}&password={name}+password", :form)
+pub fn try_login(name: Str, password: Text? = none) -> Reply {
+  encoded = (password else usual_password(name)).replace(" ", "+")
+  anonymous().post("/login", "name={name}&password={encoded}", :form)
 }
 
 pub fn log_in(name: Str) -> TestClient { as_user(name).with_login(try_login(name)) }
 
 pub fn add_analyst(officer: TestClient, name: Str) -> TestClient {
-  login = json.object().put("name", name).put("password", "{name} password").finish()
+  login = json.object().put("name", name).put("password", usual_password(name)).finish()
   expect officer.post("/analysts", login).status() == 201
   log_in(name)
 }
@@ -36,7 +39,7 @@ pub const region_and_plan = `{"categories":[{"name":"region","values":["north","
 pub fn set_up() -> TestClient {
   officer = log_in("olga")
   expect officer.put("/categories", region_and_plan).status() == 200
-  expect officer.put("/budgets", `{"group":{},"budget":1}`).status() == 200
+  expect set_budget(officer, everyone, "1").status() == 200
   officer
 }
 
@@ -46,10 +49,6 @@ pub fn add_value(officer: TestClient, category: Str, value: Str) -> Reply {
 
 pub fn set_budget(officer: TestClient, group: Str, budget: Str) -> Reply {
   officer.put("/budgets", "\{\"group\":{group},\"budget\":{budget}}")
-}
-
-pub fn set_every_budget(officer: TestClient, budget: Int) -> Int {
-  officer.put("/budgets", "\{\"group\":\{},\"budget\":{budget}}").status()
 }
 
 pub fn set_limit(officer: TestClient, limit: Str) -> Reply {
@@ -82,35 +81,54 @@ pub const south = `{"region":["south"]}`
 pub const basic = `{"plan":["basic"]}`
 pub const max_plan = `{"plan":["max"]}`
 
-// A margin of 7 costs 0.4.
-pub fn ask(analyst: TestClient, group: Str, margin: Int = 7) -> Reply {
-  analyst.post("/questions", "\{\"group\":{group},\"margin\":{margin}}")
-}
+// It's so wide that two draws would hardly ever agree.
+pub const wide_margin = 1_562
+pub const wide_price: Epsilon = 0.00192
 
-pub fn ask_in(analyst: TestClient, period: Int, group: Str, margin: Int = 7) -> Reply {
-  analyst.post("/questions", "\{\"group\":{group},\"margin\":{margin},\"period\":{period}}")
+// A margin of 7 costs 0.4. Without a period, the question names none.
+pub fn ask(analyst: TestClient, group: Str, margin: Int = 7, period: Int? = none) -> Reply {
+  period_field = if period is some(named) { ",\"period\":{named}" } else { "" }
+  analyst.post("/questions", "\{\"group\":{group},\"margin\":{margin}{period_field}}")
 }
 
 // ## Replies
 
-pub data Answer is json.Json { count: Int, charged: Epsilon, period: Int }
+// Some values of each category, in order.
+pub type ValueLists = Map<Text, List<Text>>
 
-pub fn answer_of(reply: Reply) -> Answer { json.decode<Answer>(reply.body) }
-
-// The reply's `leaves_out` as JSON, or none if it has no such field.
-pub fn leaves_out(reply: Reply) -> Text? {
-  if reply.contains("leaves_out") { reply.json_at("leaves_out") } else { none }
+pub data Answer is json.Json {
+  count: Int,
+  margin: Int,
+  charged: Epsilon,
+  period: Int,
+  leaves_out: ValueLists? = none,
 }
 
-// Honest noise is this far off about once in 500 million answers.
+// The reply has to be an answer, with no other fields.
+pub fn answer_of(reply: Reply) -> Answer {
+  expect reply.status() == 200
+  answer = json.decode<Answer>(reply.body)
+  expect reply.body == json.encode(answer)
+  answer
+}
+
+// Checks a new answer. Honest noise is this far off about once in 500 million answers.
 pub fn expect_answer(reply: Reply, near: Int, charged: Epsilon) {
   answer = answer_of(reply)
   expect answer.charged == charged and charged * (answer.count - near).abs() < 20
+  expect answer.leaves_out is none
 }
 
-pub fn expect_repeat(reply: Reply, of: Answer, leaving_out: Text?) {
-  expect answer_of(reply) == Answer { ..of, charged: 0 }
-  expect leaves_out(reply) == leaving_out
+// `leaving_out` is the JSON of the reply's `leaves_out`, if it should have one.
+pub fn expect_repeat(reply: Reply, of: Answer, leaving_out: Text? = none) {
+  leaves_out = leaving_out.map(lists => json.decode<ValueLists>(lists))
+  expect reply.status() == 200
+  expect reply.body == json.encode(Answer { ..of, charged: 0, leaves_out })
+}
+
+pub fn expect_refusal(reply: Reply, code: Str, best_margin: Int?) {
+  expect conflict_of(reply) == code and reply.json_at("best_margin") == json.encode(best_margin)
+  expect not reply.contains("leaves_out")
 }
 
 pub fn conflict_of(reply: Reply) -> Text {
@@ -120,20 +138,14 @@ pub fn conflict_of(reply: Reply) -> Text {
 
 // ## What the server has
 
-pub fn budgets_of(client: TestClient, query: Str = "") -> List<Epsilon> {
-  page = client.get("/budgets{query}")
-  List.filled_by(
-    page.int_at("budgets.size"),
-    at => json.decode<Epsilon>(page.json_at("budgets.{at}.budget")),
-  )
-}
+pub type Column = budget | spent
 
-// What each combination has spent, such as north basic, north plus, south basic and south plus.
-pub fn spending(client: TestClient, query: Str = "") -> List<Epsilon> {
-  page = client.get("/budgets{query}")
+// One column of GET /budgets, as for north basic, north plus, south basic and south plus.
+pub fn amounts(client: TestClient, column: Column, period: Int? = none) -> List<Epsilon> {
+  page = client.get(if period is some(named) { "/budgets?period={named}" } else { "/budgets" })
   List.filled_by(
     page.int_at("budgets.size"),
-    at => json.decode<Epsilon>(page.json_at("budgets.{at}.spent")),
+    at => json.decode<Epsilon>(page.json_at("budgets.{at}.{column.name}")),
   )
 }
 
