@@ -18,130 +18,7 @@ import ./scenes/helpers {
 
 const officer_settings: List<Text> = ["OFFICER_NAME=olga", "OFFICER_PASSWORD=olga password"]
 
-fn with_server(scene: fn()) { scenarios.run(main, settings: officer_settings, scene) }
-
-// ## Accounts
-
-test "the officer adds and removes analysts, who can't do the officer's work" with scenarios {
-  name = each("ann", "ann@example.com")
-  with_server(() => {
-    officer = log_in("olga")
-    ann = add_analyst(officer, name)
-    expect ann.put("/categories", region_and_plan).status() == 403
-    expect ann.post("/analysts", `{"name":"bo","password":"bo password"}`).status() == 403
-    expect officer.delete("/analysts/olga").status() == 403
-
-    expect officer.delete("/analysts/{name}").status() == 204
-    expect ann.get("/categories").status() == 401
-  })
-}
-
-test "an analyst can replace the password that the officer chose" with scenarios {
-  with_server(() => {
-    ann = add_analyst(log_in("olga"), "ann")
-    change = `{"old_password":"ann password","new_password":"only ann knows"}`
-    expect ann.post("/password", change).status() == 200
-    expect try_login("ann").status() == 401
-    expect try_login("ann", "only ann knows").status() == 200
-  })
-}
-
-test "logging out ends the session" with scenarios {
-  with_server(() => {
-    ann = add_analyst(log_in("olga"), "ann")
-    expect ann.post("/logout", "").status() == 204
-    expect ann.get("/categories").status() == 401
-  })
-}
-
-// ## Categories
-
-test "the officer defines categories, and they survive a crash" with scenarios {
-  with_server(() => {
-    officer = log_in("olga")
-    expect officer.get("/categories").text_at("error") == "no_categories"
-    expect anonymous().put("/categories", region_and_plan).status() == 401
-    expect officer.put("/categories", region_and_plan).status() == 200
-
-    kill()
-    start([])
-    expect officer.get("/categories").body == region_and_plan
-  })
-}
-
-test "empty, blank or repeated categories and values are rejected" with scenarios {
-  with_server(() => {
-    officer = log_in("olga")
-    for categories in [
-      `[]`,
-      `[{"name":"plan","values":[]}]`,
-      `[{"name":" ","values":["basic"]}]`,
-      `[{"name":"plan","values":["basic","basic"]}]`,
-      `[{"name":"plan","values":["basic"]},{"name":"plan","values":["plus"]}]`,
-    ] {
-      expect officer.put("/categories", "\{\"categories\":{categories}}").status() == 400
-    }
-  })
-}
-
-test "categories can be replaced only until they're in use" with scenarios {
-  budget = each(0, 1)
-  with_server(() => {
-    officer = log_in("olga")
-    just_age = `{"categories":[{"name":"age","values":["young","old"]}]}`
-    expect officer.put("/categories", just_age).status() == 200
-    expect set_budget(officer, everyone, "{budget}").status() == 200
-    expect ask(officer, everyone, 1).status() == 409
-    expect officer.put("/categories", region_and_plan).status() == 200
-    expect amounts(officer, :budget) == [0, 0, 0, 0]
-
-    expect set_budget(officer, everyone, "1").status() == 200
-    expect officer.put("/categories", region_and_plan).status() == 200
-    expect amounts(officer, :budget) == [1, 1, 1, 1]
-
-    expect ask(officer, north).status() == 200
-    expect officer.put("/categories", just_age).text_at("error") == "categories_in_use"
-    expect officer.put("/categories", region_and_plan).status() == 200
-  })
-}
-
-// ## Budgets
-
-test "budgets are set for a group, and listed in pages" with scenarios {
-  with_server(() => {
-    officer = log_in("olga")
-    _ = officer.put("/categories", region_and_plan)
-    expect set_budget(officer, everyone, "-1").status() == 400
-    expect set_budget(officer, everyone, "0.0000000009").status() == 400
-    set = set_budget(officer, `{"plan":["plus"]}`, "1.5")
-    expect set.int_at("combinations") == 2
-
-    first = officer.get("/budgets?limit=3")
-    expect first.int_at("budgets.size") == 3
-    expect first.json_at("budgets.0.budget") == "0.000000000"
-    expect officer.get("/budgets?from={first.int_at("next")}").body
-      == `{"budgets":[{"values":{"region":"south","plan":"plus"},"budget":1.500000000,"spent":0.000000000,"remaining":1.500000000}],"next":null}`
-    expect officer.get("/budgets?from=99").int_at("budgets.size") == 0
-  })
-}
-
-// ## Subscribers
-
-test "a batch of subscribers is saved whole or not at all" with scenarios {
-  with_server(() => {
-    officer = set_up()
-    expect add_subscribers(officer, [("+441", "north")]).status() == 204
-    expect officer.put("/categories", region_and_plan.replace("north", "east")).status() == 409
-    expect ask(officer, north).status() == 200
-    expect add_subscribers(officer, [("+442", "north"), ("+443", "west")]).text_at("field")
-      == "subscribers[1].values.region"
-    expect add_subscribers(officer, [("+442", "north"), ("+441", "south")]).text_at("error")
-      == "subscriber_moved"
-
-    expect officer.delete("/subscribers/+442").status() == 404
-    expect officer.delete("/subscribers/+441").status() == 204
-  })
-}
+pub fn with_server(scene: fn()) { scenarios.run(main, settings: officer_settings, scene) }
 
 // ## Questions
 
@@ -336,221 +213,6 @@ test "whatever fails, questions that race with a new period are each charged in 
       charged: Epsilon = if repeat.status() == 200 { wide_price } else { 0 }
       expect amounts(officer, :spent, period: 1)[2 * i] == charged
     }
-  })
-}
-
-// ## The lifetime limit
-
-test "the limit takes a budget's amounts, needs no categories, and can't be unset" with scenarios {
-  with_server(() => {
-    officer = log_in("olga")
-    expect officer.get("/periods").body
-      == `{"current":1,"limit":null,"exposure":0.000000000,"periods":[{"period":1,"most_spent":0.000000000}]}`
-    expect set_limit(officer, "100000").body == `{"limit":100000.000000000}`
-    expect set_limit(officer, "0").status() == 200
-    for limit in ["null", "-1", "0.0000000009", "100000.000000001"] {
-      expect set_limit(officer, limit).status() == 400
-    }
-
-    expect officer.put("/limit", `{}`).status() == 400
-    expect officer.get("/periods").json_at("limit") == "0.000000000"
-  })
-}
-
-test "a combination that never spent is limited by what the others did" with scenarios {
-  with_server(() => {
-    officer = set_up()
-    expect ask(officer, north).status() == 200
-    _ = open_period(officer, 2)
-    expect conflict_of(set_limit(officer, "0.399999999")) == "over_limit"
-    expect set_limit(officer, "1").status() == 200
-    expect conflict_of(set_budget(officer, south, "0.600000001")) == "over_limit"
-    expect amounts(officer, :budget) == [0; 4]
-    expect set_budget(officer, south, "0.6").status() == 200
-    expect ask(officer, south, 12).status() == 200
-    expect officer.get("/periods").body
-      == `{"current":2,"limit":1.000000000,"exposure":0.640000000,"periods":[{"period":1,"most_spent":0.400000000},{"period":2,"most_spent":0.240000000}]}`
-  })
-}
-
-test "of a budget and a limit that clash and are set at once, just one is taken" with scenarios {
-  with_server(() => {
-    officer = set_up()
-    statuses = simulate(only: [], () => tasks.map_index(2, i => {
-      if i == 0 {
-        set_budget(officer, everyone, "3").status()
-      } else {
-        set_limit(officer, "2").status()
-      }
-    }))
-
-    expect statuses.sorted() == [200, 409]
-  })
-}
-
-test "new categories reset every period's budgets, until any period has an answer" with scenarios {
-  with_server(() => {
-    officer = set_up()
-    _ = open_period(officer, 2)
-    expect set_budget(officer, everyone, "2").status() == 200
-      and set_limit(officer, "3").status() == 200
-    periods = officer.get("/periods").body
-    expect officer.put("/categories", region_and_plan).status() == 200
-    expect amounts(officer, :budget, period: 1) == [1; 4]
-
-    expect officer.put("/categories", region_and_plan.replace("south", "east")).status() == 200
-    for period in [1, 2] { expect amounts(officer, :budget, period) == [0; 4] }
-    expect officer.get("/periods").body == periods
-
-    expect set_budget(officer, everyone, "1").status() == 200
-      and ask(officer, north).status() == 200
-    expect open_period(officer, 3).status() == 201
-    expect conflict_of(officer.put("/categories", region_and_plan)) == "categories_in_use"
-  })
-}
-
-// ## Subscribers who move or leave
-
-test "subscribers move until their combination has spent in this period" with scenarios {
-  with_server(() => {
-    officer = set_up()
-    northerners: List<(Text, Text)> = List.filled_by(500, i => ("s{i}", "north"))
-    southerners: List<(Text, Text)> = List.filled_by(500, i => ("s{i}", "south"))
-    _ = add_subscribers(officer, northerners)
-    expect ask(officer, north).status() == 200
-    expect officer.delete("/subscribers/s1").status() == 204
-    expect conflict_of(add_subscribers(officer, southerners)) == "subscriber_moved"
-
-    _ = open_period(officer, 2)
-    expect set_budget(officer, everyone, "1").status() == 200
-
-    // What they're joining may have spent.
-    expect ask(officer, south, 8).int_at("count") < 50
-    expect add_subscribers(officer, southerners).status() == 204
-    expect conflict_of(add_subscribers(officer, northerners)) == "subscriber_moved"
-    expect_answer(ask(officer, south), near: 500, charged: 0.4)
-    expect ask(officer, north).int_at("count") < 50
-  })
-}
-
-test "a full batch's refusal says which record moved" with scenarios {
-  with_server(() => {
-    officer = set_up()
-    expect add_subscribers(officer, [("s700", "south")]).status() == 204
-    expect ask(officer, south).status() == 200
-    refusal = add_subscribers(officer, List.filled_by(1_000, i => ("s{i}", "north")))
-    expect conflict_of(refusal) == "subscriber_moved"
-    expect refusal.text_at("field") == "subscribers[700].id"
-  })
-}
-
-test "a batch may list an id twice, but not in two combinations" with scenarios {
-  with_server(() => {
-    officer = set_up()
-    torn: List<(Text, Text)> = [("s1", "north"), ("s2", "north"), ("s1", "south")]
-    expect conflict_of(add_subscribers(officer, torn)) == "subscriber_moved"
-    expect add_subscribers(officer, [("s1", "north"), ("s1", "north")]).status() == 204
-    expect conflict_of(add_subscribers(officer, torn)) == "subscriber_moved"
-    expect officer.delete("/subscribers/s2").status() == 404
-  })
-}
-
-test "a subscriber whose combination has spent can come back only there" with scenarios {
-  with_server(() => {
-    officer = set_up()
-    _ = add_subscribers(officer, [("s1", "north"), ("s2", "south")])
-    expect ask(officer, north).status() == 200
-    for id in ["s1", "s2"] { expect officer.delete("/subscribers/{id}").status() == 204 }
-    expect officer.delete("/subscribers/s1").status() == 404
-
-    power_loss()
-    start([])
-    moved = add_subscribers(officer, [("s3", "south"), ("s1", "south")])
-    expect conflict_of(moved) == "subscriber_moved"
-    expect officer.delete("/subscribers/s3").status() == 404
-
-    // The south had spent nothing, so s2 was forgotten.
-    expect add_subscribers(officer, [("s1", "north"), ("s2", "north")]).status() == 204
-  })
-}
-
-// ## Which record is at fault
-
-// `counted` is in the north, which has spent, and `removed` was. `free` is in the south.
-type DrawnId = counted | removed | free | new
-
-table Sent    | values: Text                                  | faulty_category: Text {
-  north       | `{"region":"north","plan":"basic"}`           | ""
-  south       | `{"plan":"basic","region":"south"}`           | ""
-  south_plus  | `{"region":"south","plan":"plus"}`            | ""
-  bad_plan    | `{"region":"south","plan":"gold"}`            | "plan"
-  no_region   | `{"plan":"gold"}`                             | "region"
-  unknown_age | `{"region":"nroth","plan":"basic","age":"9"}` | "age"
-}
-
-type DrawnBatch = List<(DrawnId, Sent)> where it.size <= 12
-
-// The position of the first record that's at fault, with the status and field that it gets.
-fn first_fault(batch: [(DrawnId, Sent)]) -> (Int, Int, Text)? {
-  for at, (id, sent) in batch {
-    if sent.faulty_category != "" { return (at, 400, "values.{sent.faulty_category}") }
-    is_torn = batch[..at].any(earlier => earlier.0 == id and earlier.1 != sent)
-    if is_torn or (id is :counted | :removed and sent != :north) { return (at, 409, "id") }
-  }
-
-  none
-}
-
-test "any refused batch names its first fault, and saves nothing" (batch: DrawnBatch)
-    with scenarios {
-  set_time_limit(5m)
-
-  with_server(() => {
-    officer = set_up()
-    _ = add_subscribers(officer, [("counted", "north"), ("removed", "north"), ("free", "south")])
-    expect ask(officer, north).status() == 200
-    expect officer.delete("/subscribers/removed").status() == 204
-
-    // Each refusal drops the record that it names, as the officer would, until the rest is taken.
-    var rest: List<(DrawnId, Sent)> = copy batch
-    before = rows_besides_sessions()
-    while first_fault(rest) is some((at, status, field)) {
-      refusal = send_drawn(officer, rest)
-      expect refusal.status() == status and refusal.text_at("field") == "subscribers[{at}].{field}"
-      expect rows_besides_sessions() == before
-      _ = rest.remove(at)
-    }
-
-    expect send_drawn(officer, rest).status() == 204
-  })
-}
-
-fn send_drawn(officer: TestClient, batch: [(DrawnId, Sent)]) -> Reply {
-  send_batch(officer, batch.map(((id, sent)) => "\{\"id\":\"{id.name}\",\"values\":{sent.values}}"))
-}
-
-// ## Closed periods' ties
-
-test "whatever fails, a closed period's ties are removed, and the new period's stay"
-    with scenarios {
-  set_time_limit(5m)
-
-  with_server(() => {
-    officer = set_up()
-    _ = add_subscribers(officer, [("s1", "north"), ("s2", "north")])
-    expect ask(officer, north).status() == 200
-    expect officer.delete("/subscribers/s1").status() == 204
-    expect stored_tie_count() == 1
-
-    _ = simulate(() => open_period(officer, 2))
-    _ = open_period(officer, 2)
-    expect set_budget(officer, everyone, "1").status() == 200
-    expect ask(officer, north).int_at("period") == 2
-    expect officer.delete("/subscribers/s2").status() == 204
-
-    scenarios.wait(2m)
-    expect stored_tie_count() == 1
-    expect conflict_of(add_subscribers(officer, [("s2", "south")])) == "subscriber_moved"
   })
 }
 
