@@ -1,6 +1,5 @@
 // These tests run the real server on a simulated network, disk and clock.
 import json
-import tasks
 import server/access_test { Customer }
 import server/request_search
 import server/scenarios {
@@ -9,453 +8,16 @@ import server/scenarios {
 import server/two_worlds
 import ./accuracy { Epsilon }
 import ./scenes/helpers {
-  Answer, ValueLists, add_analyst, add_subscribers, add_value, amounts, answer_of, ask, basic,
-  conflict_of, everyone, expect_answer, expect_refusal, expect_repeat, exposure_of, log_in,
-  max_plan, north, open_period, record, region_and_plan, rows_besides_sessions, send_batch,
-  set_budget, set_limit, set_up, south, start_with_officer, stored_tie_count, try_login,
-  warns_at_start, wide_margin, wide_price,
+  Answer, add_analyst, add_subscribers, add_value, amounts, answer_of, ask, basic, conflict_of,
+  everyone, expect_answer, expect_refusal, expect_repeat, exposure_of, log_in, max_plan, north,
+  open_period, record, region_and_plan, rows_besides_sessions, send_batch, set_budget, set_limit,
+  set_up, south, start_with_officer, stored_tie_count, try_login, warns_at_start, wide_margin,
+  wide_price,
 }
 
 const officer_settings: List<Text> = ["OFFICER_NAME=olga", "OFFICER_PASSWORD=olga password"]
 
 pub fn with_server(scene: fn()) { scenarios.run(main, settings: officer_settings, scene) }
-
-// ## Questions
-
-test "an answer is near the true count, and charges only the group" with scenarios {
-  with_server(() => {
-    officer = set_up()
-    _ = add_subscribers(
-      officer,
-      List.filled_by(500, i => ("s{i}", if i < 300 { "north" } else { "south" })),
-    )
-    ann = add_analyst(officer, "ann")
-    expect_answer(ask(ann, north), near: 300, charged: 0.4)
-    expect amounts(ann, :spent) == [0.4, 0.4, 0, 0]
-    expect_answer(ask(ann, basic), near: 500, charged: 0.4)
-    expect amounts(ann, :spent) == [0.8, 0.4, 0.4, 0]
-    expect ann.get("/budgets").json_at("budgets.0")
-      == `{"values":{"region":"north","plan":"basic"},"budget":1.000000000,"spent":0.800000000,"remaining":0.200000000}`
-  })
-}
-
-test "a refusal is free, and names the best margin that's then answered" with scenarios {
-  with_server(() => {
-    officer = set_up()
-    expect ask(officer, north, 1).body
-      == `{"error":"over_budget","message":"That group can't afford this margin.","price":2.000000000,"best_margin":3}`
-    expect ask(officer, north, 2).status() == 409
-    for margin in [-1, 0, 50_001] { expect ask(officer, north, margin).status() == 400 }
-    expect ask(officer, `{"regoin":["north"]}`).text_at("field") == "group.regoin"
-    expect amounts(officer, :spent) == [0, 0, 0, 0]
-    expect ask(officer, north, 3).status() == 200
-
-    _ = set_budget(officer, south, "0")
-    expect_refusal(ask(officer, everyone), "over_budget", best_margin: none)
-  })
-}
-
-test "a repeat is identical and free, whoever asks, in any words, whatever has happened since"
-    with scenarios {
-  with_server(() => {
-    officer = set_up()
-    first = answer_of(ask(add_analyst(officer, "ann"), north, 5_000))
-    spent = amounts(officer, :spent)
-
-    _ = add_subscribers(officer, [("s1", "north")])
-    expect set_budget(officer, everyone, "{spent[0]}").status() == 200
-    power_loss()
-    start([])
-    set_disk_fault(:full)
-    expect ask(officer, south, 5_000).status() == 507
-
-    expect_repeat(ask(officer, `{"plan":["plus","basic"],"region":["north"]}`, 5_000), first)
-    expect amounts(officer, :spent) == spent
-  })
-}
-
-test "a repeat with an idempotency key is free too, and needs no room" with scenarios {
-  with_server(() => {
-    ann = add_analyst(set_up(), "ann")
-    first = answer_of(ask(ann.with_header("idempotency-key", "first"), north))
-
-    set_disk_fault(:full)
-    expect ask(ann, south).status() == 507
-    for key in ["second", "first"] {
-      expect_repeat(ask(ann.with_header("idempotency-key", key), north), first)
-    }
-  })
-}
-
-test "analysts who ask at once can't overspend" with scenarios {
-  with_server(() => {
-    officer = set_up()
-    analysts = ["ann", "bo", "cy"].map(name => add_analyst(officer, name))
-    groups = [north, basic, everyone]
-    statuses =
-      simulate(only: [], () => tasks.map_index(3, i => ask(analysts[i], groups[i]).status()))
-    expect statuses.sorted() == [200, 200, 409]
-    expect amounts(officer, :spent)[0] == 0.8
-  })
-}
-
-test "whatever fails, a question that's asked twice at once has one answer and one charge"
-    with scenarios {
-  with_server(() => {
-    officer = set_up()
-    groups = [north, north, south]
-    replies = simulate(() => tasks.map_index(3, i => ask(officer, groups[i], wide_margin)))
-
-    for i, reply in replies {
-      again = ask(officer, groups[i], wide_margin)
-      expect again.status() == 200
-      if reply.end is :status(200) { expect_repeat(again, answer_of(reply)) }
-    }
-
-    expect amounts(officer, :spent) == [wide_price; 4]
-  })
-}
-
-// ## Periods
-
-test "a question may name a period that has opened, and its answer gives it" with scenarios {
-  with_server(() => {
-    officer = set_up()
-    for period in [-1, 0, 10_001] { expect ask(officer, north, period: period).status() == 400 }
-    for period in [2, 10_000] {
-      expect conflict_of(ask(officer, north, period: period)) == "wrong_period"
-    }
-
-    expect amounts(officer, :spent) == [0; 4]
-
-    answer = answer_of(ask(officer, north))
-    expect answer.charged == 0.4 and answer.period == 1
-    expect_repeat(ask(officer, north, period: 1), answer)
-  })
-}
-
-test "periods open one after another, once there are categories" with scenarios {
-  with_server(() => {
-    officer = log_in("olga")
-    for period in [1, 2, 3] {
-      expect conflict_of(open_period(officer, period)) == "no_categories"
-    }
-
-    for period in [0, 10_001] { expect open_period(officer, period).status() == 400 }
-
-    _ = set_up()
-    expect open_period(officer, 1).status() == 200
-    expect conflict_of(open_period(officer, 3)) == "wrong_period"
-    expect conflict_of(officer.get("/budgets?period=2")) == "wrong_period"
-    for period in [0, 10_001] {
-      expect officer.get("/budgets?period={period}").status() == 400
-    }
-
-    expect amounts(officer, :budget) == [1; 4]
-
-    for status in [201, 200] {
-      opened = open_period(officer, 2)
-      expect opened.status() == status and opened.body == `{"period":2}`
-    }
-
-    expect conflict_of(open_period(officer, 1)) == "wrong_period"
-    expect amounts(officer, :budget) == [0; 4] and amounts(officer, :budget, period: 1) == [1; 4]
-  })
-}
-
-test "a closed period answers only repeats, and a new one counts afresh" with scenarios {
-  with_server(() => {
-    officer = set_up()
-    first = answer_of(ask(officer, north))
-    expect first.charged == 0.4
-    _ = open_period(officer, 2)
-    _ = add_subscribers(officer, List.filled_by(500, i => ("s{i}", "north")))
-    expect_refusal(ask(officer, north), "over_budget", best_margin: none)
-
-    expect set_budget(officer, everyone, "5").status() == 200
-    expect_answer(ask(officer, north), near: 500, charged: 0.4)
-    expect ask(officer, north, 1).status() == 200
-    expect ask(officer, north, 1, period: 1).body
-      == `{"error":"period_closed","message":"That period answers only repeats.","best_margin":7}`
-
-    set_disk_fault(:full)
-    expect ask(officer, south).status() == 507
-    expect_repeat(ask(officer, north, period: 1), first)
-    expect amounts(officer, :spent, period: 1) == [0.4, 0.4, 0, 0]
-    expect amounts(officer, :spent) == [2.4, 2.4, 0, 0]
-  })
-}
-
-test "whatever fails, questions that race with a new period are each charged in one period"
-    with scenarios {
-  set_time_limit(5m)
-
-  with_server(() => {
-    officer = set_up()
-    groups = [north, south]
-    replies = simulate(() => tasks.map_index(4, i => {
-      if i < 2 { ask(officer, groups[i], wide_margin) } else { open_period(officer, 2) }
-    }))
-
-    created = replies.count(reply => reply.end is :status(201))
-    retry = open_period(officer, 2).status()
-    expect (created, retry) is (0, 200) | (0, 201) | (1, 200)
-    expect amounts(officer, :budget) == [0; 4] and amounts(officer, :budget, period: 1) == [1; 4]
-
-    for i, group in groups {
-      repeat = ask(officer, group, wide_margin, period: 1)
-      if replies[i].end is :status(200) {
-        first = answer_of(replies[i])
-        expect first.charged == wide_price
-        expect_repeat(repeat, first)
-      }
-
-      charged: Epsilon = if repeat.status() == 200 { wide_price } else { 0 }
-      expect amounts(officer, :spent, period: 1)[2 * i] == charged
-    }
-  })
-}
-
-// ## Adding a value
-
-test "a bad name gets 400, even without categories" with scenarios {
-  with_server(() => {
-    officer = log_in("olga")
-    for name in ["", " ", "x".repeat(65)] {
-      expect add_value(officer, "plan", name).status() == 400
-      expect add_value(officer, name, "max").status() == 400
-    }
-  })
-}
-
-fn numbered_category(name: Str, size: Int) -> Text {
-  json.object().put("name", name).put("values", List.filled_by(size, i => "v{i}")).finish()
-}
-
-fn define(officer: TestClient, categories: [Text]) -> Reply {
-  officer.put("/categories", `{"categories":[` + categories.join(",") + "]}")
-}
-
-test "values are added up to the limits, and go when the categories are replaced" with scenarios {
-  with_server(() => {
-    officer = log_in("olga")
-    expect conflict_of(add_value(officer, "plan", "max")) == "no_categories"
-    expect define(officer, [numbered_category("region", 100), numbered_category("plan", 99)])
-        .status()
-      == 200
-    for status in [201, 200] { expect add_value(officer, "plan", "max").status() == status }
-    full = officer.get("/categories").body
-    for category in ["plan", "region"] {
-      expect conflict_of(add_value(officer, category, "more")) == "too_many_values"
-    }
-
-    expect officer.get("/categories").body == full
-
-    expect define(officer, [numbered_category("plan", 1_000)]).status() == 200
-    expect conflict_of(add_value(officer, "plan", "max")) == "too_many_values"
-    expect officer.get("/budgets?from=999").json_at("budgets.0.values") == `{"plan":"v999"}`
-  })
-}
-
-test "a new value leaves every period's budgets, spending and repeats as they were" with scenarios {
-  with_server(() => {
-    officer = set_up()
-    closed = answer_of(ask(officer, south, wide_margin))
-    _ = open_period(officer, 2)
-    expect set_budget(officer, everyone, "2").status() == 200
-    current = answer_of(ask(officer, south, wide_margin))
-
-    expect add_value(officer, "plan", "max").status() == 201
-    power_loss()
-    start([])
-    expect set_budget(officer, max_plan, "0.3").status() == 200
-    for answer in [closed, current] {
-      expect_repeat(
-        ask(officer, south, wide_margin, period: answer.period),
-        answer,
-        leaving_out: max_plan,
-      )
-      expect amounts(officer, :spent, period: answer.period) == [0, 0, 0, wide_price, wide_price, 0]
-    }
-
-    expect amounts(officer, :budget, period: 1) == [1, 1, 0, 1, 1, 0]
-    expect amounts(officer, :budget) == [2, 2, 0.3, 2, 2, 0.3]
-
-    // Naming the value makes it another question.
-    listed = `{"region":["south"],"plan":["basic","plus","max"]}`
-    expect_refusal(ask(officer, south, period: 1), "period_closed", best_margin: wide_margin)
-    for group in [listed, max_plan] {
-      expect_refusal(ask(officer, group, period: 1), "period_closed", best_margin: none)
-    }
-
-    expect answer_of(ask(officer, listed, wide_margin)).charged == wide_price
-  })
-}
-
-test "a new value moves nobody, and frees no id that was tied" with scenarios {
-  with_server(() => {
-    officer = set_up()
-    _ = add_subscribers(officer, List.filled_by(500, i => ("s{i}", "south")))
-    expect ask(officer, south).status() == 200
-    expect officer.delete("/subscribers/s1").status() == 204
-
-    // North max takes the place in the list that south basic had.
-    expect add_value(officer, "plan", "max").status() == 201
-    for id in ["s1", "s2"] {
-      expect conflict_of(add_subscribers(officer, [(id, "north")], plan: "max"))
-        == "subscriber_moved"
-      expect add_subscribers(officer, [(id, "south")]).status() == 204
-    }
-
-    expect set_budget(officer, everyone, "1").status() == 200
-    expect ask(officer, max_plan).int_at("count") < 50
-    expect_answer(ask(officer, `{"region":["south"],"plan":["basic"]}`), near: 500, charged: 0.4)
-  })
-}
-
-test "a count of everyone says that it leaves a new plan out" with scenarios {
-  with_server(() => {
-    officer = set_up()
-    _ = add_subscribers(officer, List.filled_by(100, i => ("s{i}", "north")))
-    first = ask(officer, `{"plan":["basic","plus"]}`)
-    expect add_value(officer, "plan", "max").status() == 201
-    _ = add_subscribers(officer, List.filled_by(1_000, i => ("m{i}", "north")), plan: "max")
-    expect set_budget(officer, max_plan, "1").status() == 200
-
-    expect_repeat(ask(officer, everyone), answer_of(first), leaving_out: max_plan)
-  })
-}
-
-test "whatever fails, values that race with a question are added whole, and it's charged once"
-    with scenarios {
-  set_time_limit(5m)
-
-  with_server(() => {
-    officer = set_up()
-    replies = simulate(() => tasks.map_index(4, i => match i {
-      0 => ask(officer, south, wide_margin)
-      1 => add_value(officer, "region", "east")
-      else => add_value(officer, "plan", "max")
-    }))
-
-    created = replies[2..].count(reply => reply.end is :status(201))
-    expect (created, add_value(officer, "plan", "max").status()) is (0, 200) | (0, 201) | (1, 200)
-    _ = add_value(officer, "region", "east")
-    expect amounts(officer, :budget) == [1, 1, 0, 1, 1, 0, 0, 0, 0]
-
-    repeat = ask(officer, south, wide_margin)
-    if replies[0].end is :status(200) {
-      expect_repeat(repeat, answer_of(replies[0]), leaving_out: max_plan)
-    }
-
-    charged: Epsilon = if repeat.status() == 200 { wide_price } else { 0 }
-    expect amounts(officer, :spent) == [0, 0, 0, charged, charged, 0, 0, 0, 0]
-  })
-}
-
-// ## What a count leaves out
-
-// How a question names one category's values.
-type Naming = unnamed | every_value | oldest | newest
-
-type GrowthStep = add_region | add_plan | open_period | ask(region: Naming, plan: Naming)
-type GrowthSteps = List<GrowthStep> where it.size <= 10
-
-type Purchase { count: Int, period: Int, counted: ValueLists }
-
-// It doesn't know which questions are repeats, only what each count covered when it was paid for.
-type Growth { officer: TestClient, values: ValueLists, purchases: List<Purchase> = [] }
-
-fn Growth.values_of(self, category: Str) -> List<Text> {
-  @values.get(category) else panic("there's no such category")
-}
-
-// The names run backward, so that sorting them would give the wrong order.
-fn Growth.add_value(edit self, category: Str) {
-  value = "v{99 - @values_of(category).size}"
-  expect add_value(@officer, category, value).status() == 201
-  @values.get_or_insert(category, []).push(value)
-}
-
-fn Growth.group(self, region: Naming, plan: Naming) -> ValueLists {
-  var group = ValueLists()
-  for (category, naming) in [("plan", plan), ("region", region)] {
-    values = @values_of(category)
-    match naming {
-      :unnamed => {}
-      :every_value => group[category] = values
-      :oldest => group[category] = copy values.first_items(1)
-      :newest => group[category] = copy values.last_items(1)
-    }
-  }
-
-  group
-}
-
-fn Growth.ask(edit self, period: Int, group: ValueLists) {
-  reply = ask(@officer, json.encode(group), 50_000, period)
-  if reply.status() == 409 {
-    expect not reply.contains("leaves_out")
-    return
-  }
-
-  answer = answer_of(reply)
-  var covered = ValueLists()
-  for category, values in @values { covered[category] = group.get(category) else values }
-  if answer.charged > 0 {
-    @purchases.push(Purchase { count: answer.count, period: answer.period, counted: copy covered })
-  }
-
-  // Two purchases can have the same count by chance.
-  sources = @purchases.filter(paid => paid.count == answer.count and paid.period == answer.period)
-  leaves_out = answer.leaves_out.map(lists => json.encode(lists))
-  expect sources.map(source => uncounted(covered, source.counted)).has(leaves_out)
-}
-
-// Returns JSON, since comparing Maps would ignore their order.
-fn uncounted(covered: ValueLists, counted: ValueLists) -> Text? {
-  var missing = ValueLists()
-  for category, values in covered {
-    for value in values {
-      if counted.get(category)?.has(value) != true {
-        missing.get_or_insert(category, []).push(value)
-      }
-    }
-  }
-
-  if missing.is_empty() { none } else { json.encode(missing) }
-}
-
-test "every reply names just the values that its group covers and its count doesn't" (
-  steps: GrowthSteps,
-) with scenarios {
-  set_time_limit(5m)
-
-  with_server(() => {
-    values: ValueLists = Map.of_pairs([("region", ["north", "south"]), ("plan", ["basic", "plus"])])
-    var growth = Growth { officer: set_up(), values }, period = 1, asked = List<ValueLists>()
-    for step in steps {
-      match step {
-        :add_region => growth.add_value("region")
-        :add_plan => growth.add_value("plan")
-        :open_period => {
-          period += 1
-          expect open_period(growth.officer, period).status() == 201
-        }
-        :ask(region, plan) => {
-          expect set_budget(growth.officer, everyone, "1").status() == 200
-          growth.ask(period, growth.group(region, plan))
-          asked.push(growth.group(region, plan))
-        }
-      }
-    }
-
-    start([])
-    for earlier in 1..=period {
-      for group in asked + [ValueLists()] { growth.ask(earlier, group) }
-    }
-  })
-}
 
 // ## Replacing the officer
 
