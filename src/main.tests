@@ -2,73 +2,25 @@
 import json
 import server/access_test { Customer }
 import server/request_search
-import server/scenarios {
-  Reply, TestClient, anonymous, as_user, kill, power_loss, set_disk_fault, start,
-}
+import server/scenarios { Reply, TestClient, anonymous, set_disk_fault, start }
 import server/two_worlds
-import ./accuracy { Epsilon }
 import ./scenes/helpers {
   Answer, add_analyst, add_subscribers, add_value, amounts, answer_of, ask, basic, conflict_of,
-  everyone, expect_answer, expect_refusal, expect_repeat, exposure_of, log_in, max_plan, north,
-  open_period, record, region_and_plan, rows_besides_sessions, send_batch, set_budget, set_limit,
-  set_up, south, start_with_officer, stored_tie_count, try_login, warns_at_start, wide_margin,
-  wide_price,
+  everyone, expect_answer, expect_refusal, expect_repeat, log_in, max_plan, north, open_period,
+  record, region_and_plan, rows_besides_sessions, send_batch, set_budget, set_limit, set_up, south,
+  start_with_officer, try_login,
 }
+import ./scenes/officers { promote_ann }
 
 const officer_settings: List<Text> = ["OFFICER_NAME=olga", "OFFICER_PASSWORD=olga password"]
 
 pub fn with_server(scene: fn()) { scenarios.run(main, settings: officer_settings, scene) }
 
-// ## Replacing the officer
+// The scene starts the server itself.
+pub fn with_stopped_server(scene: fn()) { scenarios.run(main, autostart: false, scene) }
 
-test "a start with a new officer locks the old one out, and keeps everything else" with scenarios {
-  with_server(() => {
-    olga = set_up()
-    ann = add_analyst(olga, "ann")
-    first = answer_of(ask(ann, north))
-    budgets = ann.get("/budgets").body
-
-    start_with_officer("omar")
-    expect set_budget(olga, everyone, "100").status() == 401
-    expect ask(olga, south).status() == 401
-    expect try_login("olga").status() == 401
-
-    expect ann.get("/budgets").body == budgets
-    expect_repeat(ask(ann, north), first)
-    expect set_budget(log_in("omar"), everyone, "3").status() == 200
-  })
-}
-
-fn promote_ann(officer: TestClient, officer_name: Str, ann: TestClient) {
-  for name in ["ann", "ANN"] {
-    expect warns_at_start(name, "a valid password")
-    expect set_limit(officer, "10").status() == 200 and set_limit(ann, "10").status() == 403
-  }
-
-  expect officer.delete("/analysts/ann").status() == 204
-  warned = warns_at_start("ann", "a new password")
-  login = try_login("ann", "a new password")
-  expect login.status() == 200 and not warned
-  promoted = as_user("ann").with_login(login)
-  expect set_limit(promoted, "10").status() == 200
-  for client in [officer, ann] { expect set_limit(client, "10").status() == 401 }
-
-  expect warns_at_start(officer_name, "{officer_name} password")
-  expect set_limit(promoted, "10").status() == 200 and try_login(officer_name).status() == 401
-}
-
-test "an analyst whose name was tried can become the officer once she's removed" with scenarios {
-  with_server(() => {
-    olga = log_in("olga")
-    promote_ann(olga, "olga", add_analyst(olga, "ann"))
-  })
-}
-
-// Earlier releases added an officer without removing any, as this does with its own two settings.
-fn add_extra_officer() {
-  with saved_state.Store = database.open() {
-    members.add_admin_from_env("EXTRA_NAME", "EXTRA_PASSWORD", database, role: officer_role)
-  }
+pub fn with_extra_officers(scene: fn()) {
+  scenarios.run(main_with_extra_officer, settings: officer_settings, scene)
 }
 
 fn main_with_extra_officer() -> u8 {
@@ -76,271 +28,11 @@ fn main_with_extra_officer() -> u8 {
   main()
 }
 
-test "several officers from an earlier release all stay, until a start creates another"
-    with scenarios {
-  scenarios.run(main_with_extra_officer, settings: officer_settings, () => {
-    olga = set_up()
-    start(["EXTRA_NAME=omar", "EXTRA_PASSWORD=omar password", "OFFICER_NAME=omar"])
-    earlier = [olga, log_in("omar")]
-    for client in earlier { expect set_budget(client, everyone, "2").status() == 200 }
-
-    start_with_officer("pat")
-    for client in earlier { expect set_budget(client, everyone, "2").status() == 401 }
-    expect set_budget(log_in("pat"), everyone, "2").status() == 200
-  })
-}
-
-// An email address is among them, since the library doesn't find such a member by name.
-table Person | login: Text {
-  olga       | "olga"
-  omar       | "omar"
-  pat        | "pat@example.com"
-  ann        | "ann"
-}
-
-// Settings that can't appoint anyone, whoever they name.
-table Flaw        | before_name: Text | password: Text {
-  short_password  | ""                | "x"
-  common_password | ""                | "password1"
-  line_break      | ""                | "a valid password\n"
-  no_password     | ""                | ""
-  invalid_name    | " "               | "a valid password"
-}
-
-type AccountStep =
-  | appoint(Person)
-  | appoint_in_capitals(Person)
-  | appoint_with(Person, Flaw)
-  | hire(Person)
-  | fire(Person)
-
-type AccountSteps = List<AccountStep> where it.size <= 6
-
-// A session ends for good with its account, even if someone later takes the same name.
-type Session { name: Text, client: TestClient, has_ended: Bool = false }
-
-type Accounts {
-  officer: Text,
-  officer_names: Set<Text>,
-  analysts: Set<Text> = Set(),
-  sessions: List<Session>,
-}
-
-fn Accounts.new() -> Accounts {
-  Accounts {
-    officer: "olga",
-    officer_names: Set.of(["olga"]),
-    sessions: [Session { name: "olga", client: set_up() }],
+// Earlier releases added an officer without removing any, as this does with its own two settings.
+fn add_extra_officer() {
+  with saved_state.Store = database.open() {
+    members.add_admin_from_env("EXTRA_NAME", "EXTRA_PASSWORD", database, role: officer_role)
   }
-}
-
-fn Accounts.has(self, name: Str) -> Bool { name == @officer or @analysts.has(name) }
-
-fn Accounts.begin_session(edit self, name: Str) {
-  @sessions.push(Session { name, client: log_in(name) })
-}
-
-fn Accounts.end_sessions(edit self, name: Str) {
-  for edit session in @sessions {
-    if session.name == name { session.has_ended = true }
-  }
-}
-
-fn Accounts.start_in_vain(self, name: Str, password: Str) {
-  before = rows_besides_sessions()
-  expect warns_at_start(name, password) == (name.lower_ascii() != @officer)
-  expect rows_besides_sessions() == before
-}
-
-fn Accounts.appoint(edit self, spelling: Str) {
-  name = spelling.lower_ascii()
-  if @has(name) or @officer_names.has(name) { return @start_in_vain(spelling, "{name} password") }
-  expect not warns_at_start(spelling, "{name} password")
-  @end_sessions(@officer)
-  @officer = name
-  @officer_names.add(name)
-  @begin_session(name)
-}
-
-fn Accounts.take_step(edit self, step: AccountStep) {
-  match step {
-    :appoint(person) => @appoint(person.login)
-    :appoint_in_capitals(person) => @appoint(person.login.upper_ascii())
-    :appoint_with(person, flaw) => @start_in_vain(flaw.before_name + person.login, flaw.password)
-    :hire(person) => {
-      if @has(person.login) { return }
-      _ = add_analyst(log_in(@officer), person.login)
-      @analysts.add(person.login)
-      @begin_session(person.login)
-    }
-    :fire(person) => {
-      if not @analysts.has(person.login) { return }
-      expect log_in(@officer).delete("/analysts/{person.login}").status() == 204
-      _ = @analysts.swap_remove(person.login)
-      @end_sessions(person.login)
-    }
-  }
-}
-
-test "after any starts, the last officer to be created is the only one" (steps: AccountSteps)
-    with scenarios {
-  set_time_limit(5m)
-
-  with_server(() => {
-    var accounts = Accounts()
-    for step in steps {
-      accounts.take_step(step)
-      for session in accounts.sessions {
-        if_live = if session.name == accounts.officer { 200 } else { 403 }
-        expect set_budget(session.client, everyone, "1").status()
-          == if session.has_ended { 401 } else { if_live }
-      }
-    }
-
-    for person in Person.all {
-      expect try_login(person.login).status() == if accounts.has(person.login) { 200 } else { 401 }
-    }
-  })
-}
-
-test "whoever a start fails to appoint, in whatever way, later starts go as if it had never been"
-    with scenarios {
-  set_time_limit(5m)
-
-  person = each(Person.all)
-  histories: List<List<AccountStep>> = [
-    [],
-    [:hire(person)],
-    [:hire(person), :fire(person)],
-    [:appoint(person)],
-    [:appoint(:omar), :appoint(:ann)],
-    [:appoint(:omar), :appoint(:ann), :hire(person)],
-  ]
-  history = histories[each(0..histories.size)]
-  with_server(() => {
-    var accounts = Accounts()
-    for step in history { accounts.take_step(step) }
-    for flaw in Flaw.all { accounts.take_step(:appoint_with(person, flaw)) }
-    accounts.take_step(:appoint_in_capitals(person))
-    accounts.take_step(:appoint(person))
-    accounts.take_step(:fire(person))
-    for other in Person.all { accounts.take_step(:appoint(other)) }
-  })
-}
-
-test "whatever fails during a start, there's one officer afterward" with scenarios {
-  set_time_limit(5m)
-
-  with_server(() => {
-    olga = set_up()
-    simulate(() => start_with_officer("omar"))
-
-    // This start can't create anyone, so it shows what the last one saved.
-    power_loss()
-    start(["OFFICER_NAME="])
-    is_replaced = try_login("omar").status() == 200
-    officer = if is_replaced { log_in("omar") } else { copy olga }
-    expect set_budget(officer, everyone, "2").status() == 200
-    expect olga.get("/budgets").status() == if is_replaced { 401 } else { 200 }
-
-    // If it created nobody, it didn't use the name up.
-    start_with_officer("omar")
-    expect set_budget(log_in("omar"), everyone, "2").status() == 200
-      and olga.get("/budgets").status() == 401
-  })
-}
-
-// ## Restoring a backup
-// test/restore.sh runs README.md's commands. This follows its words, after any history.
-
-type SmallMargin = Int where 1 <= it <= 8
-type SmallBudget = Int where 1 <= it <= 3
-
-type LostStep =
-  | ask(SmallMargin)
-  | set_budget(SmallBudget)
-  | open_period
-  | lower_limit
-  | replace_officer
-
-type LostSteps = List<LostStep> where it.size <= 6
-
-// What really happened, which a restore doesn't undo. Every question covers every combination.
-type History {
-  officers: List<TestClient>,
-  limit: Int = 6,
-  period: Int = 1,
-  charged: Epsilon = 0,
-  // The largest budget of each period that has been open since the backup.
-  budgets: Map<Int, Int> = Map(),
-}
-
-fn History.officer(self) -> TestClient { @officers.last() else panic("there's always an officer") }
-
-fn History.replace_officer(edit self) {
-  start_with_officer("officer{@officers.size}")
-  @officers.push(log_in("officer{@officers.size}"))
-}
-
-fn History.take_step(edit self, step: LostStep) {
-  match step {
-    :ask(margin) => {
-      reply = ask(@officer(), everyone, margin)
-      if reply.status() == 200 { @charged += answer_of(reply).charged }
-    }
-    :set_budget(budget) => if set_budget(@officer(), everyone, "{budget}").status() == 200 {
-      @budgets[@period] = max(@budgets.get(@period) else 0, budget)
-    }
-    :open_period => {
-      @period += 1
-      expect open_period(@officer(), @period).status() == 201
-    }
-    :lower_limit => if set_limit(@officer(), "{@limit - 1}").status() == 200 { @limit -= 1 }
-    :replace_officer => @replace_officer()
-  }
-}
-
-test "after README.md's steps, a restore revives nobody, and the limit still bounds what's spent" (
-  steps: LostSteps,
-) with scenarios {
-  set_time_limit(5m)
-
-  with_server(() => {
-    olga = set_up()
-    ann = add_analyst(olga, "ann")
-    expect add_subscribers(olga, [("s1", "north")]).status() == 204
-    expect set_limit(olga, "6").status() == 200
-    var history = History { officers: [copy olga], budgets: Map.of_pairs([(1, 1)]) }
-    history.take_step(:ask(7))
-    kill()
-    backup = scenarios.main_host().edit_disk(disk => disk.files)
-
-    start([])
-    removals = ["/analysts/ann", "/subscribers/s1"]
-    for path in removals { expect olga.delete(path).status() == 204 }
-    for step in steps { history.take_step(step) }
-    kill()
-    scenarios.main_host().edit_disk(disk => { disk.files = backup })
-
-    history.replace_officer()
-    officer = history.officer()
-    for path in removals { expect officer.delete(path).status() == 204 }
-    for period in 2..=history.period + 1 { expect open_period(officer, period).status() == 201 }
-    limit = max(Epsilon(history.limit - history.budgets.values().sum()), exposure_of(officer))
-    expect set_limit(officer, "{limit}").status() == 200
-
-    for client in history.officers[..history.officers.size - 1] + [copy ann] {
-      expect client.get("/periods").status() == 401
-    }
-
-    // No period that analysts have seen sells anything again, and the new one can't overspend.
-    for period in 1..=history.period {
-      expect conflict_of(ask(officer, everyone, 50_000, period)) == "period_closed"
-    }
-
-    room = Epsilon(history.limit) - history.charged
-    expect conflict_of(set_budget(officer, everyone, "{room + 0.000000001}")) == "over_limit"
-  })
 }
 
 // ## A service's life
@@ -610,54 +302,6 @@ fn send_faulty_batches(omar: TestClient) {
   }
 
   expect omar.delete("/subscribers/s9").status() == 404
-}
-
-// The release before periods wrote this. Its budgets are 2, the north got a count of 2 at margin 1,
-// and s1 was then removed from north/plus. s2 is still in north/basic.
-const data_before_periods = embed "../test/data_before_periods/"
-
-test "data from before there were periods belongs to the first" with scenarios {
-  scenarios.run(main, autostart: false, scene: () => {
-    for (name, contents) in data_before_periods { scenarios.write_file("data/{name}", contents) }
-    start_with_officer("omar")
-    omar = log_in("omar")
-    expect omar.get("/periods").body
-      == `{"current":1,"limit":null,"exposure":2.000000000,"periods":[{"period":1,"most_spent":2.000000000}]}`
-    for id in ["s1", "s2"] {
-      expect conflict_of(add_subscribers(omar, [(id, "south")], plan: "plus")) == "subscriber_moved"
-    }
-
-    expect open_period(omar, 2).status() == 201
-    start([])
-    expect add_subscribers(omar, [("s1", "south"), ("s2", "south")], plan: "plus").status() == 204
-    saved = Answer { count: 2, margin: 1, charged: 2, period: 1 }
-    expect_repeat(ask(omar, north, 1, period: 1), saved)
-    expect amounts(omar, :spent, period: 1) == [2, 2, 0, 0]
-    expect stored_tie_count() == 0
-  })
-}
-
-// The release before values could be added wrote this. s1 is in south/basic. Periods 1 and 2 have
-// budgets of 1, and the south got counts of -16 and -332 in them, at margin 1,562.
-const data_before_values = embed "../test/data_before_values/"
-
-test "a value can be added to data from an earlier release" with scenarios {
-  scenarios.run(main, autostart: false, scene: () => {
-    for (name, contents) in data_before_values { scenarios.write_file("data/{name}", contents) }
-    start_with_officer("omar")
-    omar = log_in("omar")
-    expect add_value(omar, "plan", "max").status() == 201
-    start([])
-    for (period, count) in [(1, -16), (2, -332)] {
-      saved = Answer { count, margin: wide_margin, charged: wide_price, period }
-      expect_repeat(ask(omar, south, wide_margin, period), saved, leaving_out: max_plan)
-      expect amounts(omar, :budget, period) == [1, 1, 0, 1, 1, 0]
-      expect amounts(omar, :spent, period) == [0, 0, 0, wide_price, wide_price, 0]
-    }
-
-    expect conflict_of(add_subscribers(omar, [("s1", "north")], plan: "max")) == "subscriber_moved"
-    expect add_subscribers(omar, [("s1", "south")]).status() == 204
-  })
 }
 
 // ## Every route
