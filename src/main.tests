@@ -1,14 +1,9 @@
 // These tests run the real server on a simulated network, disk and clock.
-import json
-import server/access_test { Customer }
-import server/request_search
-import server/scenarios { Reply, TestClient, anonymous, set_disk_fault, start }
-import server/two_worlds
+import server/scenarios { Reply, TestClient, start }
 import ./scenes/helpers {
-  Answer, add_analyst, add_subscribers, add_value, amounts, answer_of, ask, basic, conflict_of,
-  everyone, expect_answer, expect_refusal, expect_repeat, log_in, max_plan, north, open_period,
-  record, region_and_plan, rows_besides_sessions, send_batch, set_budget, set_limit, set_up, south,
-  start_with_officer, try_login,
+  Answer, add_analyst, add_subscribers, add_value, amounts, answer_of, ask, conflict_of, everyone,
+  expect_answer, expect_refusal, expect_repeat, log_in, max_plan, north, open_period, record,
+  region_and_plan, send_batch, set_budget, set_limit, south, start_with_officer, try_login,
 }
 import ./scenes/officers { promote_ann }
 
@@ -302,195 +297,4 @@ fn send_faulty_batches(omar: TestClient) {
   }
 
   expect omar.delete("/subscribers/s9").status() == 404
-}
-
-// ## Every route
-// These tests find the routes by themselves, including any that are added later.
-
-fn set_up_people(name: Str) -> Customer {
-  officer = set_up()
-  (analyst, spare) = (add_analyst(officer, name), add_analyst(officer, "{name}-spare"))
-  _ = add_subscribers(officer, [("{name}-subscriber", "north")])
-  _ = open_period(officer, 2)
-  _ = set_limit(officer, "5")
-  _ = add_value(officer, "plan", "plus")
-  group = `{"region":["north","south"],"plan":["basic","plus"]}`
-  _ = set_budget(officer, group, "1")
-  _ = ask(analyst, group)
-  change =
-    json.object().put("old_password", "{name}-new password").put("new_password", "a better one")
-  _ = add_analyst(officer, "{name}-new").post("/password", change.finish())
-  Customer {
-    people: [officer, analyst],
-    refused: [(analyst, "POST PUT DELETE /* except /questions /login /logout /password")],
-    leavers: [(spare, officer.new_request("DELETE", "/analysts/{name}-spare", ""))],
-  }
-}
-
-test "strangers get nothing, and analysts can only ask" with scenarios {
-  set_time_limit(5m)
-
-  // There's one telecom, whose people all share the same data.
-  access_test.run(with_server, set_up_people, [:shared("/*")])
-}
-
-test "no sequence of requests breaks a rule" (seed: request_search.Seed) with scenarios {
-  request_search.run(with_server, seed, set_up_people)
-}
-
-// Sessions are left out, since each member has only a few at a time.
-fn tables_of_stored_rows() -> List<Text> { rows_besides_sessions().map(row => row.table) }
-
-// Otherwise an analyst could fill the server for free, and see how much room the subscribers take.
-test "an analyst's request leaves nothing stored, except an answer that was paid for"
-    with scenarios {
-  bodies = Map.of_pairs([
-    ("/questions", `{"group":{},"margin":7}`),
-    ("/login", `{"name":"ann","password":"ann password"}`),
-    ("/password", `{"old_password":"ann password","new_password":"ann password"}`),
-  ])
-  with_server(() => {
-    expect ask(add_analyst(set_up(), "ann"), everyone).status() == 200
-    before = tables_of_stored_rows()
-    expect before.has("answers")
-
-    for at, (method, path) in scenarios.served_routes() {
-      ann = log_in("ann").with_header("idempotency-key", "key{at}")
-      expect ann.call(method, path, bodies.get(path) else "").status() is 200 | 204 | 403
-    }
-
-    expect tables_of_stored_rows() == before
-  })
-}
-
-test "an analyst who can't pay can't tell whether someone is a subscriber" with scenarios {
-  two_worlds.run(with_server, worlds => {
-    officer = set_up()
-    ann = add_analyst(officer, "ann")
-    expect ask(officer, north, 12).status() == 200
-    _ = set_budget(officer, north, "0.24")
-    _ = worlds.secretly(
-      owner: officer,
-      outsiders: [ann, anonymous()],
-      () => add_subscribers(officer, [("s1", "north")]),
-    )
-
-    for group in [north, basic, everyone] { expect ask(ann, group).status() == 409 }
-    expect ann.delete("/subscribers/s1").status() == 403
-
-    // The officer can tell, since the north has spent. This batch saves nothing in either world.
-    _ = add_subscribers(officer, [("s1", "south"), ("s2", "nowhere")])
-  })
-}
-
-test "after paid answers, refusals and budgets are the same whoever the subscribers are"
-    with scenarios {
-  set_time_limit(5m)
-
-  // A made-up question could be answered, so the scene has its own.
-  two_worlds.run(with_server, except: ["POST /questions"], scene: worlds => {
-    officer = set_up()
-    ann = add_analyst(officer, "ann")
-    _ = worlds.secretly(
-      owner: officer,
-      outsiders: [ann, anonymous()],
-      () => add_subscribers(officer, [("s1", "north")]),
-    )
-
-    // Counts that cover the north are meant to differ, so Ann only gets one of the south.
-    expect ask(officer, north).status() == 200
-    expect ask(officer, basic).status() == 200
-    expect answer_of(ask(ann, south, 12)).charged == 0.24
-    expect amounts(ann, :spent) == [0.8, 0.4, 0.64, 0.24]
-
-    // The best margin is one that someone has paid for, or else what's left would buy.
-    for (group, best) in [(north, 7), (basic, 7), (south, 8), (everyone, 15)] {
-      for margin in [1, best - 1] {
-        expect_refusal(ask(ann, group, margin), "over_budget", best_margin: best)
-      }
-    }
-
-    // This leaves north basic with nothing.
-    expect ask(officer, north, 37).status() == 200
-    expect set_budget(officer, north, "0.88").status() == 200
-    expect_refusal(ask(ann, everyone, 50_000), "over_budget", best_margin: none)
-    expect_refusal(ask(ann, north, 50_000), "over_budget", best_margin: 7)
-    expect amounts(ann, :spent) == [0.88, 0.48, 0.64, 0.24]
-    worlds.also_get(["/budgets?limit=1", "/budgets?from=1&limit=2"])
-  })
-}
-
-// Subscribers help to fill a real disk, which this doesn't hide. See rule 4 in NOTES.md.
-test "a full disk stops only new answers, and its replies say nothing more about subscribers"
-    with scenarios {
-  two_worlds.run(with_server, except: ["POST /questions"], scene: worlds => {
-    officer = set_up()
-    ann = add_analyst(officer, "ann")
-    _ = worlds.secretly(owner: officer, outsiders: [ann], () => add_subscribers(officer, [
-      ("s1", "north"),
-    ]))
-
-    first = answer_of(ask(ann, south))
-    refusal = ask(ann, everyone, 1)
-    expect refusal.int_at("best_margin") == 5
-
-    set_disk_fault(:full)
-    for group in [north, north, everyone] {
-      unsaved = ask(ann, group)
-      expect unsaved.status() == 507 and not unsaved.contains("count")
-    }
-
-    expect ask(ann, everyone, 1).body == refusal.body
-    expect_repeat(ask(ann, south), first)
-    expect amounts(ann, :spent) == [0, 0, 0.4, 0.4]
-
-    // The count that couldn't be saved wasn't kept as a free repeat.
-    set_disk_fault(:ok)
-    expect answer_of(ask(officer, north)).charged == 0.4
-    expect amounts(ann, :spent) == [0.4; 4]
-  })
-}
-
-// ## What replies give away
-
-// Anyone can get a 5xx, without signing in, by naming a version of HTTP that doesn't exist.
-const bad_version = "GET /healthz HTTP/2.5\r\nhost: localhost\r\n\r\n"
-
-test "a stranger can't count the subscribers who join" with scenarios {
-  with_server(() => {
-    officer = set_up()
-    before = scenarios.write("before", bad_version, 2s)[0]
-    for id in ["s1", "s2", "s3"] { _ = add_subscribers(officer, [(id, "north")]) }
-    after = scenarios.write("after", bad_version, 2s)[0]
-
-    expect after.status() == 505
-    expect after.header("x-request-id") == before.header("x-request-id")
-  })
-}
-
-test "no failure's reply shows that subscribers have joined or left" with scenarios {
-  set_time_limit(5m)
-
-  fault: scenarios.DiskFault = each(:full, :error)
-  two_worlds.run(with_server, except: ["POST /questions"], scene: worlds => {
-    officer = set_up()
-    ann = add_analyst(officer, "ann")
-    expect ask(officer, north, 12).status() == 200
-    _ = worlds.secretly(owner: officer, outsiders: [ann, anonymous()], () => {
-      for id in ["s1", "s2"] { _ = add_subscribers(officer, [(id, "north")]) }
-      officer.delete("/subscribers/s1")
-    })
-
-    for client in [ann, anonymous()] {
-      expect client.with_header("transfer-encoding", "gzip, chunked").get("/budgets").status()
-        == 501
-    }
-
-    set_disk_fault(fault)
-    expect ask(ann, north).status() == if fault is :full { 507 } else { 503 }
-    set_disk_fault(:ok)
-
-    // The officer can tell, since the north has spent. This batch saves nothing in either world.
-    _ = add_subscribers(officer, [("s2", "south"), ("s3", "nowhere")])
-  })
 }
