@@ -77,3 +77,18 @@ test "new categories reset every period's budgets, until any period has an answe
     expect conflict_of(officer.put("/categories", region_and_plan)) == "categories_in_use"
   })
 }
+
+test "the same values in another order are other categories" {
+  with_server(() => {
+    officer = log_in("olga")
+    north_first = `{"categories":[{"name":"region","values":["north","south"]}]}`
+    south_first = `{"categories":[{"name":"region","values":["south","north"]}]}`
+    expect officer.put("/categories", north_first).status() == 200
+    expect set_budget(officer, everyone, "1").status() == 200
+    expect officer.put("/categories", south_first).status() == 200
+
+    page = officer.get("/budgets")
+    expect [0, 1].map(at => page.text_at("budgets.{at}.values.region")) == ["south", "north"]
+    expect amounts(officer, :budget) == [0, 0]
+  })
+}

@@ -4,8 +4,8 @@ import server/scenarios { Reply, TestClient, start }
 import ../main { with_server }
 import ./helpers {
   Answer, add_analyst, add_subscribers, add_value, amounts, answer_of, ask, conflict_of, everyone,
-  expect_answer, expect_refusal, expect_repeat, log_in, max_plan, north, open_period, record,
-  region_and_plan, send_batch, set_budget, set_limit, south, start_with_officer, try_login,
+  expect_answer, expect_refusal, expect_repeat, exposure_of, log_in, max_plan, north, open_period,
+  record, region_and_plan, send_batch, set_budget, set_limit, south, start_with_officer, try_login,
 }
 import ./officers { promote_ann }
 
@@ -37,10 +37,15 @@ test "a service keeps its answers and its rules through a whole life of changes"
 
     fourth = launch_max(omar, ann)
     add_east(omar, ann, first)
-    outgrow_answers(omar, ann, fourth)
+    fifth = outgrow_answers(omar, ann, fourth)
     send_faulty_batches(omar)
 
-    promote_ann(omar, "omar", ann)
+    promoted = promote_ann(omar, "omar", ann)
+    bo = share_answers(promoted, fifth)
+    send_faulty_questions(bo)
+    list_old_budgets(bo)
+    try_to_move_s1(promoted)
+    retry_across_periods(promoted, bo)
   })
 }
 
@@ -253,7 +258,8 @@ fn add_east(omar: TestClient, ann: TestClient, first: Answer) {
   expect_repeat(ask(ann, south, period: 1), first, leaving_out: max_plan)
 }
 
-fn outgrow_answers(omar: TestClient, ann: TestClient, fourth: FourthPeriod) {
+// Returns the fifth period's answer about everyone at margin 12.
+fn outgrow_answers(omar: TestClient, ann: TestClient, fourth: FourthPeriod) -> Answer {
   three_plans = `{"plan":["basic","plus","max"]}`
   bought = ask(ann, three_plans)
   expect_answer(bought, near: 4, charged: 0.4)
@@ -287,6 +293,7 @@ fn outgrow_answers(omar: TestClient, ann: TestClient, fourth: FourthPeriod) {
   fresh = ask(ann, everyone, 12)
   expect_answer(fresh, near: 5, charged: 0.24)
   expect_repeat(ask(ann, everyone, 12), answer_of(fresh))
+  answer_of(fresh)
 }
 
 fn send_faulty_batches(omar: TestClient) {
@@ -305,4 +312,84 @@ fn send_faulty_batches(omar: TestClient) {
   }
 
   expect omar.delete("/subscribers/s9").status() == 404
+}
+
+// ## With ann as the officer
+
+// Returns a new analyst.
+fn share_answers(ann: TestClient, fifth: Answer) -> TestClient {
+  expect exposure_of(ann) == 6.08
+
+  // She pays, though she's the officer and there's a sharper answer.
+  wider = answer_of(ask(ann, everyone, 37))
+  expect wider.charged == 0.08 and wider.period == 5 and exposure_of(ann) == 6.16
+
+  bo = add_analyst(ann, "bo")
+  expect_repeat(ask(bo, everyone, 37), wider)
+  expect_repeat(bo.post("/questions", `{"group":{},"margin":37,"period":null}`), wider)
+
+  every_plan = `{"plan":["basic","plus","max","ultra","mini"]}`
+  expect_refusal(ask(bo, every_plan), "over_budget", best_margin: 11)
+  expect_repeat(ask(bo, every_plan, 12), fifth)
+  bo
+}
+
+// A group's fault comes first, whether its period is closed, current or still to come.
+fn send_faulty_questions(bo: TestClient) {
+  periods: List<Int?> = [none, 4, 6]
+  for (group, field) in [
+    (`{"region":["north","north"]}`, "group.region[1]"),
+    (`{"region":["North"]}`, "group.region"),
+    (`{"region":[]}`, "group.region"),
+  ] {
+    for period in periods {
+      refusal = ask(bo, group, period: period)
+      expect refusal.status() == 400 and refusal.text_at("field") == field
+    }
+  }
+
+  expect conflict_of(ask(bo, north, period: 6)) == "wrong_period"
+}
+
+fn list_old_budgets(bo: TestClient) {
+  budgets = amounts(bo, :budget, period: 1)
+  expect budgets.size == 20 and budgets[1..3] == [3, 0]
+  expect amounts(bo, :spent, period: 1)[1..3] == [2, 0]
+
+  whole = bo.get("/budgets?period=1")
+  page = bo.get("/budgets?period=1&from=1&limit=2")
+  expect lines_of(page) == ["north/plus", "north/max"] and page.int_at("next") == 3
+  for at in 0..2 {
+    expect page.json_at("budgets.{at}") == whole.json_at("budgets.{at + 1}")
+  }
+
+  expect bo.get("/budgets?period=").body == bo.get("/budgets?period=5").body
+}
+
+fn try_to_move_s1(ann: TestClient) {
+  moved = record("s1", "south", "plus")
+  expect conflict_of(send_batch(ann, [moved])) == "subscriber_moved"
+
+  // S1 is another person.
+  expect send_batch(ann, [record("S1", "south", "plus")]).status() == 204
+  expect conflict_of(send_batch(ann, [record("S1", "north", "plus")])) == "subscriber_moved"
+
+  // These faults are reported before the move.
+  bad_id = send_batch(ann, [moved, record("a b", "north", "plus")])
+  expect bad_id.status() == 400 and bad_id.text_at("field") == "subscribers[1].id"
+  bad_plan = send_batch(ann, [record("s1", "south", "gold")])
+  expect bad_plan.status() == 400 and bad_plan.text_at("field") == "subscribers[0].values.plan"
+}
+
+fn retry_across_periods(ann: TestClient, bo: TestClient) {
+  with_key = bo.with_header("idempotency-key", "k")
+  first = answer_of(ask(with_key, south_basic, 37))
+  expect first.charged == 0.08 and first.period == 5
+
+  expect open_period(ann, 6).status() == 201 and set_budget(ann, everyone, "1").status() == 200
+  retry = answer_of(ask(with_key, south_basic, 37))
+  expect retry.charged == 0.08 and retry.period == 6
+  expect_repeat(ask(with_key, south_basic, 37, period: 5), first)
+
+  expect ann.delete("/analysts/bo").status() == 204 and exposure_of(ann) == 6.32
 }

@@ -1,12 +1,20 @@
 // Appointing and replacing the officer, which only a start can do.
 import server/scenarios { TestClient, as_user, power_loss, start }
-import ../main { with_extra_officers, with_server }
+import ../main { with_extra_officers, with_server, with_stopped_server }
 import ./helpers {
   add_analyst, answer_of, ask, everyone, expect_repeat, log_in, north, rows_besides_sessions,
   set_budget, set_limit, set_up, south, start_with_officer, try_login, warns_at_start,
 }
 
 with scenarios
+
+test "a first start fails with an invalid password, and works with a valid one" {
+  with_stopped_server(() => {
+    expect scenarios.run_command("OFFICER_NAME=olga OFFICER_PASSWORD=x").exit_code == 2
+    start_with_officer("olga")
+    _ = set_up()
+  })
+}
 
 test "a start with a new officer locks the old one out, and keeps everything else" {
   with_server(() => {
@@ -26,8 +34,8 @@ test "a start with a new officer locks the old one out, and keeps everything els
   })
 }
 
-// The life story does this too.
-pub fn promote_ann(officer: TestClient, officer_name: Str, ann: TestClient) {
+// Returns ann as the officer. life.tests does this too.
+pub fn promote_ann(officer: TestClient, officer_name: Str, ann: TestClient) -> TestClient {
   for name in ["ann", "ANN"] {
     expect warns_at_start(name, "a valid password")
     expect set_limit(officer, "10").status() == 200 and set_limit(ann, "10").status() == 403
@@ -43,12 +51,13 @@ pub fn promote_ann(officer: TestClient, officer_name: Str, ann: TestClient) {
 
   expect warns_at_start(officer_name, "{officer_name} password")
   expect set_limit(promoted, "10").status() == 200 and try_login(officer_name).status() == 401
+  promoted
 }
 
 test "an analyst whose name was tried can become the officer once she's removed" {
   with_server(() => {
     olga = log_in("olga")
-    promote_ann(olga, "olga", add_analyst(olga, "ann"))
+    _ = promote_ann(olga, "olga", add_analyst(olga, "ann"))
   })
 }
 
