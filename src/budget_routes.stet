@@ -30,7 +30,7 @@ fn list(_: SignedIn<Text>, request: Request, wanted: Wanted) -> BudgetPage {
       combination = grid.listed_at(place)
       balance = state.balance_in(period, combination)
       lines.push(BudgetLine {
-        values: categories.labels_of(grid, combination),
+        values: grid.labels_of(combination),
         budget: balance.budget,
         spent: balance.spent,
         remaining: balance.remaining(),
@@ -46,7 +46,7 @@ data BudgetSet is Json { combinations: Int, budget: Amount }
 
 fn set(officer: Staff<Text>, request: Request, new: NewBudget) -> Response {
   database.write(request, officer, (state, _) => {
-    group = categories.select(state.grid(), new.group)
+    group = state.grid().select(new.group)
     state.set_budget(group, new.budget)
     http.json_of(200, BudgetSet { combinations: group.combinations.size, budget: new.budget })
   })

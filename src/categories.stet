@@ -80,24 +80,24 @@ pub fn Grid.value_of(self, combination: Combination, at: Int) -> Str {
   value_at(@categories, @block_of(combination), combination, at)
 }
 
-pub fn labels_of(grid: Grid, combination: Combination) -> Labels {
-  block = grid.block_of(combination)
+pub fn Grid.labels_of(self, combination: Combination) -> Labels {
+  block = @block_of(combination)
   var labels = Labels()
-  for at, category in grid.categories {
-    labels[category.name] = value_at(grid.categories, block, combination, at)
+  for at, category in @categories {
+    labels[category.name] = value_at(@categories, block, combination, at)
   }
 
   labels
 }
 
-pub fn combination_of(grid: Grid, labels: Labels) -> Combination {
+pub fn Grid.combination_of(self, labels: Labels) -> Combination {
   for name, _ in labels {
-    if not grid.categories.any(category => category.name == name) {
+    if not @categories.any(category => category.name == name) {
       fail no_such_category("values.{name}")
     }
   }
 
-  grid.combination_at(grid.categories.map(category => {
+  @combination_at(@categories.map(category => {
     field = "values.{category.name}"
     value = error.check_field(field, labels.get(category.name), "is needed")
     category.values.find_where(known => known == value) else fail no_such_value(field)
@@ -226,26 +226,26 @@ fn check_filter(categories: [Category], filter: Filter) {
   }
 }
 
-pub fn select(grid: Grid, filter: Filter) -> Group {
+pub fn Grid.select(self, filter: Filter) -> Group {
   claim if succeeds {
     every candidate: Combination {
       result.combinations.has(candidate)
-        == (0 <= candidate < grid.size()
-          and covers(grid.categories, grid.block_of(candidate), filter, candidate))
+        == (0 <= candidate < @size()
+          and covers(@categories, @block_of(candidate), filter, candidate))
     }
   }
 
-  check_filter(grid.categories, filter)
+  check_filter(@categories, filter)
   var combinations = List<Combination>()
-  for combination in 0..grid.size() {
-    block = grid.block_of(combination)
-    if covers(grid.categories, block, filter, combination) { combinations.push(combination) }
+  for combination in 0..@size() {
+    block = @block_of(combination)
+    if covers(@categories, block, filter, combination) { combinations.push(combination) }
   }
 
   Group {
     combinations,
-    first_edition: grid.first_edition(filter),
-    earlier_totals: grid.blocks[1..].map(block => block.first),
+    first_edition: @first_edition(filter),
+    earlier_totals: @blocks[1..].map(block => block.first),
   }
 }
 

@@ -14,13 +14,13 @@ test "categories may have up to 10,000 combinations" {
 
 fn grid_of(sizes: [Int]) -> Grid { Grid(with_sizes(sizes) else panic("too many combinations")) }
 
-fn three_categories() -> Grid { grid_of([2, 3, 4]) }
+fn small_grid() -> Grid { grid_of([2, 3, 4]) }
 
 test "combinations and their labels match one to one" {
-  categories = three_categories()
-  expect labels_of(categories, 6) == Map.of_pairs([("c0", "v0"), ("c1", "v1"), ("c2", "v2")])
+  grid = small_grid()
+  expect grid.labels_of(6) == Map.of_pairs([("c0", "v0"), ("c1", "v1"), ("c2", "v2")])
   for combination in 0..24 {
-    expect combination_of(categories, labels_of(categories, combination)) == combination
+    expect grid.combination_of(grid.labels_of(combination)) == combination
   }
 }
 
@@ -32,7 +32,7 @@ test "labels have to give a known value of each category, and nothing else" {
       `{"c0":"v0","c1":"v0","c2":"v0","c3":"v0"}`,
     )
   )
-  expect combination_of(three_categories(), labels) fails error.Error { status: 400, .. }
+  expect small_grid().combination_of(labels) fails error.Error { status: 400, .. }
 }
 
 test "every filter selects just the combinations of its values, in order" {
@@ -56,17 +56,16 @@ test "every filter selects just the combinations of its values, in order" {
     }
   }
 
-  categories = three_categories()
-  selected = select(categories, filter).combinations
-  expect selected.map(combination => labels_of(categories, combination).values().join(" "))
-    == expected
+  grid = small_grid()
+  selected = grid.select(filter).combinations
+  expect selected.map(combination => grid.labels_of(combination).values().join(" ")) == expected
 }
 
 fn allows(mask: Int, position: Int) -> Bool { mask == 0 or ((mask >> position) & 1) == 1 }
 
 test "a filter with an unknown name or no values is rejected" {
   filter = json.decode<Filter>(each(`{"c3":["v0"]}`, `{"c0":["v0","v2"]}`, `{"c0":[]}`))
-  expect select(three_categories(), filter) fails error.Error { status: 400, .. }
+  expect small_grid().select(filter) fails error.Error { status: 400, .. }
 }
 
 // ## Adding a value
@@ -84,19 +83,19 @@ test "added values renumber nothing, and are listed as if they'd always been the
     value = "v{sizes[at]}"
     expect grid.add_value("c{at}", value) and not grid.add_value("c{at}", value)
     for combination in 0..before.size() {
-      expect labels_of(grid, combination) == labels_of(before, combination)
+      expect grid.labels_of(combination) == before.labels_of(combination)
     }
 
-    expect select(grid, Map.of_pairs([("c{at}", Set.of([value]))])).combinations
+    expect grid.select(Map.of_pairs([("c{at}", Set.of([value]))])).combinations
       == List.filled_by(grid.size() - before.size(), i => before.size() + i)
 
     sizes[at] += 1
     defined = grid_of(sizes)
     expect grid.categories == defined.categories
     for place in 0..defined.size() {
-      labels = labels_of(defined, place)
-      expect labels_of(grid, grid.listed_at(place)) == labels
-      expect combination_of(grid, labels) == grid.listed_at(place)
+      labels = defined.labels_of(place)
+      expect grid.labels_of(grid.listed_at(place)) == labels
+      expect grid.combination_of(labels) == grid.listed_at(place)
     }
   }
 }

@@ -4,5 +4,5 @@ import ./categories { Categories, Category, Grid, Group }
 pub fn three_plans() -> Categories { [Category { name: "plan", values: ["a", "b", "c"] }] }
 
 pub fn plans(wanted: [Text]) -> Group {
-  categories.select(Grid(three_plans()), Map.of_pairs([("plan", Set.of(wanted))]))
+  Grid(three_plans()).select(Map.of_pairs([("plan", Set.of(wanted))]))
 }

@@ -81,7 +81,7 @@ fn settle(caller: SignedIn<Text>, question: Question) -> Settled {
     }
 
     grid = state.grid()
-    group = categories.select(grid, question.group)
+    group = grid.select(question.group)
     period = state.periods.select(question.period)
     outcome = state.ask(period, group, question.margin)
     left_out = left_out_of(outcome, grid, question.group)

@@ -179,7 +179,7 @@ pub fn saved_count(period: Period, group: Group, margin: Margin) -> Int {
 
 // For claims: the group that a filter covers, or none if it isn't a filter of these categories.
 pub fn State.group_of(self, filter: Filter) -> Group? {
-  categories.select(@grid(), filter) catch _ { return none }
+  @grid().select(filter) catch _ { return none }
 }
 
 pub spec fn State.answer_to(self, period: Period, group: Group, margin: Margin) -> Int? {

@@ -34,10 +34,10 @@ test "a refusal offers the best margin, whether it's new or was already answered
 
 // ## Repeats after a value is added
 
-fn everyone_in(grid: Grid) -> Group { categories.select(grid, Filter()) }
+fn everyone_in(grid: Grid) -> Group { grid.select(Filter()) }
 
 fn plans_in(grid: Grid, wanted: [Text]) -> Group {
-  categories.select(grid, Map.of_pairs([("plan", Set.of(wanted))]))
+  grid.select(Map.of_pairs([("plan", Set.of(wanted))]))
 }
 
 test "a question keeps its answer, even once its larger group has one too" {
@@ -236,7 +236,7 @@ fn worded(state: State, wording: Wording) -> Group {
     }
   }
 
-  categories.select(state.grid(), filter)
+  state.grid().select(filter)
 }
 
 fn GrowingModel.ask(
@@ -286,7 +286,7 @@ fn GrowingModel.expect_same_balances(self, state: State) {
   for cell in @cells((0, 0)) {
     labels: categories.Labels = Map.of_pairs([("c0", "v{cell.0}"), ("c1", "v{cell.1}")])
     for period in 1..=@period {
-      balance = state.balance_in(period, categories.combination_of(state.grid(), labels))
+      balance = state.balance_in(period, state.grid().combination_of(labels))
       expect balance.budget == if @funded.has((period, cell)) { 100 } else { 0 }
       expect balance.spent.units == (@spent.get((period, cell)) else 0)
     }

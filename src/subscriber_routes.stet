@@ -37,7 +37,7 @@ fn add(officer: Staff<Text>, request: Request, batch: Batch) -> Response {
 
 // A failure names its field within the record. `listed` has the batch's earlier records.
 fn add_record(edit state: State, grid: Grid, edit listed: Map<Text, Combination>, record: Record) {
-  combination = categories.combination_of(grid, record.values)
+  combination = grid.combination_of(record.values)
   if listed.get_or_insert(record.id, combination) != combination {
     fail subscribers.moved("A batch can't list an id in two combinations.")
   }
