@@ -3,7 +3,7 @@ import json { Json }
 import server/http { Request, Response, SignedIn, Staff }
 import server/verbs { Verbs }
 import ./accuracy { Amount }
-import ./categories { Filter, Labels }
+import ./grids { Filter, Labels }
 import ./periods { Period }
 import ./state { database }
 

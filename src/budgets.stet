@@ -2,7 +2,7 @@
 import error
 import server/store
 import ./accuracy { Amount, Price, max_amount }
-import ./categories { Combination, Group }
+import ./grids { Combination, Group }
 
 pub type Balance { pub readonly budget: Amount = 0, pub readonly spent: Amount = 0 }
   // No combination ever exceeds its budget.

@@ -3,7 +3,7 @@ import error
 import server/store
 import ./accuracy { Amount, Epsilon }
 import ./budgets { Balance, Budgets, ClosedBudgets }
-import ./categories { Combination }
+import ./grids { Combination }
 
 pub type Period = Int where 1 <= it <= 10_000
 

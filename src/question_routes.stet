@@ -4,7 +4,7 @@ import server/http { Response, SignedIn }
 import server/saved_state { Database }
 import server/verbs { Verbs }
 import ./accuracy { Epsilon, Margin }
-import ./categories { Filter, Grid, Group, LeftOut }
+import ./grids { Filter, Grid, Group, LeftOut }
 import ./periods { Period }
 import ./state { Outcome, State, database, saved_count }
 import ./subscribers { Subscribers }

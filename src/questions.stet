@@ -5,7 +5,7 @@ import sha256
 import server/store
 import ./accuracy { Amount, Margin }
 import ./budgets { Budgets }
-import ./categories { Combination, Edition, Group }
+import ./grids { Combination, Edition, Group }
 import ./periods { Period, first_period }
 
 // Stands for a group in a key, which its list of combinations would be too long for.

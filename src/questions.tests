@@ -1,3 +1,4 @@
+import ./categories
 import ./fixtures { plans }
 
 // Saved answers are found by this, so it must be the same in every release.

@@ -5,9 +5,9 @@ import error
 import server/saved_state { Database, Tx }
 import server/store
 import ./accuracy { Amount, Epsilon, Margin }
-import ./blocks { Block }
 import ./budgets { Balance, Budgets }
-import ./categories { Categories, Combination, Edition, Filter, Grid, Group, Name }
+import ./categories { Categories, Name }
+import ./grids { Block, Combination, Edition, Filter, Grid, Group }
 import ./periods { Period, Periods }
 import ./questions { Answers, QuestionKey, new_key, stored_count }
 import ./subscribers { SubscriberId, Subscribers }

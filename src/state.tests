@@ -284,7 +284,7 @@ fn GrowingModel.wordings(self) -> List<Wording> {
 
 fn GrowingModel.expect_same_balances(self, state: State) {
   for cell in @cells((0, 0)) {
-    labels: categories.Labels = Map.of_pairs([("c0", "v{cell.0}"), ("c1", "v{cell.1}")])
+    labels: grids.Labels = Map.of_pairs([("c0", "v{cell.0}"), ("c1", "v{cell.1}")])
     for period in 1..=@period {
       balance = state.balance_in(period, state.grid().combination_of(labels))
       expect balance.budget == if @funded.has((period, cell)) { 100 } else { 0 }

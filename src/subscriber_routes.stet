@@ -3,7 +3,7 @@ import error
 import json { Json }
 import server/http { Request, Response, Staff }
 import server/verbs { Verbs }
-import ./categories { Combination, Grid, Labels }
+import ./grids { Combination, Grid, Labels }
 import ./state { State, database }
 import ./subscribers { SubscriberId }
 

@@ -6,7 +6,7 @@ import error
 import server/store
 import ./accuracy { Price }
 import ./budgets { Budgets }
-import ./categories { Combination, Group }
+import ./grids { Combination, Group }
 import ./noise
 import ./periods { Period, first_period }
 
