@@ -33,10 +33,13 @@ pub type Labels = Map<Text, Text>
 // The categories, with the blocks that number their combinations.
 pub type Grid { pub readonly categories: Categories, pub readonly blocks: List<Block> }
 
-// No blocks are saved until a value is added.
-pub fn Grid.new(take categories: Categories, take blocks: List<Block> = []) -> Grid {
-  if blocks.is_empty() { blocks.push(whole_block(categories)) }
-  Grid { categories, blocks }
+pub fn Grid.new(take categories: Categories) -> Grid {
+  Grid { blocks: [whole_block(categories)], categories }
+}
+
+// Earlier versions saved no blocks until a value was added.
+pub fn Grid.from_saved(take categories: Categories, take blocks: List<Block>) -> Grid {
+  if blocks.is_empty() { Grid(categories) } else { Grid { categories, blocks } }
 }
 
 pub fn Grid.size(self) -> Int { combination_count(@categories) }
@@ -116,6 +119,9 @@ fn whole_block(categories: [Category]) -> Block {
     spans: categories.map(category => Span { from: 0, size: category.values.size }),
   }
 }
+
+// Whether an added value made this block.
+pub fn Block.is_added(self) -> Bool { @first > 0 }
 
 // The position of the value that one of this block's combinations has in a category.
 pub fn Block.position(self, combination: Combination, at: Int) -> Int {

@@ -16,6 +16,8 @@ import ./subscribers { SubscriberId, Subscribers }
 pub const officer_role = 1
 
 pub type State {
+  // These two are a Grid's fields, which the store can't merge now that they're saved apart. Only
+  // `set_grid` writes them.
   categories: Categories? = none,
   blocks: List<Block> = [],
   pub readonly periods: Periods = Periods(),
@@ -37,11 +39,14 @@ pub fn State.defined_categories(self) -> Categories {
   @categories else fail error.conflict("No categories are defined yet.", code: "no_categories")
 }
 
-pub fn State.grid(self) -> Grid { Grid(@defined_categories(), @blocks) }
+pub fn State.grid(self) -> Grid { Grid.from_saved(@defined_categories(), @blocks) }
 
-fn State.edition(self) -> Edition {
-  if @blocks.is_empty() { 0 } else { @blocks.size - 1 }
+fn State.set_grid(edit self, take grid: Grid) {
+  @categories = grid.categories
+  @blocks = grid.blocks
 }
+
+fn State.edition(self) -> Edition { @blocks.count(block => block.is_added()) }
 
 pub fn State.define_categories(edit self, take categories: Categories) {
   // Only a subscriber or an answer keeps them from being replaced.
@@ -67,8 +72,7 @@ pub fn State.define_categories(edit self, take categories: Categories) {
 
   // allow(slow-guard): the same.
   @periods.reset_budgets()
-  @categories = categories
-  @blocks.clear()
+  @set_grid(Grid(categories))
 }
 
 // Returns false if the category already has the value.
@@ -79,8 +83,7 @@ pub fn State.add_value(edit self, category: Name, value: Name) -> Bool {
 
   var grid = @grid()
   if not grid.add_value(category, value) { return false }
-  @categories = grid.categories
-  @blocks = grid.blocks
+  @set_grid(grid)
   true
 }
 

@@ -2,8 +2,9 @@
 import server/scenarios { TestClient, start }
 import ../main { with_stopped_server }
 import ./helpers {
-  Answer, add_subscribers, add_value, amounts, ask, conflict_of, expect_repeat, log_in, max_plan,
-  north, open_period, south, start_with_officer, stored_tie_count, wide_margin, wide_price,
+  Answer, add_subscribers, add_value, amounts, answer_of, ask, conflict_of, expect_repeat, log_in,
+  max_plan, north, open_period, south, start_with_officer, stored_tie_count, wide_margin,
+  wide_price,
 }
 
 with scenarios
@@ -56,5 +57,15 @@ test "a value can be added to data from an earlier release" {
 
     expect conflict_of(add_subscribers(omar, [("s1", "north")], plan: "max")) == "subscriber_moved"
     expect add_subscribers(omar, [("s1", "south")]).status() == 204
+  })
+}
+
+test "data that was saved with no blocks is in the first edition" {
+  with_stopped_server(() => {
+    omar = start_on(data_before_values)
+    answer = answer_of(ask(omar, north))
+    expect answer.charged == 0.4
+    expect add_value(omar, "plan", "max").status() == 201
+    expect_repeat(ask(omar, north), answer, leaving_out: max_plan)
   })
 }
