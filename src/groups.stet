@@ -95,17 +95,18 @@ fn names_added_value(categories: [Category], block: Block, filter: Filter) -> Bo
 }
 
 // Values in their category's order, under its name. No list is empty.
-pub type LeftOut = Map<Text, List<Name>>
+pub type LeavesOut = Map<Text, List<Name>>
 
-// The values that a filter has come to cover since an edition which had all those that it names.
-pub fn Grid.added_since(self, edition: Edition, filter: Filter) -> LeftOut {
-  var left_out = LeftOut()
+// The values that a filter covers now, but that a count from this edition doesn't. The edition had
+// all those that the filter names.
+pub fn Grid.leaves_out(self, edition: Edition, filter: Filter) -> LeavesOut {
+  var leaves_out = LeavesOut()
   for at, category in @categories {
     added = category.values[@blocks[edition].value_count(at)..]
     if not filter.has(category.name) and not added.is_empty() {
-      left_out[category.name] = copy added
+      leaves_out[category.name] = copy added
     }
   }
 
-  left_out
+  leaves_out
 }

@@ -92,9 +92,9 @@ pub fn separate_groups_never_interfere(
   var twin = copy state
 
   // allow(lost-edit): it's a dry run.
-  if twin.ask(period, mine, my_margin) is :refused(_) { return true }
+  if twin.ask(period, mine, my_margin) is :refused(_, _) { return true }
   _ = state.ask(period, theirs, their_margin)
-  state.ask(period, mine, my_margin) is not :refused(_)
+  state.ask(period, mine, my_margin) is not :refused(_, _)
 }
 
 // Someone who was counted in a paid answer can leave and come back, but in that period only to

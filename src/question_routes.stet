@@ -1,12 +1,17 @@
-// Asking for a count.
+// Asking for a count. A question goes from route to reply like this:
+// 1. `settle` begins a change to the store, and finds the question's group and period.
+// 2. `State.ask` gets its Outcome from `questions.decide`. If that's a new answer, it charges the
+//    group, and draws and stores a count.
+// 3. Once the change is saved, `respond` turns the Outcome into a reply, with the saved count.
 import json { Json }
 import server/http { Response, SignedIn }
 import server/saved_state { Database }
 import server/verbs { Verbs }
 import ./accuracy { Epsilon, Margin }
-import ./grids { Filter, Grid, Group, LeftOut }
+import ./grids { Filter, Group, LeavesOut }
 import ./periods { Period }
-import ./state { Outcome, State, database, saved_count }
+import ./questions { Outcome, Reason }
+import ./state { State, database, saved_count }
 import ./subscribers { Subscribers }
 
 pub fn add_routes(edit router: http.Router<Text>) { router.write("POST /questions", ask) }
@@ -30,7 +35,8 @@ fn ask(caller: SignedIn<Text>, question: Question) -> Response {
   respond(settle(caller, question), question.margin)
 }
 
-data Settled { period: Period, is_closed: Bool, group: Group, outcome: Outcome, left_out: LeftOut }
+// An outcome that has been saved, with the rest of what its reply needs.
+data Settled { period: Period, group: Group, outcome: Outcome, leaves_out: LeavesOut }
 
 // Saves the charge and the answer as one change. No other function may ask (see main.stet). The
 // claims inside the change wouldn't cover another one on a new branch, so don't add one. If that
@@ -73,10 +79,13 @@ fn settle(caller: SignedIn<Text>, question: Question) -> Settled {
         and margin == question.margin
         and result == Settled {
           period,
-          is_closed: period < (old state).periods.current,
           group: asked,
           outcome,
-          left_out: left_out_of(outcome, (old state).grid(), question.group),
+          leaves_out: if outcome is :repeated(given_in) {
+            (old state).grid().leaves_out(given_in, question.group)
+          } else {
+            LeavesOut()
+          },
         }
     }
 
@@ -84,14 +93,14 @@ fn settle(caller: SignedIn<Text>, question: Question) -> Settled {
     group = grid.select(question.group)
     period = state.periods.select(question.period)
     outcome = state.ask(period, group, question.margin)
-    left_out = left_out_of(outcome, grid, question.group)
-    Settled { period, is_closed: period < state.periods.current, group, outcome, left_out }
-  })
-}
+    leaves_out = if outcome is :repeated(given_in) {
+      grid.leaves_out(given_in, question.group)
+    } else {
+      LeavesOut()
+    }
 
-// The values that the question's group covers, but its count doesn't.
-fn left_out_of(outcome: Outcome, grid: Grid, filter: Filter) -> LeftOut {
-  if outcome is :repeated(given_in) { grid.added_since(given_in, filter) } else { LeftOut() }
+    Settled { period, group, outcome, leaves_out }
+  })
 }
 
 data Answer is Json {
@@ -99,23 +108,21 @@ data Answer is Json {
   margin: Margin,
   charged: Epsilon,
   period: Period,
-  leaves_out: LeftOut?,
+  leaves_out: LeavesOut?,
 }
 
-data Refusal { error: Text, message: Text, price: Epsilon, best_margin: Margin? }
+// A closed period sells nothing, so its refusal has no `price`, not even a null one.
+data Refusal { error: Reason, message: Text, price: Epsilon??, best_margin: Margin? }
 Refusal is Json { writes_null = true }
-
-data ClosedRefusal { error: Text, message: Text, best_margin: Margin? }
-ClosedRefusal is Json { writes_null = true }
 
 fn respond(settled: Settled, margin: Margin) -> Response {
   // What a client reads is the count that's saved for the question, with the amount that was
   // charged for it and the values that it leaves out, or else the refusal.
-  claim result.status == if settled.outcome is :refused(_) { 409 } else { 200 }
+  claim result.status == if settled.outcome is :refused(_, _) { 409 } else { 200 }
   claim result.bytes() is some(body) and match settled.outcome {
-    :refused(best) if settled.is_closed =>
-      json.try_decode<ClosedRefusal>(body) is some(sent) and sent.best_margin == best
-    :refused(best) => json.try_decode<Refusal>(body) is some(sent) and sent.best_margin == best
+    :refused(reason, best) => json.try_decode<Refusal>(body) is some(sent)
+      and sent.error == reason
+      and sent.best_margin == best
     else => last saved_count(period, group, asked) returned count
       and period == settled.period
       and group == settled.group
@@ -125,32 +132,18 @@ fn respond(settled: Settled, margin: Margin) -> Response {
         margin,
         charged: if settled.outcome is :answered { accuracy.price(margin) } else { 0 },
         period,
-        leaves_out: if settled.left_out.is_empty() { none } else { settled.left_out },
+        leaves_out: if settled.leaves_out.is_empty() { none } else { settled.leaves_out },
       })
   }
 
-  if settled.is_closed and settled.outcome is :refused(best_margin) {
-    message = "That period answers only repeats."
-    return http.json(409, json.encode(ClosedRefusal {
-      error: "period_closed",
-      message,
-      best_margin,
-    }))
+  if settled.outcome is :refused(reason, best_margin) {
+    price: Epsilon?? = if reason is :over_budget { some(accuracy.price(margin)) } else { none }
+    refusal = Refusal { error: reason, message: reason.message, price, best_margin }
+    return http.json(409, json.encode(refusal))
   }
 
-  price = accuracy.price(margin)
-  if settled.outcome is :refused(best_margin) {
-    message = "That group can't afford this margin."
-    return http.json(409, json.encode(Refusal {
-      error: "over_budget",
-      message,
-      price,
-      best_margin,
-    }))
-  }
-
-  charged: Epsilon = if settled.outcome is :answered { price } else { 0 }
+  charged: Epsilon = if settled.outcome is :answered { accuracy.price(margin) } else { 0 }
   count = saved_count(settled.period, settled.group, margin)
-  leaves_out: LeftOut? = if settled.left_out.is_empty() { none } else { settled.left_out }
+  leaves_out: LeavesOut? = if settled.leaves_out.is_empty() { none } else { settled.leaves_out }
   http.json_of(200, Answer { count, margin, charged, period: settled.period, leaves_out })
 }

@@ -49,7 +49,18 @@ pub fn digest_combinations(combinations: [Combination]) -> Digest {
   codec.hex(sha256.sha256(bytes))
 }
 
-pub type Decision = repeat(given_in: Edition) | charge | refuse(best_margin: Margin?)
+// What becomes of a question. It has no count, since the State that was asked may be a copy, or its
+// change may be discarded.
+pub type Outcome =
+  | answered
+  | repeated(given_in: Edition)
+  | refused(reason: Reason, best_margin: Margin?)
+
+// Each name is a refusal's `error`, so clients depend on it.
+pub table Reason | message: Text {
+  over_budget    | "That group can't afford this margin."
+  period_closed  | "That period answers only repeats."
+}
 
 // The budgets are the current period's. No other period has anything to spend.
 pub fn decide(
@@ -59,14 +70,15 @@ pub fn decide(
   period: Period,
   group: Group,
   margin: Margin,
-) -> Decision {
-  if find_answer(answers, period, group, margin) is some(found) { return :repeat(found.edition) }
+) -> Outcome {
+  if find_answer(answers, period, group, margin) is some(found) { return :repeated(found.edition) }
   available: Amount = if period == current { budgets.available(group) } else { 0 }
-  if accuracy.price(margin) <= available { return :charge }
+  if accuracy.price(margin) <= available { return :answered }
 
   // An earlier answer is free, so it's affordable even when nothing is left.
   answered = sharpest_answered(answers, period, group)
-  :refuse(sharper(accuracy.best_margin(available), answered))
+  reason: Reason = if period < current { :period_closed } else { :over_budget }
+  :refused(reason, sharper(accuracy.best_margin(available), answered))
 }
 
 fn sharper(a: Margin?, b: Margin?) -> Margin? {

@@ -9,7 +9,7 @@ import ./budgets { Balance, Budgets }
 import ./categories { Categories, Name }
 import ./grids { Block, Combination, Edition, Filter, Grid, Group }
 import ./periods { Period, Periods }
-import ./questions { Answers, QuestionKey, new_key, stored_count }
+import ./questions { Answers, Outcome, QuestionKey, new_key, stored_count }
 import ./subscribers { SubscriberId, Subscribers }
 
 // Analysts have role 0.
@@ -167,9 +167,6 @@ pub fn State.forget_ties(edit self, closed: Period) {
 
 // ## Questions
 
-// It has no count, since the State that was asked may be a copy, or its change may be discarded.
-pub type Outcome = answered | repeated(given_in: Edition) | refused(best_margin: Margin?)
-
 // The only way for a count to leave this module, so don't add one that takes a State. It reads
 // what's on the disk, where the rules below have tied every answer to its charge.
 pub fn saved_count(period: Period, group: Group, margin: Margin) -> Int {
@@ -221,9 +218,13 @@ pub fn State.ask(edit self, period: Period, group: Group, margin: Margin) -> Out
   }
 
   // These settle whether it's refused and what the refusal says, without naming the subscribers.
-  claim (result is :refused(_)) == not (old self).is_affordable(period, group, margin)
-  claim if result is :refused(some(best)) { @is_affordable(period, group, best) }
-  claim if result is :refused(offer) {
+  claim (result is :refused(_, _)) == not (old self).is_affordable(period, group, margin)
+  claim if result is :refused(reason, _) {
+    (reason is :period_closed) == (period < @periods.current)
+  }
+
+  claim if result is :refused(_, some(best)) { @is_affordable(period, group, best) }
+  claim if result is :refused(_, offer) {
     every other: Margin {
       if @is_affordable(period, group, other) { offer is some(best) and best <= other }
     }
@@ -238,17 +239,15 @@ pub fn State.ask(edit self, period: Period, group: Group, margin: Margin) -> Out
     last Subscribers.noisy_count returned drawn and @answer_to(period, group, margin) == drawn
   }
 
-  match questions.decide(@budgets, @answers, @periods.current, period, group, margin) {
-    :repeat(given_in) => :repeated(given_in)
-    :refuse(best_margin) => :refused(best_margin)
-    :charge => {
-      price = accuracy.price(margin)
-      @budgets.charge(group, price)
-      count = @subscribers.noisy_count(group, price)
-      @answers.insert(new_key(period, group, margin), count)
-      :answered
-    }
+  outcome = questions.decide(@budgets, @answers, @periods.current, period, group, margin)
+  if outcome is :answered {
+    price = accuracy.price(margin)
+    @budgets.charge(group, price)
+    count = @subscribers.noisy_count(group, price)
+    @answers.insert(new_key(period, group, margin), count)
   }
+
+  outcome
 }
 
 // ## Rules

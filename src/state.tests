@@ -14,22 +14,22 @@ fn with_budget(budget: Amount) -> State {
 test "separate groups don't charge each other, and overlapping ones do" {
   var state = with_budget(0.4)
   expect state.ask(1, plans(["a"]), 7) is :answered
-  expect state.ask(1, plans(["a", "b"]), 50_000) == :refused(none)
+  expect state.ask(1, plans(["a", "b"]), 50_000) == :refused(:over_budget, none)
   expect state.ask(1, plans(["b", "c"]), 7) is :answered
 }
 
 test "a refusal offers the best margin, whether it's new or was already answered" {
   var state = with_budget(0.5)
-  expect state.ask(1, plans(["a"]), 1) == :refused(6)
+  expect state.ask(1, plans(["a"]), 1) == :refused(:over_budget, 6)
   expect state.ask(1, plans(["a"]), 7) == :answered
   count = state.count_for(1, plans(["a"]), 7) else panic("the answer wasn't stored")
-  expect state.ask(1, plans(["a", "b"]), 1) == :refused(30)
-  expect state.ask(1, plans(["a"]), 1) == :refused(7)
+  expect state.ask(1, plans(["a", "b"]), 1) == :refused(:over_budget, 30)
+  expect state.ask(1, plans(["a"]), 1) == :refused(:over_budget, 7)
   expect state.ask(1, plans(["a"]), 7) == :repeated(0)
   expect state.count_for(1, plans(["a"]), 7) == count
 
   state.set_budget(plans(["a"]), 2)
-  expect state.ask(1, plans(["a"]), 1) == :refused(2)
+  expect state.ask(1, plans(["a"]), 1) == :refused(:over_budget, 2)
 }
 
 // ## Repeats after a value is added
@@ -47,8 +47,8 @@ test "a question keeps its answer, even once its larger group has one too" {
 
   _ = grid.add_value("plan", "d")
   all_four = plans_in(grid, ["a", "b", "c", "d"])
-  expect state.ask(1, everyone_in(grid), 7) == :refused(5_000)
-  expect state.ask(1, all_four, 5_000) == :refused(none)
+  expect state.ask(1, everyone_in(grid), 7) == :refused(:over_budget, 5_000)
+  expect state.ask(1, all_four, 5_000) == :refused(:over_budget, none)
 
   state.set_budget(all_four, 1)
   expect state.ask(1, all_four, 5_000) == :answered
@@ -61,7 +61,7 @@ test "an answer that left out a value on purpose isn't one about everyone" {
   var state = with_budget(1), grid = Grid(three_plans())
   _ = grid.add_value("plan", "d")
   expect state.ask(1, plans_in(grid, ["a", "b", "c"]), 7) == :answered
-  expect state.ask(1, everyone_in(grid), 7) == :refused(none)
+  expect state.ask(1, everyone_in(grid), 7) == :refused(:over_budget, none)
 }
 
 // ## A plain model
@@ -117,7 +117,8 @@ fn Model.check(edit self, mask: Mask, margin: Int, outcome: Outcome, stored: Int
     @answers[(mask, margin)] = stored else panic("the answer wasn't stored")
     for plan in members_of(mask) { @spent[plan] += model_price(margin) }
   } else {
-    expect outcome == :refused(@best_margin(mask))
+    reason: questions.Reason = if @is_closed { :period_closed } else { :over_budget }
+    expect outcome == :refused(reason, @best_margin(mask))
   }
 }
 
@@ -260,7 +261,8 @@ fn GrowingModel.ask(
     @keep_answer(cells, margin, stored else panic("the answer wasn't stored"))
   } else {
     free = wide_margins.filter(other => @answers.has((period, wording, other)))
-    expect outcome == :refused(free.min())
+    reason: questions.Reason = if period == @period { :over_budget } else { :period_closed }
+    expect outcome == :refused(reason, free.min())
   }
 }
 
