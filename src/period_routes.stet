@@ -13,7 +13,7 @@ pub fn add_routes(edit router: http.Router<Text>) {
   router.read("GET /periods", list)
   router.write("POST /periods", open)
   router.write("PUT /limit", set_limit)
-  router.background(() => jobs.when_due(database, state => state.cleanup_times(), forget_ties))
+  router.background(() => jobs.when_due(database, state => state.cleanup_times(), run_cleanup))
 }
 
 data PeriodLine { period: Period, most_spent: Amount }
@@ -49,7 +49,7 @@ fn set_limit(officer: Staff<Text>, request: Request, new: NewLimit) -> Response 
   })
 }
 
-fn forget_ties(edit state: State, edit tx: Tx, closed: Period) {
+fn run_cleanup(edit state: State, edit tx: Tx, closed: Period) {
   tx.allow_when_full()
-  state.forget_ties(closed)
+  state.run_cleanup(closed)
 }

@@ -159,10 +159,10 @@ pub fn State.remove_subscriber(edit self, id: Str) {
 
 pub fn State.cleanup_times(self) -> store.Times<Period> { @subscribers.cleanup_times() }
 
-pub fn State.forget_ties(edit self, closed: Period) {
+pub fn State.run_cleanup(edit self, closed: Period) {
   require closed < @periods.current
 
-  @subscribers.clean_up(closed)
+  @subscribers.run_cleanup(closed)
 }
 
 // ## Questions
@@ -297,7 +297,8 @@ pub State is saved_state.Stored {
     kept_limit = tx.keeps_rule("the limit is never unset", limit_stays)
     proved require kept_limit
 
-    same_subscribers = subscribers.is_unchanged(before.subscribers, before.periods.current)
+    same_subscribers =
+      subscribers.differs_only_by_cleanup(before.subscribers, before.periods.current)
     kept_subscribers =
       tx.keeps_rule("only the officer changes subscribers", is_officer or same_subscribers)
     proved require kept_subscribers

@@ -33,7 +33,7 @@ pub type Subscribers {
   // The combination of each id that was removed after it had spent in that period. These are never
   // counted, and only the current period's are read.
   ties: store.Table<(Period, Text), Combination> = store.Table(),
-  // The closed periods whose ties are still to be removed. They may be too many for one change.
+  // The closed periods whose cleanup hasn't finished, and when it's next due.
   cleanups: store.Table<Period, Moment, store.InMemory, CleanupIndexes> = store.Table(),
 }
 
@@ -112,8 +112,8 @@ pub fn Subscribers.noisy_count(self, group: Group, price: Price) -> Int {
 
 pub fn Subscribers.is_empty(self) -> Bool { @records.size() == 0 }
 
-// Forgetting a closed period's ties doesn't count as a change.
-pub fn Subscribers.is_unchanged(self, before: Subscribers, current: Period) -> Bool {
+// Whether the records are the same, and so are the ties, except for closed periods' that are gone.
+pub fn Subscribers.differs_only_by_cleanup(self, before: Subscribers, current: Period) -> Bool {
   @records.all_changes(before.records, (_, _, _) => false)
     and @ties.all_changes(before.ties, (key, _, now) => key.0 < current and now is none)
 }
@@ -140,7 +140,8 @@ fn Subscribers.home_of(self, id: Str, period: Period) -> Combination? {
   @records.get(id) else @ties.get((period, id))
 }
 
-// ## Forgetting a closed period's ties
+// ## Cleanups
+// A cleanup removes a closed period's ties in the background. They may be too many for one change.
 
 const ties_per_cleanup = 1_000
 
@@ -152,7 +153,7 @@ pub fn Subscribers.schedule_cleanup(edit self, closed: Period) {
 pub fn Subscribers.cleanup_times(self) -> store.Times<Period> { @cleanups.times(it => it.due) }
 
 // Removes some of the ties, and stays due if there are more.
-pub fn Subscribers.clean_up(edit self, closed: Period) {
+pub fn Subscribers.run_cleanup(edit self, closed: Period) {
   removed = @ties.remove_range(:under(closed), limit: ties_per_cleanup)
   if removed.size < ties_per_cleanup {
     @cleanups.remove(closed)

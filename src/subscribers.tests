@@ -61,7 +61,7 @@ test "the store's rule notices an id that's freed or moved, whether or not it ha
   }
 
   expect after.keeps_ties(before, 1, budgets) == not has_spent
-  expect not after.is_unchanged(before, 1)
+  expect not after.differs_only_by_cleanup(before, 1)
 }
 
 test "a closed period's ties are removed a few at a time, until none is left" {
@@ -73,7 +73,7 @@ test "a closed period's ties are removed a few at a time, until none is left" {
 
   for _ in 0..=tie_count / ties_per_cleanup {
     due = subscribers.cleanups.get(1) else panic("the cleanup ended early")
-    subscribers.clean_up(1)
+    subscribers.run_cleanup(1)
     expect subscribers.cleanups.get(1) != due  // Otherwise the job's change wouldn't be saved.
   }
 
