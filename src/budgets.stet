@@ -131,3 +131,21 @@ pub fn Budgets.close(edit self) -> ClosedBudgets {
   @balances.clear()
   closed
 }
+
+// ## For the store's rules
+
+pub fn Budgets.is_empty(self) -> Bool { @balances.size() == 0 }
+
+pub fn Budgets.differs_only_by_spending(self, before: Budgets) -> Bool {
+  @balances.all_changes(
+    before.balances,
+    (_, was, now) => (was?.budget else 0) == (now?.budget else 0),
+  )
+}
+
+pub fn Budgets.keeps_spending(self, before: Budgets) -> Bool {
+  @balances.all_changes(
+    before.balances,
+    (_, was, now) => (was?.spent else 0) <= (now?.spent else 0),
+  )
+}

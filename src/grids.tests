@@ -89,6 +89,24 @@ test "added values renumber nothing, and are listed as if they'd always been the
   }
 }
 
+// A test can't run `Group.widens`, so this spells it out.
+test "adding a value widens each filter's group" (additions: Additions) {
+  var grid = grid_of([2, 1, 3]), filters: List<Filter> = [Filter()]
+  for step, at in additions {
+    before = copy grid
+    expect grid.add_value("c{at}", "new{step}")
+    for filter in filters {
+      (earlier, wider) = (before.select(filter), grid.select(filter))
+      expect wider.first_edition == earlier.first_edition and wider.edition() > earlier.edition()
+      for edition in 0..=earlier.edition() {
+        expect wider.combinations_in(edition) == earlier.combinations_in(edition)
+      }
+    }
+
+    filters.push(Map.of_pairs([("c{at}", Set.of(["v0", "new{step}"]))]))
+  }
+}
+
 test "the last value that fits is added, and the next changes nothing" {
   var grid = grid_of(each([999, 1], [99, 100], [999, 10], [71, 137]))
   expect grid.add_value("c0", "last")

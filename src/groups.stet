@@ -26,7 +26,8 @@ pub fn Group.combinations_in(self, edition: Edition) -> List<Combination> {
   @combinations.filter(combination => combination < total)
 }
 
-// Whether this covered just what `earlier` did, in each edition that `earlier` knows of.
+// Whether this covered just what `earlier` did, in each edition that `earlier` knows of. Adding a
+// value is meant to widen each filter's group, which is tested but not proved.
 pub spec fn Group.widens(self, earlier: Group) -> Bool {
   @first_edition == earlier.first_edition
     and @edition() >= earlier.edition()

@@ -3,29 +3,8 @@
 part of state
 
 // An analyst learns nothing about subscribers from a refusal, from which edition's answer a repeat
-// gets, or from the budgets afterward.
-pub fn refusals_reveal_nothing(
-  take state: State,
-  take others: Subscribers,
-  period: Period,
-  group: Group,
-  margin: Margin,
-  combination: Combination,
-) -> Bool fails nothing {
-  claim result
-
-  var twin = copy state
-
-  // allow(lost-edit): it's a dry run.
-  twin.subscribers = others
-  outcome = state.ask(period, group, margin)
-  twin_outcome = twin.ask(period, group, margin)
-  outcome == twin_outcome
-    and state.budgets.balance(combination) == twin.budgets.balance(combination)
-}
-
-// That stays true after any number of questions, though the stored counts come to differ as well as
-// the subscribers. Two states that look alike give the same refusal, and still look alike after it.
+// gets, or from the budgets afterward. Two states that look alike give the same outcome, and still
+// look alike after it. So that holds for any number of questions, though their counts differ.
 pub fn histories_reveal_nothing(
   take state: State,
   take twin: State,
@@ -51,6 +30,11 @@ spec fn State.looks_like(self, twin: State) -> Bool {
   @periods.current == twin.periods.current and same_balances and every question: QuestionKey {
     (@answers.row(question) is none) == (twin.answers.row(question) is none)
   }
+}
+
+// Where such a history starts: a state looks the same with any other subscribers.
+pub proof fn other_subscribers_look_alike(state: State, others: Subscribers) {
+  claim state.looks_like(State { ..state, subscribers: others })
 }
 
 // Asking again can't average the noise away or use up a budget, whatever the officer has changed.

@@ -120,6 +120,8 @@ pub fn Periods.is_unchanged(self, before: Periods) -> Bool {
     and @closed.all_changes(before.closed, (_, _, _) => false)
 }
 
+pub fn Periods.has_moved_on(self, before: Periods) -> Bool { @current != before.current }
+
 // Whether periods open in order, each is closed with the budgets and spending that it had, and none
 // that has spent is changed afterward.
 pub fn Periods.keeps_history(self, before: Periods, budgets_before: Budgets) -> Bool {
@@ -133,4 +135,8 @@ pub fn Periods.keeps_history(self, before: Periods, budgets_before: Budgets) -> 
       (period, was, _) => period == before.current and was is none,
     )
     and @closed.get(before.current) == budgets_before.snapshot()
+}
+
+pub fn Periods.keeps_a_limit(self, before: Periods) -> Bool {
+  before.limit is none or @limit is not none
 }

@@ -160,6 +160,12 @@ fn sharpest_in(answers: Answers, period: Period, edition: Edition, group: Digest
   answers.all().under((period, edition, group)).limit(1).keys().first()?.3
 }
 
+// ## For the store's rules
+
+pub fn keeps_answers(answers: Answers, before: Answers) -> Bool {
+  answers.all_old_rows(before, _ => false)
+}
+
 // ## Terms for claims
 
 // The oldest answer that the question matches.
@@ -217,7 +223,10 @@ pub spec fn is_affordable(
     or (period == current and budgets.can_pay(group, accuracy.price(margin)))
 }
 
-// A question keeps its answer when its group gains the combinations of added values.
+// If one group widens another, it gets that one's answers. This is only half of why a repeat
+// survives an added value. Nothing proves the other half, that a filter's group afterward widens
+// its group before. That's only tested, in grids.tests and by the model of added values in
+// state.tests.
 pub proof fn widening_loses_no_answer(
   answers: Answers,
   period: Period,

@@ -1,5 +1,5 @@
-// The stored data, and the rules that every change to it follows.
-part accounting, harms, lifetime
+// The stored data, and the ways to change it. rules.stet has the rules that every change follows.
+part accounting, harms, lifetime, rules
 
 import error
 import server/saved_state { Database, Tx }
@@ -87,10 +87,6 @@ pub fn State.add_value(edit self, category: Name, value: Name) -> Bool {
   true
 }
 
-fn State.extends_grid(self, before: State) -> Bool {
-  @grid().extends(before.grid()) catch _ { false }
-}
-
 // Rows refer to combinations by number, so other categories would change what they mean. There's no
 // spending, and no removed subscriber is kept, until there's an answer.
 fn State.uses_categories(self) -> Bool { @answers.size() > 0 or not @subscribers.is_empty() }
@@ -168,7 +164,7 @@ pub fn State.run_cleanup(edit self, closed: Period) {
 // ## Questions
 
 // The only way for a count to leave this module, so don't add one that takes a State. It reads
-// what's on the disk, where the rules below have tied every answer to its charge.
+// what's on the disk, where the store's rules have tied every answer to its charge.
 pub fn saved_count(period: Period, group: Group, margin: Margin) -> Int {
   claim last Database<State>.state returned saved
     and saved.answer_to(period, group, margin) == result
@@ -250,79 +246,12 @@ pub fn State.ask(edit self, period: Period, group: Group, margin: Margin) -> Out
   outcome
 }
 
-// ## Rules
+// ## For the store's rules
 
-pub State is saved_state.Stored {
-  keeps_members = true
+fn State.has_same_grid(self, before: State) -> Bool {
+  @categories == before.categories and @blocks == before.blocks
+}
 
-  fn rules(before: State, after: State, edit tx: Tx) {
-    // A new field won't compile until it's listed here. Give it a rule.
-    State { categories, blocks, periods, budgets, subscribers, answers } = after
-    is_officer = tx.role >= officer_role
-
-    same_grid = categories == before.categories and blocks == before.blocks
-    kept_categories = tx.keeps_rule("only the officer changes categories", is_officer or same_grid)
-    proved require kept_categories
-
-    grid_stays = same_grid or not before.uses_categories() or after.extends_grid(before)
-    kept_grid = tx.keeps_rule("categories that are in use only gain values", grid_stays)
-    proved require kept_grid
-
-    same_periods = periods.is_unchanged(before.periods)
-    kept_periods =
-      tx.keeps_rule("only the officer opens periods and sets the limit", is_officer or same_periods)
-    proved require kept_periods
-
-    history_stays = periods.keeps_history(before.periods, before.budgets)
-    kept_history = tx.keeps_rule("a period closes for good, with its spending", history_stays)
-    proved require kept_history
-
-    opens_period = periods.current != before.periods.current
-    starts_empty = not opens_period or budgets.balances.size() == 0
-    kept_start = tx.keeps_rule("a period starts with no budgets", starts_empty)
-    proved require kept_start
-
-    same_budgets = budgets.balances.all_changes(
-      before.budgets.balances,
-      (_, was, now) => (was?.budget else 0) == (now?.budget else 0),
-    )
-    kept_budgets = tx.keeps_rule("only the officer sets budgets", is_officer or same_budgets)
-    proved require kept_budgets
-
-    // The first test saves a question from reading every budget.
-    stays_within = (same_periods and same_budgets) or periods.allows(budgets.largest())
-    tx.guard_rule("the limit is never exceeded", stays_within)
-
-    limit_stays = before.periods.limit is none or periods.limit is not none
-    kept_limit = tx.keeps_rule("the limit is never unset", limit_stays)
-    proved require kept_limit
-
-    same_subscribers =
-      subscribers.differs_only_by_cleanup(before.subscribers, before.periods.current)
-    kept_subscribers =
-      tx.keeps_rule("only the officer changes subscribers", is_officer or same_subscribers)
-    proved require kept_subscribers
-
-    ties_stay = subscribers.keeps_ties(before.subscribers, periods.current, budgets)
-    kept_ties = tx.keeps_rule("an id stays tied to a combination that has spent", ties_stay)
-    proved require kept_ties
-
-    spending_stays = budgets.balances.all_changes(
-      before.budgets.balances,
-      (_, was, now) => (was?.spent else 0) <= (now?.spent else 0),
-    )
-    kept_spending = tx.keeps_rule("spending is never forgotten", opens_period or spending_stays)
-    proved require kept_spending
-
-    answers_stay = answers.all_old_rows(before.answers, _ => false)
-    kept_answers = tx.keeps_rule("an answer is never changed or forgotten", answers_stay)
-    proved require kept_answers
-
-    tx.guard_rule("spending matches the answers", after.payments_match_answers(before))
-    if not tx.skips_proof {
-      proved require after.pays_just_for_answers(before)
-      proved require if before.is_within_limit() { after.is_within_limit() }
-      proved require every id: Text { before.units_against(id) <= after.units_against(id) }
-    }
-  }
+fn State.extends_grid(self, before: State) -> Bool {
+  @grid().extends(before.grid()) catch _ { false }
 }
