@@ -4,8 +4,11 @@ import ./grids { Grid, Group }
 
 pub fn three_plans() -> Categories { [Category { name: "plan", values: ["a", "b", "c"] }] }
 
-pub fn plans(wanted: [Text]) -> Group {
-  Grid(three_plans()).select(Map.of_pairs([("plan", Set.of(wanted))]))
+pub fn plans(wanted: [Text]) -> Group { plans_in(Grid(three_plans()), wanted) }
+
+// For a grid that has gained values.
+pub fn plans_in(grid: Grid, wanted: [Text]) -> Group {
+  grid.select(Map.of_pairs([("plan", Set.of(wanted))]))
 }
 
 // Categories c0, c1 and so on, with values v0, v1 and so on, or none if that's past the limits.

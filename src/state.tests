@@ -1,4 +1,4 @@
-import ./fixtures { plans, three_plans }
+import ./fixtures { plans, plans_in, three_plans }
 
 fn State.count_for(self, period: Period, group: Group, margin: Margin) -> Int? {
   stored_count(@answers, period, group, margin)
@@ -35,10 +35,6 @@ test "a refusal offers the best margin, whether it's new or was already answered
 // ## Repeats after a value is added
 
 fn everyone_in(grid: Grid) -> Group { grid.select(Filter()) }
-
-fn plans_in(grid: Grid, wanted: [Text]) -> Group {
-  grid.select(Map.of_pairs([("plan", Set.of(wanted))]))
-}
 
 test "a question keeps its answer, even once its larger group has one too" {
   var state = with_budget(1), grid = Grid(three_plans())
@@ -91,7 +87,7 @@ type Model {
 const plan_names: List<Text> = ["a", "b", "c"]
 
 fn members_of(mask: Mask) -> List<Int> { [0, 1, 2].filter(plan => ((mask >> plan) & 1) == 1) }
-fn group_of(mask: Mask) -> Group { plans(members_of(mask).map(plan => plan_names[plan])) }
+fn plans_by_mask(mask: Mask) -> Group { plans(members_of(mask).map(plan => plan_names[plan])) }
 fn model_price(margin: Int) -> Int { (6_000_000_000 + 2 * margin) / (2 * margin + 1) }
 fn greatest(amounts: [Int; 3]) -> Int { max(amounts[0], max(amounts[1], amounts[2])) }
 
@@ -137,9 +133,9 @@ test "any history matches a model that knows nothing of subscribers" (steps: Lis
         budget = Epsilon.units(tenths * 100_000_000)
         is_over = limit is some(most) and closed + budget.units > most
         if is_over or members_of(mask).any(plan => models[now].spent[plan] > budget.units) {
-          expect state.set_budget(group_of(mask), budget) fails error.Error { status: 409, .. }
+          expect state.set_budget(plans_by_mask(mask), budget) fails error.Error { status: 409, .. }
         } else {
-          state.set_budget(group_of(mask), budget)
+          state.set_budget(plans_by_mask(mask), budget)
           for plan in members_of(mask) { models[now].budgets[plan] = budget.units }
         }
       }
@@ -170,8 +166,13 @@ fn ask_both(
   mask: Mask,
   margin: Margin,
 ) {
-  outcome = state.ask(period, group_of(mask), margin)
-  models[period - 1].check(mask, margin, outcome, state.count_for(period, group_of(mask), margin))
+  outcome = state.ask(period, plans_by_mask(mask), margin)
+  models[period - 1].check(
+    mask,
+    margin,
+    outcome,
+    state.count_for(period, plans_by_mask(mask), margin),
+  )
 }
 
 fn expect_same_amounts(state: State, models: [Model]) {
@@ -371,7 +372,10 @@ test "no id is counted under two combinations in a period, and any that's safe t
         }
       }
       :ask(mask, margin) => {
-        if state.ask(state.periods.current, group_of(mask), margin) is not :answered { continue }
+        if state.ask(state.periods.current, plans_by_mask(mask), margin) is not :answered {
+          continue
+        }
+
         paid.extend(members_of(mask))
         for id, plan in present {
           if not members_of(mask).has(plan) { continue }
@@ -444,8 +448,11 @@ test "an answer and a charge are allowed only together, for the same group at th
   var before = with_budget(1)
   _ = before.ask(1, plans(["a", "b"]), 100)
   allowed = is_allowed(before, role, state => {
-    if answered > 0 { state.answers.insert(new_key(1, group_of(answered), 7), 12) }
-    if charged > 0 { state.budgets.charge(group_of(charged), price) }
+    if answered > 0 {
+      state.answers.insert(new_key(1, plans_by_mask(answered), 7), 12)
+    }
+
+    if charged > 0 { state.budgets.charge(plans_by_mask(charged), price) }
   })
 
   expect allowed == (answered == charged and (charged == 0 or price == 0.4))
@@ -476,19 +483,21 @@ fn after_one_answer() -> State {
   state
 }
 
+type OpeningSlip = no_slip | lost_spending | late_charge | early_budget | free_answer
+
 test "opening a period can't lose spending, or bring a budget or an answer with it" {
-  slip = each(0..5)
+  slip = each(OpeningSlip.all)
   allowed = is_allowed(after_one_answer(), officer_role, state => {
-    if slip == 1 { _ = state.budgets.close() }
-    if slip == 2 { state.budgets.charge(plans(["b"]), 0.1) }
+    if slip is :lost_spending { _ = state.budgets.close() }
+    if slip is :late_charge { state.budgets.charge(plans(["b"]), 0.1) }
     _ = state.open_period(2)
-    if slip == 3 { state.set_budget(plans(["a"]), 1) }
-    if slip == 4 {
+    if slip is :early_budget { state.set_budget(plans(["a"]), 1) }
+    if slip is :free_answer {
       state.answers.insert(new_key(each(1, 2), plans(["b"]), 7), 12)
     }
   })
 
-  expect allowed == (slip == 0)
+  expect allowed == (slip is :no_slip)
 }
 
 test "not even the officer can reopen a closed period, or add an answer to it" {
@@ -518,21 +527,23 @@ test "not even the officer can pass the limit, or unset it" {
     == (budget == 0.6)
 }
 
+type AddingSlip = no_slip | swapped_values | lost_blocks | resized_block | overlapping_block
+
 test "a new value can't bring a renamed or renumbered combination with it" {
-  slip = each(0..5)
+  slip = each(AddingSlip.all)
   allowed = is_allowed(after_one_answer(), officer_role, state => {
     _ = state.add_value("plan", "d")
-    if slip == 1 {
+    if slip is :swapped_values {
       state.categories =
         Categories.of([categories.Category { name: "plan", values: ["b", "a", "c", "d"] }])
     }
 
-    if slip == 2 { state.blocks.clear() }
-    if slip == 3 { state.blocks[0].spans[0].size = 2 }
-    if slip == 4 { state.blocks[1].first = 2 }
+    if slip is :lost_blocks { state.blocks.clear() }
+    if slip is :resized_block { state.blocks[0].spans[0].size = 2 }
+    if slip is :overlapping_block { state.blocks[1].first = 2 }
   })
 
-  expect allowed == (slip == 0)
+  expect allowed == (slip is :no_slip)
 }
 
 test "an answer can't be stored as if it were older than a value" {
