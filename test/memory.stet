@@ -2,14 +2,10 @@
 import codec
 import exec
 import io
-import json { Json }
+import json
 import web
 import ./support/built { log_in, officer_settings, start, stop }
-
-data Record { id: Text, values: Map<Text, Text> }
-data Batch is Json { subscribers: List<Record> }
-
-const categories = `{"categories":[{"name":"region","values":["north"]}]}`
+import ./support/requests { Batch, Category, Record, define_categories }
 
 fn main() {
   try_limits_around_the_minimum()
@@ -54,7 +50,7 @@ fn fill_the_smallest_server() {
 
 // Loads random ids of 40 characters until a batch is refused.
 fn fill(officer: web.Client) {
-  _ = officer.request("/categories", web.Request { method: "PUT", body: :json(categories) })
+  define_categories(officer, [Category { name: "region", values: ["north"] }])
   for loaded in 0..5_000 {
     subscribers = List.filled_by(1_000, _ => Record {
       id: codec.hex(Random.bytes(20)),

@@ -3,14 +3,11 @@ import exec
 import json { Json }
 import web
 import ./support/built { log_in, officer_settings, start, stop }
+import ./support/requests { Batch, Category, Record, define_categories, put }
 
 type Epsilon = Decimal(9)
 
-data Category { name: Text, values: List<Text> }
-data Definition is Json { categories: List<Category> }
 data NewValue is Json { category: Text, value: Text }
-data Record { id: Text, values: Map<Text, Text> }
-data Batch is Json { subscribers: List<Record> }
 data NewBudget is Json { group: Map<Text, List<Text>>, budget: Epsilon }
 data Question is Json { group: Map<Text, List<Text>>, margin: Int, period: Int = 1 }
 data NewPeriod is Json { period: Int }
@@ -18,7 +15,7 @@ data Answer is Json { count: Int, charged: Epsilon, leaves_out: Map<Text, List<T
 data BudgetLine { budget: Epsilon, spent: Epsilon }
 data BudgetPage is Json { budgets: List<BudgetLine> }
 
-const batch_count = 20
+const batch_size = 1_000
 
 fn longest_name(number: Int) -> Text { number.zero_pad(64) }
 
@@ -36,13 +33,23 @@ fn largest_categories() -> List<Category> {
 }
 
 fn full_batch(categories: [Category], first_id: Int) -> Batch {
-  subscribers = List.filled_by(1_000, i => {
+  subscribers = List.filled_by(batch_size, i => {
     values =
       Map.of(categories, category => (category.name, category.values[i % category.values.size]))
     Record { id: longest_name(first_id + i), values }
   })
 
   Batch { subscribers }
+}
+
+fn load_subscribers(api: web.Client, categories: [Category], count: Int) {
+  for first_id in 0..count by batch_size {
+    _ = api.post("/subscribers", :json(json.encode(full_batch(categories, first_id))))
+  }
+}
+
+fn set_budget(api: web.Client, take group: Map<Text, List<Text>>, budget: Epsilon) {
+  put(api, "/budgets", NewBudget { group, budget })
 }
 
 fn main() {
@@ -59,23 +66,19 @@ fn send_largest_requests() {
 
   // The second definition replaces the first, and so resets every combination's budget.
   for defined in [categories.reversed(), copy categories] {
-    definition = json.encode(Definition { categories: defined })
-    _ = api.request("/categories", web.Request { method: "PUT", body: :json(definition) })
+    define_categories(api, defined)
     unset = api.get_json<BudgetPage>("/budgets?from=9000&limit=1000")
     if unset.budgets.count(line => line.budget == 0) != 1_000 { panic("a budget wasn't reset") }
-    budget = json.encode(NewBudget { group: copy group, budget: 100_000 })
-    _ = api.request("/budgets", web.Request { method: "PUT", body: :json(budget) })
+    set_budget(api, group, 100_000)
   }
 
-  for batch in 0..batch_count {
-    _ = api.post("/subscribers", :json(json.encode(full_batch(categories, batch * 1_000))))
-  }
+  true_count = 20_000
+  load_subscribers(api, categories, true_count)
 
   questions = [1, 49_998, 49_999, 50_000].map(margin => Question { group, margin })
   answers = questions.map(question => api.post_json<Answer>("/questions", json.encode(question)))
 
   // Honest noise fails each of these less than once in a trillion runs.
-  true_count = batch_count * 1_000
   if (answers[0].count - true_count).abs() > 20 { panic("the sharp answer is far off") }
   if answers.all(answer => answer.count == true_count) { panic("the answers have no noise") }
 
@@ -99,15 +102,11 @@ fn open_period_for_a_million() {
   api = log_in()
   categories =
     List.filled_by(2, at => Category { name: "c{at}", values: List.filled_by(100, i => "{i}") })
-  definition = json.encode(Definition { categories })
-  _ = api.request("/categories", web.Request { method: "PUT", body: :json(definition) })
-  for batch in 0..1_000 {
-    _ = api.post("/subscribers", :json(json.encode(full_batch(categories, batch * 1_000))))
-  }
+  define_categories(api, categories)
+  load_subscribers(api, categories, 1_000_000)
 
   for period in [1, 2] {
-    budget = json.encode(NewBudget { group: Map(), budget: 2 })
-    _ = api.request("/budgets", web.Request { method: "PUT", body: :json(budget) })
+    set_budget(api, Map(), 2)
     question = json.encode(Question { group: Map(), margin: 1, period })
     answer = api.post_json<Answer>("/questions", question)
     if (answer.count - 1_000_000).abs() > 20 or answer.charged != 2 { panic("the answer is wrong") }
@@ -127,14 +126,10 @@ fn add_values_for_a_million() {
   server = start(officer_settings() + [exec.EnvVar { name: "DATA", value: "growing" }])
   api = log_in()
   categories = List.filled_by(2, at => Category { name: "c{at}", values: ["0"] })
-  definition = json.encode(Definition { categories })
-  _ = api.request("/categories", web.Request { method: "PUT", body: :json(definition) })
-  for batch in 0..1_000 {
-    _ = api.post("/subscribers", :json(json.encode(full_batch(categories, batch * 1_000))))
-  }
+  define_categories(api, categories)
+  load_subscribers(api, categories, 1_000_000)
 
-  budget = json.encode(NewBudget { group: Map(), budget: 4 })
-  _ = api.request("/budgets", web.Request { method: "PUT", body: :json(budget) })
+  set_budget(api, Map(), 4)
   everyone = json.encode(Question { group: Map(), margin: 1 })
   first = api.post_json<Answer>("/questions", everyone)
   var added = Map<Text, List<Text>>()
@@ -151,7 +146,7 @@ fn add_values_for_a_million() {
     panic("the repeat doesn't name the values that it leaves out")
   }
 
-  _ = api.request("/budgets", web.Request { method: "PUT", body: :json(budget) })
+  set_budget(api, Map(), 4)
   answer = api.post_json<Answer>("/questions", json.encode(Question { group: Map(), margin: 2 }))
   if (answer.count - 1_000_000).abs() > 30 { panic("the answer is wrong") }
   page = api.get_json<BudgetPage>("/budgets?from=9000&limit=1000")
