@@ -41,14 +41,11 @@ afterward.
   may be that of a repeat which leaves values out, and only asking at that margin shows it.
 - `GET /budgets` for a closed period lists values that were added later too, with budgets of 0.
 - A value that the category already has gets 200, even if there's no room for another.
-- The officer may raise a budget or the limit, which weakens its protection.
 - There's no fixed limit on the number of subscribers or answers.
 - Budgets and answers are shared by everyone. Removing an analyst refunds nothing.
 - The officer's questions are charged like anyone's, and no request can remove the officer.
-- A start on data with no accounts exits with a failure if its name or password is invalid.
-- A batch of subscribers is saved whole or not at all. Sending the same record again does nothing.
 - Within one record, an unknown category is reported first, then each category in order, then a move.
-- An id is tied if its combination has spent in this period, even if that was before it was added.
+- An id can't leave a combination that has spent in this period, even if that was before it joined.
 - A group that names an unknown category or value, repeats a value or lists none gets 400.
 - A period outside 1 to 10,000 gets 400 even without categories. `no_categories` and a group's 400
   both come before `wrong_period` and `period_closed`.
@@ -57,9 +54,6 @@ afterward.
 - `GET /periods` and `PUT /limit` work without categories.
 - The same categories or values in another order are different, so sending them resets the budgets.
 - Names of categories and values are compared exactly, including their case.
-- `POST /questions` ignores an `idempotency-key`, so a retry is a repeat like any other. If it names
-  no period and another has opened since, it's a new question.
 - `STET_MEMORY=0` means no limit, so it starts. Below 16M, Stet's runtime refuses the value before the
   service runs, and its message gives 16M as the minimum.
 - A 5xx reply's `x-request-id` is always `withheld`, so find its line in the log by the time.
-- When the disk or memory is full, a new question gets 507 and isn't charged.

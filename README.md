@@ -1,26 +1,51 @@
 # Subscriber Privacy Budget
 
-An HTTP service that answers counting questions about subscribers with added noise, and charges a
-privacy budget only to the groups that each question touches.
+A telecom's analysts want to know how many subscribers it has in a region or on a plan, but enough
+exact counts could give away facts about one person. This HTTP service answers such questions with
+random noise added, and limits how much can be asked about anyone. A privacy officer loads the
+subscribers and sets the limits. Analysts ask for counts, and never see a record.
 
-## Running it
+## How it works
+
+- The officer defines **categories**, such as region and plan, and the **values** of each.
+- A **combination** is one value of each category, such as north and plus. Each subscriber is in one.
+- A question asks how many subscribers are in a **group**, which lists the wanted values of some
+  categories. `{"region":["north"]}` covers every combination in the north, and `{}` is everyone.
+- A question also gives a **margin**, which is its accuracy. At least 95% of answers are within that
+  many subscribers of the true count. The noise is discrete Laplace, so a count can be negative.
+- An answer's **price** is 6 / (2 × margin + 1), so a sharper one costs more. Each combination in the
+  group pays the whole price, and no other pays anything. Asking the same question again is free, and
+  gets the same count.
+- Each combination pays out of its **budget**, which is 0 until the officer sets it. A question is
+  refused if any of its combinations can't pay. A budget is an ε of differential privacy, and one
+  much over 1 protects people very little.
+- A **period**, such as a month, has its own budgets, spending and answers. The service starts in
+  period 1, and the officer opens each later one.
+- **Exposure** is the most that the answers about any one person can have cost, over all periods.
+  It's the sum of each period's `most_spent`, the most that one combination spent in it, since
+  someone who moves could have been in that combination every time.
+- The officer can cap the exposure with a lifetime **limit**. The closed periods' `most_spent` and
+  the largest current budget may not add up to more than that.
+
+## Trying it
+
+You need Stet, bash, and curl 7.82 or later. Run all of these in one shell, in this folder.
+
+First build the server, start it in the background, and wait until it's ready. The two settings
+create the officer's account, and the data goes in a new folder, data/.
 
     stet build
-    OFFICER_NAME=olga OFFICER_PASSWORD='a long password' tmp/main
-
-Those two settings create the privacy officer's account. The service listens on `HOST` and `PORT`
-(127.0.0.1:8080), and keeps its data in the folder `DATA` (data/).
-
-**It needs a memory limit of at least 128M,** which is 134,217,728 bytes. The limit is `STET_MEMORY`,
-or else the container's limit or the machine's memory. With less, a full server could refuse every
-login, so it exits with code 2 before it opens its data. Measured by hand, 128M was full at about
-1.2 million subscribers whose random ids had 40 characters, or 0.8 million with 64, and no answers.
-
-The officer sets things up, and then an analyst asks:
-
+    OFFICER_NAME=olga OFFICER_PASSWORD='a long password' tmp/main &
     port=8080
+    curl -s --retry 60 --retry-delay 1 --retry-connrefused 127.0.0.1:$port/healthz
+
+Define two helpers. `login` prints a token, and `call` takes a token, a method, a path and a body.
+
     call() { curl -s -w '\n' -X "$2" "127.0.0.1:$port$3" -H "Authorization: Bearer $1" --json "$4"; }
     login() { curl -s 127.0.0.1:$port/login --json "$1" | sed 's/.*"token":"\([^"]*\)".*/\1/'; }
+
+The officer defines the categories, gives every combination a budget of 1, and adds a subscriber and
+an analyst.
 
     olga=$(login '{"name":"olga","password":"a long password"}')
     call $olga PUT /categories '{"categories":[{"name":"region","values":["north","south"]},
@@ -29,11 +54,63 @@ The officer sets things up, and then an analyst asks:
     call $olga POST /subscribers '{"subscribers":[{"id":"s1","values":{"region":"north","plan":"plus"}}]}'
     call $olga POST /analysts '{"name":"ann","password":"another password"}'
 
+The analyst asks about the north. The count is 1 plus noise, so yours will probably differ.
+
     ann=$(login '{"name":"ann","password":"another password"}')
     call $ann POST /questions '{"group":{"region":["north"]},"margin":7}'
-    # {"count":3,"margin":7,"charged":0.400000000,"period":1}, where the count is 1 plus noise
+    # {"count":3,"margin":7,"charged":0.400000000,"period":1}
+
+That leaves each combination in the north with 0.6. Her next question would cost 1.2, so it's
+refused, and the reply gives the best margin that she can still afford.
+
     call $ann POST /questions '{"group":{"plan":["plus"]},"margin":2}'
-    # {"error":"over_budget","message":"…","price":1.200000000,"best_margin":5}
+    # {"error":"over_budget","message":"That group can't afford this margin.","price":1.200000000,"best_margin":5}
+
+The commands under "The officer's work" go on from here. When you're done, stop the server with
+`kill $!`. To start afresh, delete data/.
+
+## Requests and replies
+
+- A **repeat** covers the same combinations at the same margin in the same period, whoever asks and
+  however it's worded. It gets the first count, even if the subscribers have changed, and `charged`
+  is 0. A group is compared as it was when that answer was given, without any values added since.
+- A repeat's **`leaves_out`** lists those values, for each category that the question doesn't name,
+  in the category's order. Its count doesn't cover them. The list grows as values are added, even
+  for a closed period. A category with none is omitted, and so is the field if there are none at all.
+- A **refusal** is a 409. Its `best_margin` is the smallest that would be answered, which may be a
+  free repeat, or null if none would. It never offers another period's answer.
+- A question is about the current period unless it has a **`period`**. A closed one answers only
+  repeats, and otherwise gives 409 `period_closed`. One that hasn't opened gives 409 `wrong_period`.
+- **A retry that names no period is charged again if another period has opened,** since it's then a
+  new question. `POST /questions` ignores an `idempotency-key`, so name the period to be safe.
+
+| Route | Who | Details |
+|-|-|-|
+| `POST /login`, `POST /logout` | all | |
+| `POST /password` | all | Takes `old_password` and `new_password` |
+| `POST /questions` | all | Margins are 1 to 50,000 |
+| `GET /categories` | all | |
+| `GET /budgets?from=0&limit=100` | all | Each combination's budget and spending. `next` is the next `from`. Add `period=1` for that period's |
+| `GET /periods` | all | The current period, the limit, the exposure and each period's `most_spent` |
+| `POST /periods` | officer | Periods are 1 to 10,000. The next gets 201, the current one 200, and any other 409 `wrong_period` |
+| `PUT /limit` | officer | From 0 to 100,000, with 9 decimals. It's null until it's set, and can then be raised or lowered, but not unset |
+| `PUT /categories` | officer | Up to 16 categories of 1,000 values, and 10,000 combinations |
+| `POST /values` | officer | Replies with the categories: 201, or 200 if it's already there. Past those limits, 409 `too_many_values` |
+| `PUT /budgets` | officer | Sets it for each combination in the group: from what's spent to 100,000, with 9 decimals |
+| `POST /subscribers`, `DELETE /subscribers/:id` | officer | Up to 1,000 in a batch. Records can't be read back |
+| `POST /analysts`, `DELETE /analysts/:name` | officer | |
+| `GET /healthz` | anyone | |
+
+A budget or a limit that would break the lifetime limit gets 409 `over_limit`.
+
+The categories may be replaced while there are no subscribers and no period has an answer. That sets
+every period's budgets to 0, and keeps the current period and the limit. Otherwise it gets 409
+`categories_in_use`. Sending the same categories again changes nothing.
+
+A request's body may have 256 KiB, or 4 MiB for a batch of subscribers. A closed period with 10,000
+budgets takes about 0.6 MB of memory, for good.
+
+## The officer's work
 
 ### The officer's monthly routine
 
@@ -77,10 +154,43 @@ margin or list every plan:
 
     call $ann POST /questions '{"group":{"region":["north"],"plan":["basic","plus","max"]},"margin":7}'
 
-### Upgrading
+### Subscribers who move or leave
 
-Back the data up before this release first starts on it, since an earlier one can't open it
-afterward. Data from before there were periods becomes period 1.
+A batch of subscribers is saved whole or not at all, and sending the same record again does nothing.
+
+To move a subscriber, send their new record. That's refused if the combination that they're leaving
+has spent anything in this period, since it would expose them to the spending of two. The batch then
+gets 409 `subscriber_moved`. So does one that lists an id in two combinations.
+
+A refused batch's `field` gives the first record at fault, counting from 0. It's
+`subscribers[700].id` for a move, or for an id's later, conflicting listing. It's
+`subscribers[700].values.region` for an unknown value, or a category that's missing or unknown. The
+whole batch is checked for malformed records, such as a bad id, before any of those.
+
+A removed subscriber is in no new count, and removing them again gets 404.
+- If their combination has spent anything in this period, **their id and that combination are kept
+  until it closes,** and until then the id may come back only there. After that it may go anywhere
+  at once. It's deleted in the background, and can stay in the store's files for another day.
+- If it has spent nothing, the id is forgotten. **It's still in the store's files just after its
+  removal,** and can stay there for a day.
+
+The service can't recognize a person under a new id, and adding them to another combination exposes
+them to the spending of both. **Ids are compared exactly,** so `B1` is another person than `b1`, and
+changing an id's case gets around the ban on moves.
+
+## Running a service
+
+The service listens on the address in `HOST` and `PORT` (127.0.0.1:8080), and keeps its data in the
+folder that `DATA` names (data/). The first start needs `OFFICER_NAME` and `OFFICER_PASSWORD`, and
+exits with a failure if either is invalid.
+
+**It needs a memory limit of at least 128M,** which is 134,217,728 bytes. The limit is `STET_MEMORY`,
+or else the container's limit or the machine's memory. With less, a full server could refuse every
+login, so it exits with code 2 before it opens its data. Measured by hand, 128M was full at about
+1.2 million subscribers whose random ids had 40 characters, or 0.8 million with 64, and no answers.
+
+**Leave plenty of memory and disk free,** since a full server can reveal roughly how many subscribers
+there are. "What isn't covered" says how.
 
 ### Replacing the officer
 
@@ -97,11 +207,10 @@ be sure. It logs a warning, unless the name is unset or is a current officer's. 
 - The password has a line break or another control character, as one that's read from a file may.
 
 Such a start changes no account, and doesn't use the name up. So to promote an analyst, have the
-officer remove them, and then restart with their name. **Earlier releases did use up an analyst's
-name** if a start tried it. That name can never be an officer's, so choose another.
+officer remove them, and then restart with their name. A forgotten password takes a new name too.
 
-A forgotten password takes a new name too. If an earlier release left you with several officers, they
-all stay until a start creates another.
+**An `OFFICER_NAME` that isn't UTF-8 still replaces the officer.** A start with another new name puts
+that right.
 
 ### Backing up
 
@@ -122,8 +231,9 @@ Stop the service, and copy its data to a folder that doesn't exist yet:
 - **Whatever was added is gone:** subscribers, analysts, officers, values and periods.
 
 So keep a record of removals, periods, budgets and the limit somewhere else. Stop the service, and
-take these steps **before analysts can reach it.** They use `call` and `login` from above. Here, ann
-and s1 had been removed, the limit was 5, and only period 1 had been open, with budgets of 1.
+take these steps **before analysts can reach it.** They use `call` and `login` from "Trying it".
+Here, ann and s1 had been removed, the limit was 5, and only period 1 had been open, with budgets
+of 1.
 
     # 1. Set any old data aside, and restore the copy.
     mv data "data.lost.$(date +%s)"
@@ -161,78 +271,24 @@ Then start it as usual, with `OFFICER_NAME` unset or naming the new officer. The
 who came after the backup counts as new again, and would replace her. Add the lost values, analysts
 and subscribers, repeat the moves, and set the budgets last, as in the monthly routine.
 
-## Questions and budgets
+### Upgrading
 
-- A **combination** is one value of each category. Its budget is an ε of differential privacy, and
-  is 0 until the officer sets it. A budget much over 1 protects people very little.
-- A **group** lists the wanted values of some categories. `{}` is everyone.
-- A **margin** is the accuracy: at least 95% of answers are within that many subscribers of the true
-  count. It costs 6 / (2 × margin + 1), which each combination in the group pays. The noise is
-  discrete Laplace, so a count can be negative.
-- A **repeat** covers the same combinations at the same margin in the same period, whoever asks and
-  however it's worded. It gets the first count, even if the subscribers have changed, and `charged`
-  is 0. A group is compared as it was when that answer was given, without any values added since.
-- A repeat's **`leaves_out`** lists those values, for each category that the question doesn't name,
-  in the category's order. Its count doesn't cover them. The list grows as values are added, even
-  for a closed period. A category with none is omitted, and so is the field if there are none at all.
-- A **refusal** is a 409. Its `best_margin` is the smallest that would be answered, which may be a
-  free repeat, or null if none would. It never offers another period's answer.
-- A **period** has its own budgets, spending and answers. A question is about the current one unless
-  it has a `period`. A closed one answers only repeats, and otherwise gives 409 `period_closed`. One
-  that hasn't opened gives 409 `wrong_period`.
-- **Exposure** is the sum of every period's `most_spent`, the most that any one combination spent in
-  it. Someone who moves could have been in that combination every time.
-- The **limit** is the most that the closed periods' `most_spent` and the largest current budget may
-  add up to. A budget or a limit that would break it gets 409 `over_limit`. It's null until it's set.
-
-| Route | Who | Details |
-|-|-|-|
-| `POST /login`, `POST /logout` | all | |
-| `POST /password` | all | Takes `old_password` and `new_password` |
-| `POST /questions` | all | Margins are 1 to 50,000 |
-| `GET /categories` | all | |
-| `GET /budgets?from=0&limit=100` | all | Each combination's budget and spending. `next` is the next `from`. Add `period=1` for that period's |
-| `GET /periods` | all | The current period, the limit, the exposure and each period's `most_spent` |
-| `POST /periods` | officer | Periods are 1 to 10,000. The next gets 201, the current one 200, and any other 409 `wrong_period` |
-| `PUT /limit` | officer | From 0 to 100,000, with 9 decimals. It can be raised or lowered, but not unset |
-| `PUT /categories` | officer | Up to 16 categories of 1,000 values, and 10,000 combinations |
-| `POST /values` | officer | Replies with the categories: 201, or 200 if it's already there. Past those limits, 409 `too_many_values` |
-| `PUT /budgets` | officer | Sets it for each combination in the group: from what's spent to 100,000, with 9 decimals |
-| `POST /subscribers`, `DELETE /subscribers/:id` | officer | Up to 1,000 in a batch. Records can't be read back |
-| `POST /analysts`, `DELETE /analysts/:name` | officer | |
-| `GET /healthz` | anyone | |
-
-The categories may be replaced while there are no subscribers and no period has an answer. That sets
-every period's budgets to 0, and keeps the current period and the limit. Otherwise it gets 409
-`categories_in_use`. Sending the same categories again changes nothing.
-
-A request's body may have 256 KiB, or 4 MiB for a batch of subscribers. A closed period with 10,000
-budgets takes about 0.6 MB of memory, for good.
-
-## Subscribers who move or leave
-
-To move a subscriber, send their new record. That's refused if the combination that they're leaving
-has spent anything in this period, since it would expose them to the spending of two. The batch then
-gets 409 `subscriber_moved`, and none of it is saved. So does one that lists an id in two
-combinations.
-
-A refused batch's `field` gives the first record at fault, counting from 0. It's
-`subscribers[700].id` for a move, or for an id's later, conflicting listing. It's
-`subscribers[700].values.region` for an unknown value, or a category that's missing or unknown. The
-whole batch is checked for malformed records, such as a bad id, before any of those.
-
-A removed subscriber is in no new count, and removing them again gets 404.
-- If their combination has spent anything in this period, **their id and that combination are kept
-  until it closes,** and until then the id may come back only there. After that it may go anywhere
-  at once. It's deleted in the background, and can stay in the store's files for another day.
-- If it has spent nothing, the id is forgotten.
-
-The service can't recognize a person under a new id, or one who was removed before it began to keep
-ids. Adding them to another combination exposes them to the spending of both.
+Back the data up before you start a newer version of the program on it, since the older version may
+not be able to open it afterward. The rest of this section applies only to data from versions that
+lacked some of today's rules, and not to a service that you set up now.
+- Data that was saved before the program had periods becomes period 1.
+- If the data has several officers, they all stay until a start creates another.
+- A start used to use up an analyst's name by trying to appoint it. Such a name can never be an
+  officer's, so choose another.
+- The program didn't always keep removed ids, and it can't recognize one that it didn't keep. So for
+  an older version's answers, the bound on an id's prices rests on that version's ban on moves.
 
 ## How sure it is
 
-**Proved,** trusting the store and the HTTP library:
+### What's proved
+
+`stet prove` shows that these hold for every input. It trusts Stet's HTTP library, and the *store*,
+which is the library that saves the data.
 - No combination's spending in a period exceeds its budget, or ever goes down.
 - However an id moves, leaves or returns, the prices of the answers that counted it add up to at
   most the exposure.
@@ -266,15 +322,16 @@ ids. Adding them to another combination exposes them to the spending of both.
   period, even after a removal. They can still be removed, and can come back to the same one.
 - The data is never opened while the runtime reports a memory limit below 128M.
 
-**Where the proofs stop:**
+### Where the proofs stop
+
 - They end at the store. That what it calls saved is on the disk is only tested.
 - Which questions count as repeats is partly just tested: that a reworded question is one, that a
   question stays one after a value is added, and that one about another group or a newer value
   isn't. Groups are compared by their SHA-256, so two with the same hash would share an answer.
 - A repeat's count is as old as its first answer. It leaves out values that were added since, even
   if it asks about everyone. That `leaves_out` names just those values is only tested.
-- For answers that an earlier release gave, the bound on an id's prices rests on that release's ban
-  on moves. src/lifetime.stet lists the three parts of that proof.
+- The bound on an id's prices is proved in three parts, which src/lifetime.stet lists. It doesn't
+  cover answers that an older version of the program gave (see "Upgrading").
 - For programmers: only `settle`, in src/question_routes.stet, may ask for a count, but the prover
   would miss two edits there:
   - A new branch with a store change of its own could refuse wrongly, ask about another group or
@@ -282,37 +339,44 @@ ids. Adding them to another combination exposes them to the spending of both.
   - Such a branch could put an unpaid count in an error, if src/state.stet or its parts also gained
     a way to read a count that isn't saved.
 
-**Checked by the store on every change,** as well as proved: only the officer changes categories,
-budgets, subscribers, the period and the limit, categories in use only gain values, an id stays tied
-to a combination that has spent, spending and answers stay, each new answer is in the current period
-and matches its charge, and the limit holds. It also checks that a new answer isn't stored as if it
+### What the store checks
+
+As well as being proved, these are checked on every change: only the officer changes categories,
+budgets, subscribers, the period and the limit, categories in use only gain values, an id stays in a
+combination that has spent, spending and answers stay, each new answer is in the current period and
+matches its charge, and the limit holds. The store also checks that a new answer isn't stored as if it
 came before an added value, where it could displace an older one. Data that's already saved isn't
 checked against these rules.
 
-**Only tested:**
-- The noise's distribution, and the 95% promise.
-- Matching the names of values to combinations, and telling whether a group is well formed.
+### What's only tested
+
+`stet test --scripts` tests the following, and nothing proves them:
+- That the noise has the right distribution, and keeps the 95% promise.
+- That the names of values are matched to the right combinations, and malformed groups are refused.
 - That the officer's routes act on just what was sent, such as a budget's amount, the limit or every
   record of a batch, and refuse nothing that the rules allow.
-- Sign-in, and the other routes' replies. That they don't give subscribers away is tested by
-  comparing two servers whose records differ, before and after paid answers, and with a full or
-  failing disk.
+- That logging in works, and that the other routes' replies are right. That they don't give
+  subscribers away is tested by comparing two servers whose records differ, before and after paid
+  answers, and with a full or failing disk.
 - That an answer is sent only once its charge is on the disk, despite races, crashes and full disks.
   With a full disk, a new question gets no count and no charge, and repeats and refusals go on.
 - That a period opens whole or not at all, despite races and crashes, and that the ids which were
   kept for the closed one are then deleted.
-- When a value is added or refused, that it's added whole despite races and crashes, that its
-  combinations start with no budget or subscriber, and the order in which they're listed.
-- Refusing a batch that lists an id in two combinations, which record a refusal names, resetting
-  closed periods' budgets, the error codes of refusals, and opening data from earlier releases.
+- That a value is refused only when it should be, and is added whole despite races and crashes, and
+  that its combinations start with no budget or subscriber, and are listed in the right order.
+- That a batch can't list an id in two combinations, and that a refusal names the right record.
+- That replacing the categories resets closed periods' budgets, and that refusals have the right
+  error codes.
+- That data from older versions of the program still opens.
 - That creating an officer locks the earlier ones out, and that a crash can't leave both or neither.
 - That a start which creates nobody uses no name up, and when it warns.
 - That a server starts with 128M, and that the officer can log in and be replaced once it's full.
   A container's limit hasn't been tried.
-- The steps for restoring a backup. A test runs this page's commands.
+- That this page's examples and its steps for restoring a backup work. Tests run them as written.
 - That an analyst can add nothing to the store but sessions and answers that were paid for.
 
-**Not covered:**
+### What isn't covered
+
 - **A server that's out of room can reveal roughly how many subscribers there are.** That's an
   outage, which the rule that refusals never depend on subscribers (rule 4 in NOTES.md) doesn't
   cover. The rule is proved of the refusals for a budget or a malformed question. When the disk is
@@ -321,7 +385,7 @@ checked against these rules.
   ids that are kept after a removal, so an analyst who knows the machine's size could estimate their
   total from when that starts, without paying. Answers take room for good, and a budget of 1 buys
   about 14,000 for each combination, so one analyst can bring it about for every group. Keep well
-  clear of both limits. "Running it" says how many subscribers fill 128M.
+  clear of both limits. "Running a service" says how many subscribers fill 128M.
 - The time that a new answer takes isn't hidden, and nor is a failure for taking too long.
 - The service doesn't detect a restore, which undoes spending, answers and removals. "Restoring a
   backup" says what comes back, and what to do.
