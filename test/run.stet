@@ -69,7 +69,7 @@ fn send_largest_requests() {
     define_categories(api, defined)
     unset = api.get_json<BudgetPage>("/budgets?from=9000&limit=1000")
     if unset.budgets.count(line => line.budget == 0) != 1_000 { panic("a budget wasn't reset") }
-    set_budget(api, group, 100_000)
+    set_budget(api, copy group, 100_000)
   }
 
   true_count = 20_000
